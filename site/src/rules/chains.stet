@@ -1,0 +1,123 @@
+// Who follows whom. Other modules can only change the chains by `join` and `leave`, so the rules
+// here hold however the rays make up their minds.
+
+// A ray's position in the school's list.
+pub type RayId = Size
+
+// Rays that have the same `chain` swim in one line, and `place` counts back from its leader, who is
+// at 0. A ray that swims alone leads a chain of one.
+pub data Link { chain: Int, place: Size, ahead: RayId? }
+
+// How a ray is doing. Catches are in specks a minute.
+pub data Mood { recent_catch: Int, expected_alone: Int, is_startled: Bool }
+
+pub type Chains { pub readonly links: List<Link>, next_chain: Int }
+  // Each ray has at most one direct follower.
+  claim every a in 0..@links.size {
+    every b in 0..@links.size {
+      a == b or @links[a].ahead is none or @links[a].ahead != @links[b].ahead
+    }
+  }
+  // A chain is one unbroken line, with no two rays in the same place.
+  claim every link in @links { is_in_line(link, @links) }
+  claim every a in 0..@links.size {
+    every b in 0..@links.size {
+      a == b or @links[a].chain != @links[b].chain or @links[a].place != @links[b].place
+    }
+  }
+  claim every link in @links { link.chain < @next_chain }
+
+// A ray either leads, or is one place behind the ray that it follows, in the same chain.
+spec fn is_in_line(link: Link, links: [Link]) -> Bool {
+  match link.ahead {
+    none => link.place == 0
+    some(ray) =>
+      ray < links.size and links[ray].chain == link.chain and links[ray].place + 1 == link.place
+  }
+}
+
+// Every ray starts alone.
+pub fn Chains.new(ray_count: Size) -> Chains {
+  claim result.links.size == ray_count
+  claim every link in result.links { link.ahead is none }
+
+  Chains {
+    links: List.filled_by(ray_count, ray => Link { chain: ray, place: 0, ahead: none }),
+    next_chain: ray_count,
+  }
+}
+
+pub fn Chains.are_together(self, a: RayId, b: RayId) -> Bool { @links[a].chain == @links[b].chain }
+
+pub fn Chains.is_leader(self, ray: RayId) -> Bool { @links[ray].ahead is none }
+
+pub fn Chains.is_tail(self, ray: RayId) -> Bool {
+  own = @links[ray]
+  @links.all(link => link.chain != own.chain or link.place <= own.place)
+}
+
+// How many rays are in this ray's chain, counting itself.
+pub fn Chains.length(self, ray: RayId) -> Size {
+  chain = @links[ray].chain
+  @links.count(link => link.chain == chain)
+}
+
+// Puts a leader behind another chain's tail, and its followers come with it. Returns false, and
+// changes nothing, if the two rays aren't such a pair.
+pub fn Chains.join(edit self, leader: RayId, tail: RayId) -> Bool {
+  require leader < @links.size and tail < @links.size
+  claim result == old (@is_leader(leader) and @is_tail(tail) and not @are_together(leader, tail))
+  claim if result { @links[leader].ahead == tail } else { identical(self, old self) }
+  claim @links.size == old @links.size
+
+  // Joining never parts two rays, or changes whom any other ray follows.
+  claim every a in 0..@links.size {
+    every b in 0..@links.size { @are_together(a, b) or not (old self).are_together(a, b) }
+  }
+
+  claim every other in 0..@links.size {
+    other == leader or @links[other].ahead == (old @links)[other].ahead
+  }
+
+  if not @is_leader(leader) or not @is_tail(tail) or @are_together(leader, tail) { return false }
+  (joining, last) = (@links[leader].chain, @links[tail])
+  @links = @links.map(link => if link.chain != joining {
+    link
+  } else {
+    Link { chain: last.chain, place: last.place + 1 + link.place, ahead: link.ahead else tail }
+  })
+
+  true
+}
+
+// Takes a ray out of its chain, and the rays behind it close the gap. Returns false, and changes
+// nothing, if it has no reason to go.
+pub fn Chains.leave(edit self, ray: RayId, mood: Mood) -> Bool {
+  require ray < @links.size
+  claim result == (mood.recent_catch < mood.expected_alone or mood.is_startled)
+  claim if not result { identical(self, old self) }
+  claim @links.size == old @links.size
+  claim if result {
+    every other in 0..@links.size { other == ray or not @are_together(ray, other) }
+  }
+
+  // No other ray loses its companions, or gains any, because this one left.
+  claim every a in 0..@links.size {
+    every b in 0..@links.size {
+      a == ray or b == ray or @are_together(a, b) == (old self).are_together(a, b)
+    }
+  }
+
+  if mood.recent_catch >= mood.expected_alone and not mood.is_startled { return false }
+  gap = @links[ray]
+  @links = @links.map(link => link.closing_up(gap))
+  @links[ray] = Link { chain: @next_chain, place: 0, ahead: none }
+  @next_chain += 1
+  true
+}
+
+fn Link.closing_up(self, gap: Link) -> Link {
+  if @chain != gap.chain or @place <= gap.place { return self }
+  ahead = if @place == gap.place + 1 { gap.ahead } else { @ahead }
+  Link { chain: @chain, place: @place - 1, ahead }
+}
