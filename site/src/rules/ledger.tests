@@ -1,0 +1,17 @@
+test "only the first of two mouths gets a speck" {
+  var ledger = Ledger(1, 2)
+  expect ledger.hatch(0)
+  expect ledger.swallow(0, 1)
+  expect not ledger.swallow(0, 0)
+  expect ledger.catches == [0, 1]
+}
+
+test "a slot is used again by a new speck, but only once it's empty" {
+  var ledger = Ledger(1, 1)
+  expect ledger.hatch(0)
+  expect not ledger.hatch(0)
+  first = ledger.slots[0]
+  expect ledger.swallow(0, 0) and ledger.hatch(0)
+  expect ledger.slots[0] != first
+  expect (ledger.hatched, ledger.swallowed()) == (2, 1)
+}
