@@ -1,4 +1,4 @@
-import shading { Vec2 }
+import shading { Vec2, vec2 }
 import test_tabs { BrowserTab, TestColor, css, open_blank_tab, wait }
 import ./life/bay { Bay }
 
@@ -41,6 +41,20 @@ test "the water glows where the plankton is thick, and is dark where it's thin" 
     .sorted_by(place => specks.count(speck => (speck.at - place).length() < 2))
   expect color_of(tab, bay, places[39]).g > 130
   expect color_of(tab, bay, places[0]).g < 90
+}
+
+test "a ray has a dark back and pale shoulders" {
+  set_time_limit(2m)
+  tab = open_bay()
+  develop(tab)
+  var bay = Bay(1, aspect)
+  for _ in 0..3 { bay.step() }
+  ray = bay.school.rays.last_where(ray => ray.looks > 0.2) else panic("most rays are marked")
+  shoulders =
+    [-0.2, 0.2].map(side => ray.at + vec2(0.13, F32(side)).rotate(ray.forward()) * ray.reach)
+  back = color_of(tab, bay, ray.at)
+  expect back.g < 70
+  expect shoulders.all(place => color_of(tab, bay, place).r > back.r + 25)
 }
 
 test "a browser with no GPU is told so" {

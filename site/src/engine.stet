@@ -1,12 +1,13 @@
 // The page's way into the bay. These functions run as Wasm, which moves tens of thousands of specks
 // several times faster than JavaScript does, and the bay stays there between calls.
 import ./life/bay { Bay }
+import ./life/ray { Ray }
 import ./life/water { Water }
 
 pub unique type Engine { bay: Bay }
 
 // All that the page draws, as of the latest step. `specks` is in the form that `Speck.pack` gives.
-pub data Snapshot { water: Water, specks: List<F32> }
+pub data Snapshot { water: Water, specks: List<F32>, rays: List<Ray> }
 
 // `aspect` is the window's width over its height.
 export fn start(aspect: F32) -> Engine { Engine { bay: Bay(1, aspect) } }
@@ -15,5 +16,5 @@ export fn advance(edit engine: Engine, steps: Size, aspect: F32) -> Snapshot {
   edit bay = engine.bay
   bay.reshape(aspect)
   for _ in 0..steps { bay.step() }
-  Snapshot { water: bay.water, specks: bay.plankton.packed() }
+  Snapshot { water: bay.water, specks: bay.plankton.packed(), rays: bay.school.rays }
 }

@@ -1,19 +1,27 @@
 // The bay and all that lives in it. Nothing in this folder draws, so plain tests can run it.
 import random { Rng }
 import ./plankton { Plankton }
+import ./school { School }
 import ./water { Water, size_of }
 
 // Tests use smaller bays than the page does.
 pub data Plan { area: F32 = 19_000, speck_count: Size = 54_000, ray_count: Size = 44 }
 
-pub type Bay { pub readonly water: Water, pub readonly plankton: Plankton, plan: Plan, rng: Rng }
+pub type Bay {
+  pub readonly water: Water,
+  pub readonly plankton: Plankton,
+  pub readonly school: School,
+  plan: Plan,
+  rng: Rng,
+}
 
 // `aspect` is the window's width over its height.
 pub fn Bay.new(seed: Int, aspect: F32, plan: Plan = Plan {}) -> Bay {
   var rng = random.new(seed)
   water = Water { size: size_of(plan.area, aspect) }
   plankton = Plankton(plan.speck_count, plan.ray_count, water, edit rng)
-  Bay { water, plankton, plan, rng }
+  school = School(plan.ray_count, water, edit rng)
+  Bay { water, plankton, school, plan, rng }
 }
 
 // The bay takes the window's shape but keeps its area, so life in it goes on much as before.
@@ -21,10 +29,12 @@ pub fn Bay.reshape(edit self, aspect: F32) {
   size = size_of(@plan.area, aspect)
   if size == @water.size { return }
   @plankton.stretch(size / @water.size)
+  @school.stretch(size / @water.size)
   @water.size = size
 }
 
 pub fn Bay.step(edit self) {
   @water.steps += 1
   @plankton.step(@water, edit @rng)
+  @school.step(@water)
 }
