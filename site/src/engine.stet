@@ -6,7 +6,7 @@ import ./life/water { Water }
 
 pub unique type Engine { bay: Bay }
 
-// All that the page draws, as of the latest step. `specks` is in the form that `Speck.pack` gives.
+// All that the page draws, as of the latest step. `specks` is in the form that `spark.pack` gives.
 pub data Snapshot { water: Water, specks: List<F32>, rays: List<Ray> }
 
 // `aspect` is the window's width over its height.

@@ -1,5 +1,6 @@
 // The bay and all that lives in it. Nothing in this folder draws, so plain tests can run it.
 import random { Rng }
+import ./mouth { Mouth }
 import ./plankton { Plankton }
 import ./school { School }
 import ./water { Water, size_of }
@@ -35,6 +36,7 @@ pub fn Bay.reshape(edit self, aspect: F32) {
 
 pub fn Bay.step(edit self) {
   @water.steps += 1
-  @plankton.step(@water, edit @rng)
+  @plankton.drift(@water, edit @rng)
+  _ = @plankton.feed(@school.rays.map(ray => Mouth.of(ray)), @water, edit @rng)
   @school.step(@water)
 }

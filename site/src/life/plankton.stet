@@ -4,11 +4,15 @@ import random { Rng }
 import shading { Vec2 }
 import ../rules/ledger { Ledger }
 import ./blooms { Blooms }
+import ../rules/chains { RayId }
+import ./mouth { Mouth }
+import ./spark
+import ./tiles { Tiles }
 import ./speck { Speck }
 import ./water { Water, steps_a_second }
 
 // The current changes slowly, so each speck only looks it up once in this many steps.
-const steps_between_lookups = 10
+const steps_between_lookups = 15
 
 // Each slot gets a chance to hatch once in this many steps.
 const steps_between_hatchings = 24 * steps_a_second
@@ -24,13 +28,47 @@ pub fn Plankton.new(slot_count: Size, ray_count: Size, water: Water, edit rng: R
   Plankton { specks, ledger, blooms }
 }
 
-pub fn Plankton.step(edit self, water: Water, edit rng: Rng) {
+pub fn Plankton.drift(edit self, water: Water, edit rng: Rng) {
   @blooms.step(water, edit rng)
   @hatch_some(water, edit rng)
   @feel_the_water(water)
+}
+
+// What one mouth did in a step. `stirred` counts the specks that it left tired in its wake.
+pub data Haul { swallowed: Int = 0, stirred: Int = 0 }
+
+// Moves each speck on by a step, and has it meet any mouths that reach it. `mouths` has one for
+// each ray, and so does the result.
+pub fn Plankton.feed(edit self, mouths: [Mouth], water: Water, edit rng: Rng) -> List<Haul> {
+  nearby = mouths_by_tile(mouths, water)
+  var hauls = List.filled(mouths.size, Haul {})
   for slot in 0..@specks.size {
-    if @ledger.is_alive(slot) { @specks[slot].step() }
+    if not @ledger.is_alive(slot) { continue }
+    edit speck = @specks[slot]
+    speck.step()
+    for ray in nearby.at(speck.at) {
+      fate = speck.meet(mouths[ray], ray, edit rng) else continue
+      if fate != :swallowed {
+        hauls[ray].stirred += 1
+      } else if @ledger.swallow(slot, ray) {
+        hauls[ray].swallowed += 1
+        break
+      }
+    }
   }
+
+  hauls
+}
+
+fn mouths_by_tile(mouths: [Mouth], water: Water) -> Tiles<List<RayId>> {
+  var nearby = Tiles.filled(water.size, List<RayId>())
+  for ray, opening in mouths {
+    for tile in nearby.around(opening.at, mouth.wash + mouth.depth) {
+      nearby.values[tile].push(ray)
+    }
+  }
+
+  nearby
 }
 
 fn Plankton.hatch_some(edit self, water: Water, edit rng: Rng) {
@@ -61,7 +99,7 @@ pub fn Plankton.stretch(edit self, scale: Vec2) {
 pub fn Plankton.packed(self) -> List<F32> {
   var numbers = List<F32>()
   for slot, speck in @specks {
-    if @ledger.is_alive(slot) { speck.pack(edit numbers) }
+    if @ledger.is_alive(slot) { spark.pack(speck, edit numbers) }
   }
 
   numbers

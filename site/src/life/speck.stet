@@ -1,37 +1,58 @@
 // One speck of plankton.
-import shading { Vec2, vec2 }
+import random { Rng }
+import shading { Vec2, mix, sign }
+import ../rules/chains { RayId }
+import ./mouth { Fate, Mouth, fate, gape, slow_chance }
 import ./water { step_seconds }
 
+pub const tired_seconds: F32 = 3
 const seconds_to_appear: F32 = 2
 
-// `drift` is how the water around it moves. `presence` is 0 where a slot is empty, and rises to 1
-// after a speck hatches there. `looks` is a random number below 1, for its size and tint.
+// A dart carries a speck as far as its first speed, divided by this.
+const drag: F32 = 4
+
+// `drift` is how the water around it moves, and `dart` is how it moves through that water.
+// `presence` rises to 1 after it hatches. `looks` is a random number below 1, for its size and
+// tint.
 pub data Speck {
-  at: Vec2 = Vec2.zero(),
+  at: Vec2,
   drift: Vec2 = Vec2.zero(),
+  dart: Vec2 = Vec2.zero(),
+  tired_for: F32 = 0,
+  last_met: RayId? = none,
   presence: F32 = 0,
   looks: F32 = 0,
 }
 
+pub fn Speck.is_tired(self) -> Bool { @tired_for > 0 }
+
 pub fn Speck.step(edit self) {
-  @at += @drift * step_seconds
+  @at += (@drift + @dart) * step_seconds
   @presence = min(@presence + step_seconds / seconds_to_appear, 1)
+  if not @is_tired() { return }
+  @dart = @dart * (1 - drag * step_seconds)
+  @tired_for -= step_seconds
+  if not @is_tired() { (@dart, @last_met) = (Vec2.zero(), none) }
 }
 
-// Specks travel to the GPU as a plain list of numbers, since the page would be slow to make a
-// record for each one.
-pub const numbers_a_speck = 6
-
-pub fn Speck.pack(self, edit numbers: List<F32>) {
-  numbers.extend([@at.x, @at.y, @drift.x, @drift.y, @presence, @looks])
-}
-
-pub fn Speck.unpack(numbers: [F32], position: Size) -> Speck {
-  first = position * numbers_a_speck
-  Speck {
-    at: vec2(numbers[first], numbers[first + 1]),
-    drift: vec2(numbers[first + 2], numbers[first + 3]),
-    presence: numbers[first + 4],
-    looks: numbers[first + 5],
+// Returns none unless the mouth has just reached this speck. A mouth takes several steps to pass,
+// and only gets one try.
+pub fn Speck.meet(edit self, mouth: Mouth, ray: RayId, edit rng: Rng) -> Fate? {
+  aside = try mouth.passes(@at)
+  if @last_met == ray { return none }
+  @last_met = ray
+  outcome = fate(aside.abs() < gape, @is_tired(), rng.chance(slow_chance))
+  luck = F32(rng.float())
+  new_aside = match outcome {
+    :swallowed => return outcome
+    :dodges => sign(aside) * mix(0.3, 2, luck)
+    :flinches => aside * mix(0.45, 1.05, luck)
+    :swept => aside * mix(0.62, 1, luck)
   }
+
+  @dart = mouth.forward.perpendicular() * ((new_aside - aside) * drag)
+
+  // Being tumbled in a wake is as tiring as a dart.
+  @tired_for = tired_seconds
+  outcome
 }

@@ -5,13 +5,14 @@ import math { tau }
 import shading {
   direction, Camera2d, Quad, Rgb, Rgba, Vec2, exp, rgb, rgba, sin, smoothstep, transparent, vec2,
 }
-import ../life/speck { Speck, numbers_a_speck }
+import ../life/spark { Spark, numbers_a_spark, unpack }
 import ./view { View }
 
 const haze_radius: F32 = 1.5
 const haze_pixels_a_unit: F32 = 2.5
 
-// A map of the whole bay, whose red channel has the number of specks in a square unit.
+// A map of the whole bay, whose red channel has the number of specks in a square unit, and whose
+// green has the tired ones among them.
 pub fn map_haze(edit frame: Frame, specks: gpu.Buffer<F32>, view: View) -> Texture {
   size = view.bay_size * haze_pixels_a_unit
   (width, height) = (size.x.to_int_clamped(1, 2048), size.y.to_int_clamped(1, 2048))
@@ -20,17 +21,18 @@ pub fn map_haze(edit frame: Frame, specks: gpu.Buffer<F32>, view: View) -> Textu
     draw_disks(edit pass, specks, speck => Disk {
       center: place_of(speck, view),
       radius: haze_radius,
-      light: rgb(speck.presence, 0, 0) / haze_radius.powi(2),
+      light: rgb(1, warmth_of(speck), 0) * speck.presence / haze_radius.powi(2),
     })
   })
 }
 
 // Thin plankton is deep blue, and it goes through teal to a pale green as it thickens.
 pub fn haze_color(haze: Rgba) -> Rgb {
-  thickness = haze.r
+  (thickness, tired) = (max(haze.r - haze.g * 0.8, 0), haze.g)
   rgb(0.001, 0.012, 0.05) * (1 - exp(-thickness * 0.8))
     + rgb(0, 0.17, 0.22) * (1 - exp(-(thickness / 7).powi(2)))
     + rgb(0.16, 0.42, 0.2) * (1 - exp(-(thickness / 20).powi(2)))
+    + rgb(0.5, 0.2, 0.04) * (1 - exp(-(tired / 9).powi(2)))
 }
 
 pub fn draw_specks(edit pass: RenderPass, specks: gpu.Buffer<F32>, view: View) {
@@ -42,13 +44,18 @@ pub fn draw_specks(edit pass: RenderPass, specks: gpu.Buffer<F32>, view: View) {
   })
 }
 
-fn place_of(speck: Speck, view: View) -> Vec2 { speck.at - speck.drift * view.lag }
+fn place_of(speck: Spark, view: View) -> Vec2 { speck.at - speck.velocity * view.lag }
 
-fn radius_of(speck: Speck) -> F32 { 0.11 + speck.looks.powi(8) * 0.14 }
+fn radius_of(speck: Spark) -> F32 { 0.11 + speck.looks.powi(8) * 0.12 + warmth_of(speck) * 0.05 }
 
-fn color_of(speck: Speck, view: View) -> Rgb {
+// A tired speck burns gold, and cools as it recovers.
+fn warmth_of(speck: Spark) -> F32 { smoothstep(0, 0.45, speck.tiredness) }
+
+fn color_of(speck: Spark, view: View) -> Rgb {
   twinkle = smoothstep(0.3, 1, sin(view.sway * 150 + speck.looks * 4000))
-  rgb(0.03, 0.4, 1).mix(rgb(0.15, 1, 0.8), speck.looks) * (0.7 + twinkle * 0.9)
+  fresh = rgb(0.03, 0.4, 1).mix(rgb(0.15, 1, 0.8), speck.looks) * (0.7 + twinkle * 0.9)
+  ember = rgb(1.6, 0.3, 0.35).mix(rgb(2.4, 1.2, 0.25), speck.tiredness)
+  fresh.mix(ember, warmth_of(speck)) + rgb(2, 2, 1.6) * speck.tiredness.powi(12)
 }
 
 // A soft round light.
@@ -56,15 +63,15 @@ data Disk { center: Vec2, radius: F32, light: Rgb }
 
 // Each disk is cut out of one triangle, and they're all one mesh, which is far quicker than so many
 // instances of a quad.
-fn draw_disks(edit pass: RenderPass, specks: gpu.Buffer<F32>, disk_of: pure fn(Speck) -> Disk) {
+fn draw_disks(edit pass: RenderPass, specks: gpu.Buffer<F32>, disk_of: pure fn(Spark) -> Disk) {
   camera = pass.camera
   pass.draw(
     :triangles,
-    specks.size / numbers_a_speck * 3,
+    specks.size / numbers_a_spark * 3,
     1,
     :add,
     (vertex, _) => {
-      disk = disk_of(Speck.unpack(specks.items(), vertex / 3))
+      disk = disk_of(unpack(specks.items(), vertex / 3))
       corner = direction(F32(vertex % 3) * tau / 3) * 2
       (camera.project(disk.center + corner * disk.radius), (corner, disk.light))
     },

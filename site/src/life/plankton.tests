@@ -1,0 +1,55 @@
+import shading { vec2 }
+import ./ray { Ray }
+import ./water { step_seconds }
+
+const pond = Water { size: vec2(120, 40) }
+
+// Rays swim in a straight line from left to right, this many seconds apart.
+fn catches_in_line(ray_count: Size, seconds_apart: F32) -> List<Int> {
+  var rng = random.new(1)
+  var plankton = Plankton(12_000, ray_count, pond, edit rng)
+  for edit speck in plankton.specks { speck.at = pond.somewhere(edit rng) }
+  var rays = List.filled_by(
+    ray_count,
+    k => Ray { at: vec2(-3, 20), heading: 0 }.after(-F32(k) * seconds_apart),
+  )
+  while rays.any(ray => ray.at.x < pond.size.x) {
+    for edit ray in rays { ray = ray.after(step_seconds) }
+    _ = plankton.feed(rays.map(ray => Mouth.of(ray)), pond, edit rng)
+  }
+
+  plankton.ledger.catches
+}
+
+test "a close follower catches what the leader tired, and the end of a long line goes hungry" {
+  catches = catches_in_line(12, 1.1)
+  expect catches[0] > 30
+  expect catches[1] > catches[0] * 3 and catches[2] > catches[0] * 2
+  expect catches[11] < catches[0]
+}
+
+test "specks recover, so a distant follower does little better than the leader" {
+  catches = catches_in_line(2, 6)
+  expect catches[1] < catches[0] * 2
+}
+
+test "two mouths in the same place never both get a speck" {
+  var rng = random.new(1)
+  var plankton = Plankton(50, 2, pond, edit rng)
+  mouth = Mouth { at: vec2(20, 20), forward: vec2(1, 0) }
+  for edit speck in plankton.specks { speck = Speck { at: vec2(19.8, 20), tired_for: 2 } }
+  for round in 0..2 {
+    hauls = plankton.feed([mouth, mouth], pond, edit rng)
+    expect hauls.sum(haul => haul.swallowed) == if round == 0 { 50 } else { 0 }
+  }
+
+  expect plankton.packed().is_empty()
+}
+
+test "a swallowed speck's slot hatches a new one" {
+  var rng = random.new(1)
+  var plankton = Plankton(1, 1, pond, edit rng)
+  expect plankton.ledger.swallow(0, 0)
+  for steps in 0..steps_between_hatchings { plankton.drift(Water { ..pond, steps }, edit rng) }
+  expect plankton.ledger.is_alive(0) and plankton.ledger.hatched == 2
+}
