@@ -3,7 +3,10 @@ import random { Rng }
 import ./mouth { Mouth }
 import ./plankton { Plankton }
 import ./school { School }
+import ./survey { Survey }
 import ./water { Water, size_of }
+
+const steps_between_surveys = 20
 
 // Tests use smaller bays than the page does.
 pub data Plan { area: F32 = 19_000, speck_count: Size = 54_000, ray_count: Size = 44 }
@@ -12,6 +15,7 @@ pub type Bay {
   pub readonly water: Water,
   pub readonly plankton: Plankton,
   pub readonly school: School,
+  survey: Survey,
   plan: Plan,
   rng: Rng,
 }
@@ -22,7 +26,7 @@ pub fn Bay.new(seed: Int, aspect: F32, plan: Plan = Plan {}) -> Bay {
   water = Water { size: size_of(plan.area, aspect) }
   plankton = Plankton(plan.speck_count, plan.ray_count, water, edit rng)
   school = School(plan.ray_count, water, edit rng)
-  Bay { water, plankton, school, plan, rng }
+  Bay { water, plankton, school, survey: plankton.survey(water), plan, rng }
 }
 
 // The bay takes the window's shape but keeps its area, so life in it goes on much as before.
@@ -38,5 +42,6 @@ pub fn Bay.step(edit self) {
   @water.steps += 1
   @plankton.drift(@water, edit @rng)
   _ = @plankton.feed(@school.rays.map(ray => Mouth.of(ray)), @water, edit @rng)
-  @school.step(@water)
+  if @water.steps % steps_between_surveys == 0 { @survey = @plankton.survey(@water) }
+  @school.step(@survey, @water)
 }

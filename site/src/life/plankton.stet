@@ -7,6 +7,7 @@ import ./blooms { Blooms }
 import ../rules/chains { RayId }
 import ./mouth { Mouth }
 import ./spark
+import ./survey { Survey }
 import ./tiles { Tiles }
 import ./speck { Speck }
 import ./water { Water, steps_a_second }
@@ -93,6 +94,15 @@ fn Plankton.feel_the_water(edit self, water: Water) {
 pub fn Plankton.stretch(edit self, scale: Vec2) {
   @blooms.stretch(scale)
   for edit speck in @specks { speck.at = speck.at * scale }
+}
+
+pub fn Plankton.survey(self, water: Water) -> Survey {
+  var places = List<Vec2>()
+  for slot, speck in @specks {
+    if @ledger.is_alive(slot) { places.push(speck.at) }
+  }
+
+  Survey(places, water.size)
 }
 
 // Only the living specks are drawn.

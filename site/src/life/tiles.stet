@@ -16,6 +16,10 @@ pub fn Tiles.at<T>(self, place: Vec2) -> edit T {
   @values[@row_of(place) * @columns + @column_of(place)]
 }
 
+pub fn Tiles.center_of<T>(self, tile: Size) -> Vec2 {
+  vec2(F32(tile % @columns) + 0.5, F32(tile / @columns) + 0.5) * tile_width
+}
+
 // The positions in `values` of the tiles that a square around this place touches.
 pub fn Tiles.around<T>(self, place: Vec2, radius: F32) -> List<Size> {
   (first, last) = (place - vec2(radius, radius), place + vec2(radius, radius))

@@ -1,0 +1,35 @@
+// Where a ray goes when it has nobody to follow.
+import shading { Vec2, direction, sin, smoothstep }
+import ./ray { Course, Ray }
+import ./survey { Survey }
+import ./water { Water }
+
+// Rays keep this far from the shore, so that they stay in the picture.
+pub const shore_margin: F32 = 11
+
+// A patch that's this far away seems half as good.
+const sight: F32 = 70
+
+// Rays that are this near to a place, or heading for it, will eat its plankton first.
+const elbow_room: F32 = 26
+
+// A ray prefers a patch that's thick, near, ahead of it and not yet taken. `rivals` has the place
+// that each ray outside its chain is bound for.
+pub fn choose_goal(ray: Ray, rivals: [Vec2], survey: Survey, water: Water) -> Vec2 {
+  forward = ray.forward()
+  survey.best((place, thickness) => {
+    distance = (place - ray.at).length()
+    if water.inside(place, margin: shore_margin) != place or distance < 9 { return -1 }
+    facing = 3 + forward.dot(place - ray.at) / distance
+    crowd = rivals.count(rival => (rival - place).length_squared() < elbow_room * elbow_room)
+    thickness * thickness * facing / (1 + distance / sight) / (1 + F32(crowd) / 5).powi(2)
+  })
+}
+
+// It swings from side to side on its way, and straightens as it arrives.
+pub fn meander(ray: Ray, goal: Vec2, water: Water) -> Course {
+  distance = (goal - ray.at).length()
+  swing = sin(water.cycle(13) + ray.looks * 60) * 0.75 * smoothstep(10, 30, distance)
+  way = (goal - ray.at).normalize_or_zero().rotate(direction(swing))
+  Course { toward: water.inside(ray.at + way * 12, margin: shore_margin) }
+}

@@ -1,0 +1,24 @@
+import shading { vec2 }
+
+const lake = Water { size: vec2(200, 100) }
+const west = vec2(50, 50)
+const east = vec2(150, 50)
+
+fn goal_between(west_count: Size, east_count: Size, rivals: [Vec2]) -> Vec2 {
+  survey = Survey(List.filled(west_count, west) + List.filled(east_count, east), lake.size)
+  choose_goal(Ray { at: vec2(100, 80), heading: -1.57 }, rivals, survey, lake)
+}
+
+test "a ray heads for the thicker patch" {
+  expect (goal_between(900, 600, []) - west).length() < 14
+  expect (goal_between(600, 900, []) - east).length() < 14
+}
+
+test "a ray leaves a crowded patch to those who are there" {
+  expect (goal_between(900, 600, List.filled(12, west)) - east).length() < 14
+}
+
+test "with nothing to eat, a ray still has somewhere to go" {
+  goal = goal_between(0, 0, [])
+  expect lake.inside(goal, margin: shore_margin) == goal
+}

@@ -1,0 +1,36 @@
+// How thick the plankton is across the bay, as the rays judge it. They sense whole patches, and
+// not single specks or lanes. A thickness is a number of specks to the square unit.
+import shading { Vec2 }
+import ./tiles { Tiles, tile_width }
+
+// Each tile is averaged with those that are this near.
+const blur: F32 = 8
+
+pub type Survey { thickness: Tiles<F32>, pub readonly average: F32 }
+
+pub fn Survey.new(places: [Vec2], bay_size: Vec2) -> Survey {
+  var counts = Tiles.filled(bay_size, F32(0))
+  for place in places { counts.at(place) += 1 }
+  var thickness = Tiles.filled(bay_size, F32(0))
+  for tile in 0..counts.values.size {
+    around = counts.around(counts.center_of(tile), blur)
+    area = F32(around.size) * tile_width * tile_width
+    thickness.values[tile] = around.sum(near => counts.values[near]) / area
+  }
+
+  Survey { thickness, average: F32(places.size) / (bay_size.x * bay_size.y) }
+}
+
+pub fn Survey.thickness_at(self, place: Vec2) -> F32 { @thickness.at(place) }
+
+// The place that scores highest, given where it is and how thick it is.
+pub fn Survey.best(self, score: fn(Vec2, F32) -> F32) -> Vec2 {
+  var best = Vec2.zero(), best_score = -F32.infinity()
+  for tile, thickness in @thickness.values {
+    place = @thickness.center_of(tile)
+    points = score(place, thickness)
+    if points > best_score { (best, best_score) = (place, points) }
+  }
+
+  best
+}
