@@ -48,8 +48,9 @@ test "a ray has a dark back and pale shoulders" {
   tab = open_bay()
   develop(tab)
   var bay = Bay(1, aspect)
-  for _ in 0..3 { bay.step() }
-  ray = bay.school.rays.last_where(ray => ray.looks > 0.2) else panic("most rays are marked")
+  for _ in 0..6 { bay.step() }  // The page has run for a fifth of a second.
+  ray = bay.school.members.map(member => member.ray).last_where(ray => ray.looks > 0.2)
+    else panic("most rays are marked")
   shoulders =
     [-0.2, 0.2].map(side => ray.at + vec2(0.13, F32(side)).rotate(ray.forward()) * ray.reach)
   back = color_of(tab, bay, ray.at)

@@ -16,5 +16,9 @@ export fn advance(edit engine: Engine, steps: Size, aspect: F32) -> Snapshot {
   edit bay = engine.bay
   bay.reshape(aspect)
   for _ in 0..steps { bay.step() }
-  Snapshot { water: bay.water, specks: bay.plankton.packed(), rays: bay.school.rays }
+  Snapshot {
+    water: bay.water,
+    specks: bay.plankton.packed(),
+    rays: bay.school.members.map(member => member.ray),
+  }
 }

@@ -1,6 +1,5 @@
 // The bay and all that lives in it. Nothing in this folder draws, so plain tests can run it.
 import random { Rng }
-import ./mouth { Mouth }
 import ./plankton { Plankton }
 import ./school { School }
 import ./survey { Survey }
@@ -40,8 +39,10 @@ pub fn Bay.reshape(edit self, aspect: F32) {
 
 pub fn Bay.step(edit self) {
   @water.steps += 1
+  @school.regroup()
+  @school.swim(@survey, @water)
   @plankton.drift(@water, edit @rng)
-  _ = @plankton.feed(@school.rays.map(ray => Mouth.of(ray)), @water, edit @rng)
+  hauls = @plankton.feed(@school.mouths(), @water, edit @rng)
+  @school.digest(hauls, @survey)
   if @water.steps % steps_between_surveys == 0 { @survey = @plankton.survey(@water) }
-  @school.step(@survey, @water)
 }

@@ -1,5 +1,6 @@
 import shading { vec2 }
-import ./ray { Ray }
+import ./appetite { catch_alone }
+import ./ray { Ray, cruising_speed }
 import ./water { step_seconds }
 
 const pond = Water { size: vec2(120, 40) }
@@ -26,6 +27,12 @@ test "a close follower catches what the leader tired, and the end of a long line
   expect catches[0] > 30
   expect catches[1] > catches[0] * 3 and catches[2] > catches[0] * 2
   expect catches[11] < catches[0]
+}
+
+test "what a ray expects alone is about what a lone ray catches" {
+  minutes = pond.size.x / cruising_speed / 60
+  expected = catch_alone(12_000 / (pond.size.x * pond.size.y)) * minutes
+  expect F32(catches_in_line(1, 0)[0]).is_near(expected, expected * 0.3)
 }
 
 test "specks recover, so a distant follower does little better than the leader" {

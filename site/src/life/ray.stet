@@ -6,6 +6,7 @@ import extra/space
 import ./water { step_seconds }
 
 pub const cruising_speed: F32 = 4.6
+pub const top_speed: F32 = 8
 
 // No ray can turn in a circle of a smaller radius than this.
 pub const tightest_turn: F32 = 4.5

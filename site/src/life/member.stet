@@ -1,0 +1,68 @@
+// One ray, with all that it remembers and intends.
+import shading { Vec2 }
+import ../rules/chains { Mood }
+import ./appetite { Appetite }
+import ./ray { Course, Ray }
+import ./track { Track }
+import ./water { step_seconds }
+
+// A ray gives a new place, or a new freedom, this long before it thinks again.
+const trial_seconds: F32 = 7
+
+// A ray goes hungry at the tail for this long before it peels away.
+const patience_seconds: F32 = 2
+
+// `goal` is where it's bound when it leads. `on_trial_for` counts down, and `hungry_for` counts up.
+pub data Member {
+  ray: Ray,
+  track: Track,
+  goal: Vec2,
+  appetite: Appetite = Appetite {},
+  on_trial_for: F32 = 0,
+  hungry_for: F32 = 0,
+}
+
+pub fn Member.new(ray: Ray) -> Member {
+  Member { ray, track: Track(ray), goal: ray.at + ray.forward() * 30 }
+}
+
+pub fn Member.mood(self) -> Mood {
+  Mood {
+    recent_catch: @appetite.recent_catch.to_int_clamped(),
+    expected_alone: @appetite.expected_alone.to_int_clamped(),
+    is_startled: false,
+  }
+}
+
+pub fn Member.is_settled(self) -> Bool { @on_trial_for <= 0 }
+
+pub fn Member.wants_to_leave(self) -> Bool { @hungry_for > patience_seconds }
+
+pub fn Member.start_afresh(edit self) { (@on_trial_for, @hungry_for) = (trial_seconds, 0) }
+
+// Only the last ray of a chain grows impatient, so an overgrazed tail peels away one ray at a time.
+pub fn Member.pass_time(edit self, is_last_follower: Bool) {
+  @on_trial_for = max(@on_trial_for - step_seconds, 0)
+  is_hungry =
+    is_last_follower and @is_settled() and @appetite.recent_catch < @appetite.expected_alone
+  @hungry_for = if is_hungry { @hungry_for + step_seconds } else { 0 }
+}
+
+pub fn Member.swim(edit self, course: Course) {
+  @ray.swim(course)
+  @track.record(@ray)
+}
+
+// Whether it could slip in behind `tail` without turning around.
+pub fn Member.can_reach(self, tail: Member) -> Bool {
+  offset = tail.ray.at - @ray.at
+  offset.length() < 17
+    and @ray.bearing_of(tail.ray.at).abs() < 1.3
+    and offset.dot(tail.ray.forward()) > 2
+    and @ray.forward().dot(tail.ray.forward()) > -0.2
+}
+
+pub fn Member.stretch(edit self, scale: Vec2) {
+  @ray.at = @ray.at * scale
+  (@goal, @track) = (@goal * scale, Track(@ray))
+}

@@ -1,0 +1,61 @@
+import shading { vec2 }
+import ./appetite { Appetite }
+import ./track
+
+const lake = Water { size: vec2(400, 200) }
+const fed = Appetite { recent_catch: 300, wake: 900, expected_alone: 100 }
+const starved = Appetite { recent_catch: 20, wake: 30, expected_alone: 100 }
+
+// Lone rays in a row, all heading east, with the first in front.
+fn row_of(appetites: [Appetite]) -> School {
+  members = List.filled_by(appetites.size, k => Member {
+    ..Member(Ray { at: vec2(200 - F32(k) * 8, 100), heading: 0 }),
+    appetite: appetites[k],
+  })
+
+  School { members, chains: Chains(appetites.size) }
+}
+
+fn chain_of(appetites: [Appetite]) -> School {
+  var school = row_of(appetites)
+  for id in 1..appetites.size { _ = school.chains.join(id, id - 1) }
+  school
+}
+
+// Time passes and the rays choose, but their appetites stay as they are.
+fn mull(edit school: School, seconds: Int) {
+  for _ in 0..seconds * steps_a_second {
+    for id in 0..school.members.size {
+      school.members[id].pass_time(school.chains.is_tail(id) and not school.chains.is_leader(id))
+    }
+
+    school.regroup()
+  }
+}
+
+test "a ray joins a rich wake, and passes up a poor one" {
+  var rich = row_of([fed, fed]), poor = row_of([starved, fed])
+  rich.regroup()
+  poor.regroup()
+  expect rich.chains.links[1].ahead == 0
+  expect poor.chains.is_leader(1)
+}
+
+test "an overgrazed tail peels away from the back, and stops at a ray that's fed" {
+  var school = chain_of([starved, fed, starved, starved])
+  mull(edit school, 3)
+  expect school.chains.length(0) == 3 and school.chains.is_leader(3)
+  mull(edit school, 3)
+  expect school.chains.length(0) == 2 and school.chains.links[1].ahead == 0
+}
+
+test "followers settle nose to tail behind a meandering leader" {
+  var school = chain_of([fed, fed, fed, fed, fed])
+  survey = Survey([vec2(380, 30)], lake.size)
+  for steps in 0..20 * steps_a_second { school.swim(survey, Water { ..lake, steps }) }
+  for id in 1..5 {
+    (ahead, ray) = (school.members[id - 1].ray, school.members[id].ray)
+    expect (ahead.at - ray.at).length().is_near(track.spacing(ahead, ray), 0.5)
+    expect ray.bearing_of(ahead.at).abs() < 0.6
+  }
+}
