@@ -41,7 +41,8 @@ pub fn Bay.step(edit self) {
   @water.steps += 1
   @school.regroup()
   @school.swim(@survey, @water)
-  @plankton.drift(@water, edit @rng)
+  @plankton.breed(@school.haunts(), @water, edit @rng)
+  @plankton.drift(@water)
   hauls = @plankton.feed(@school.mouths(), @water, edit @rng)
   @school.digest(hauls, @survey)
   if @water.steps % steps_between_surveys == 0 { @survey = @plankton.survey(@water) }

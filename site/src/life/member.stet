@@ -5,18 +5,21 @@ import ./appetite { Appetite }
 import ./ray { Course, Ray }
 import ./track { Track }
 import ./water { step_seconds }
+import ./wheel { Wheel }
 
 // A ray gives a new place, or a new freedom, this long before it thinks again.
 const trial_seconds: F32 = 7
 
 // A ray goes hungry at the tail for this long before it peels away.
-const patience_seconds: F32 = 2
+const patience_seconds: F32 = 1.2
 
-// `goal` is where it's bound when it leads. `on_trial_for` counts down, and `hungry_for` counts up.
+// `goal` is where its chain is bound, and only a leader has a `wheel`. `on_trial_for` counts down,
+// and `hungry_for` counts up.
 pub data Member {
   ray: Ray,
   track: Track,
   goal: Vec2,
+  wheel: Wheel? = none,
   appetite: Appetite = Appetite {},
   on_trial_for: F32 = 0,
   hungry_for: F32 = 0,
@@ -38,7 +41,9 @@ pub fn Member.is_settled(self) -> Bool { @on_trial_for <= 0 }
 
 pub fn Member.wants_to_leave(self) -> Bool { @hungry_for > patience_seconds }
 
-pub fn Member.start_afresh(edit self) { (@on_trial_for, @hungry_for) = (trial_seconds, 0) }
+pub fn Member.start_afresh(edit self) {
+  (@on_trial_for, @hungry_for, @wheel) = (trial_seconds, 0, none)
+}
 
 // Only the last ray of a chain grows impatient, so an overgrazed tail peels away one ray at a time.
 pub fn Member.pass_time(edit self, is_last_follower: Bool) {
@@ -65,4 +70,5 @@ pub fn Member.can_reach(self, tail: Member) -> Bool {
 pub fn Member.stretch(edit self, scale: Vec2) {
   @ray.at = @ray.at * scale
   (@goal, @track) = (@goal * scale, Track(@ray))
+  if edit @wheel is some(wheel) { wheel.center = wheel.center * scale }
 }

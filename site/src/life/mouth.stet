@@ -5,13 +5,13 @@ import ./ray { Ray }
 
 // These are measured from the ray's midline.
 pub const gape: F32 = 0.7
-pub const wash: F32 = 2.1
+pub const wash: F32 = 2
 
 // How far behind the lips a speck can be met. No ray swims this far in a step.
 pub const depth: F32 = 0.6
 
 // How often a fresh speck is too slow to dodge.
-pub const slow_chance = 0.1
+pub const slow_chance = 0.15
 
 pub data Mouth { at: Vec2, forward: Vec2 }
 

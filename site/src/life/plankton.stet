@@ -2,37 +2,77 @@
 // where each of those is.
 import random { Rng }
 import shading { Vec2 }
-import ../rules/ledger { Ledger }
-import ./blooms { Blooms }
 import ../rules/chains { RayId }
+import ../rules/ledger { Ledger }
+import ./bloom { Bloom, steps_to_open }
 import ./mouth { Mouth }
 import ./spark
+import ./speck { Speck }
 import ./survey { Survey }
 import ./tiles { Tiles }
-import ./speck { Speck }
 import ./water { Water, steps_a_second }
 
 // The current changes slowly, so each speck only looks it up once in this many steps.
 const steps_between_lookups = 15
 
-// Each slot gets a chance to hatch once in this many steps.
-const steps_between_hatchings = 24 * steps_a_second
+// An empty slot hatches in open water within this many steps, unless a bloom takes it first.
+const steps_between_hatchings = 110 * steps_a_second
 
-pub type Plankton { pub readonly specks: List<Speck>, pub readonly ledger: Ledger, blooms: Blooms }
+// A bloom opens once this share of the slots is empty, so blooms keep pace with the rays' hunger.
+const share_for_a_bloom = 0.13
 
-pub fn Plankton.new(slot_count: Size, ray_count: Size, water: Water, edit rng: Rng) -> Plankton {
-  blooms = Blooms(water, edit rng)
-  var ledger = Ledger(slot_count, ray_count)
-  for slot in 0..slot_count { _ = ledger.hatch(slot) }
-  specks =
-    List.filled_by(slot_count, _ => Speck { ..hatchling(blooms, water, edit rng), presence: 1 })
-  Plankton { specks, ledger, blooms }
+pub type Plankton {
+  pub readonly specks: List<Speck>,
+  pub readonly ledger: Ledger,
+  pub readonly bloom: Bloom? = none,
 }
 
-pub fn Plankton.drift(edit self, water: Water, edit rng: Rng) {
-  @blooms.step(water, edit rng)
-  @hatch_some(water, edit rng)
-  @feel_the_water(water)
+// Half of the specks begin in three blooms that have already opened.
+pub fn Plankton.new(slot_count: Size, ray_count: Size, water: Water, edit rng: Rng) -> Plankton {
+  var blooms = List<Bloom>()
+  for _ in 0..3 {
+    blooms.push(Bloom(blooms.map(open => open.at), water, edit rng))
+  }
+
+  var specks = List<Speck>(), ledger = Ledger(slot_count, ray_count)
+  for slot in 0..slot_count {
+    bloom = blooms.get(slot % 6).map(open => Bloom { ..open, age: rng.below(steps_to_open) })
+    if ledger.hatch(slot) {
+      specks.push(Speck { ..hatchling(bloom, water, edit rng), presence: 1 })
+    }
+  }
+
+  Plankton { specks, ledger }
+}
+
+// Fills some of the empty slots. A new bloom keeps away from the `busy` places.
+pub fn Plankton.breed(edit self, busy: [Vec2], water: Water, edit rng: Rng) {
+  @hatch_every(steps_between_hatchings, none, water, edit rng)
+  if @bloom is some(bloom) {
+    @hatch_every(steps_to_open, bloom, water, edit rng)
+    @bloom = if bloom.age < steps_to_open { Bloom { ..bloom, age: bloom.age + 1 } } else { none }
+  } else if F64(@living()) < F64(@specks.size) * (1.0 - share_for_a_bloom) {
+    @bloom = Bloom(busy, water, edit rng)
+  }
+}
+
+pub fn Plankton.living(self) -> Int { @ledger.hatched - @ledger.swallowed() }
+
+// Visits a few slots, chosen so that each has its turn once in `period` steps.
+fn Plankton.hatch_every(edit self, period: Size, bloom: Bloom?, water: Water, edit rng: Rng) {
+  for slot in water.steps % period..@specks.size by period {
+    if @ledger.hatch(slot) { @specks[slot] = hatchling(bloom, water, edit rng) }
+  }
+}
+
+fn hatchling(bloom: Bloom?, water: Water, edit rng: Rng) -> Speck {
+  at = if bloom is some(open) {
+    open.birthplace(water, edit rng)
+  } else {
+    water.somewhere(edit rng)
+  }
+
+  Speck { at, looks: F32(rng.float()) }
 }
 
 // What one mouth did in a step. `stirred` counts the specks that it left tired in its wake.
@@ -72,17 +112,7 @@ fn mouths_by_tile(mouths: [Mouth], water: Water) -> Tiles<List<RayId>> {
   nearby
 }
 
-fn Plankton.hatch_some(edit self, water: Water, edit rng: Rng) {
-  for slot in water.steps % steps_between_hatchings..@specks.size by steps_between_hatchings {
-    if @ledger.hatch(slot) { @specks[slot] = hatchling(@blooms, water, edit rng) }
-  }
-}
-
-fn hatchling(blooms: Blooms, water: Water, edit rng: Rng) -> Speck {
-  Speck { at: blooms.birthplace(water, edit rng), looks: F32(rng.float()) }
-}
-
-fn Plankton.feel_the_water(edit self, water: Water) {
+pub fn Plankton.drift(edit self, water: Water) {
   current = water.current()
   for slot in water.steps % steps_between_lookups..@specks.size by steps_between_lookups {
     edit speck = @specks[slot]
@@ -92,7 +122,7 @@ fn Plankton.feel_the_water(edit self, water: Water) {
 }
 
 pub fn Plankton.stretch(edit self, scale: Vec2) {
-  @blooms.stretch(scale)
+  if edit @bloom is some(bloom) { bloom.at = bloom.at * scale }
   for edit speck in @specks { speck.at = speck.at * scale }
 }
 

@@ -53,10 +53,25 @@ test "two mouths in the same place never both get a speck" {
   expect plankton.packed().is_empty()
 }
 
+test "a bloom opens away from the rays once enough has been eaten" {
+  var rng = random.new(1)
+  lake = Water { size: vec2(200, 100) }
+  var plankton = Plankton(5000, 1, lake, edit rng)
+  plankton.breed([vec2(30, 50)], lake, edit rng)
+  expect plankton.bloom is none
+
+  for slot in 0..1000 { _ = plankton.ledger.swallow(slot, 0) }
+  plankton.breed([vec2(30, 50)], lake, edit rng)
+  heart = plankton.bloom?.at else panic("no bloom opened")
+  for steps in 0..steps_to_open { plankton.breed([], Water { ..lake, steps }, edit rng) }
+  expect heart.x > 120 and plankton.living() == 5000
+  expect plankton.specks[..1000].count(speck => (speck.at - heart).length() < 28) > 700
+}
+
 test "a swallowed speck's slot hatches a new one" {
   var rng = random.new(1)
   var plankton = Plankton(1, 1, pond, edit rng)
   expect plankton.ledger.swallow(0, 0)
-  for steps in 0..steps_between_hatchings { plankton.drift(Water { ..pond, steps }, edit rng) }
+  for steps in 0..steps_between_hatchings { plankton.breed([], Water { ..pond, steps }, edit rng) }
   expect plankton.ledger.is_alive(0) and plankton.ledger.hatched == 2
 }

@@ -22,7 +22,7 @@ pub fn choose_goal(ray: Ray, rivals: [Vec2], survey: Survey, water: Water) -> Ve
     if water.inside(place, margin: shore_margin) != place or distance < 9 { return -1 }
     facing = 3 + forward.dot(place - ray.at) / distance
     crowd = rivals.count(rival => (rival - place).length_squared() < elbow_room * elbow_room)
-    thickness * thickness * facing / (1 + distance / sight) / (1 + F32(crowd) / 5).powi(2)
+    thickness * facing / (1 + distance / sight) / (1 + F32(crowd) / 7)
   })
 }
 

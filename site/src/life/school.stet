@@ -9,7 +9,11 @@ import ./plankton { Haul }
 import ./ray { Course, Ray }
 import ./roaming
 import ./survey { Survey }
+import ./track
 import ./water { Water, steps_a_second }
+import ./wheel { Wheel }
+
+const fewest_for_a_wheel = 3
 
 pub type School { pub readonly members: List<Member>, pub readonly chains: Chains }
 
@@ -72,28 +76,65 @@ fn School.others(self, id: RayId) -> List<RayId> {
 
 pub fn School.swim(edit self, survey: Survey, water: Water) {
   for id in 0..@members.size {
-    // The leaders take turns to think, so that no step is slow.
-    if @chains.is_leader(id) and (water.steps + id) % steps_a_second == 0 {
-      @rethink(id, survey, water)
+    course = match @chains.links[id].ahead {
+      some(ahead) => @follow(id, ahead)
+      none => @lead(id, survey, water)
     }
 
-    course = @course_of(id, water)
     @members[id].swim(course)
   }
 }
 
-fn School.rethink(edit self, leader: RayId, survey: Survey, water: Water) {
-  rivals = @others(leader).map(other => @members[other].goal)
-  @members[leader].goal = roaming.choose_goal(@members[leader].ray, rivals, survey, water)
-  for id in 0..@members.size {
-    if @chains.are_together(id, leader) { @members[id].goal = @members[leader].goal }
+fn School.follow(edit self, id: RayId, ahead: RayId) -> Course {
+  @members[id].goal = @members[ahead].goal
+  @members[ahead].track.follow(@members[ahead].ray, @members[id].ray)
+}
+
+fn School.lead(edit self, id: RayId, survey: Survey, water: Water) -> Course {
+  // The leaders take turns to think, so that no step is slow.
+  if (water.steps + id) % (steps_a_second / 2) == 0 { @rethink(id, survey, water) }
+  (length, wheels) = (@length_of_chain(id), @wheels())
+  edit leader = @members[id]
+  if edit leader.wheel is some(wheel) {
+    wheel.turn(leader.ray.speed, wheel.least_radius(length, wheels), water)
+    return wheel.course(leader.ray)
+  }
+
+  roaming.meander(leader.ray, leader.goal, water)
+}
+
+fn School.rethink(edit self, id: RayId, survey: Survey, water: Water) {
+  rivals = @others(id).map(other => @members[other].goal)
+  wheels = @wheels()
+  has_company = @chains.length(id) >= fewest_for_a_wheel
+  edit leader = @members[id]
+  if leader.wheel is some(wheel) {
+    if not has_company or wheel.is_spent(leader.appetite, survey) { leader.start_afresh() }
+    return
+  }
+
+  leader.goal = roaming.choose_goal(leader.ray, rivals, survey, water)
+  if has_company and leader.is_settled() {
+    leader.wheel = Wheel.begin(leader.ray, leader.goal, wheels, survey, water)
+    leader.goal = leader.wheel?.center else leader.goal
   }
 }
 
-fn School.course_of(self, id: RayId, water: Water) -> Course {
-  member = @members[id]
-  ahead = @chains.links[id].ahead else return roaming.meander(member.ray, member.goal, water)
-  @members[ahead].track.follow(@members[ahead].ray, member.ray)
+pub fn School.wheels(self) -> List<Wheel> { @members.filter_map(member => member.wheel) }
+
+// In the bay's units, from the leader's nose to the last ray's tail.
+fn School.length_of_chain(self, id: RayId) -> F32 {
+  var length: F32 = 0
+  for other, member in @members {
+    if @chains.are_together(id, other) { length += track.spacing(member.ray, member.ray) }
+  }
+
+  length
+}
+
+// Where the rays are, and where they're going.
+pub fn School.haunts(self) -> List<Vec2> {
+  @members.flat_map(member => [member.ray.at, member.goal])
 }
 
 pub fn School.stretch(edit self, scale: Vec2) {

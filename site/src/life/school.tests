@@ -1,6 +1,5 @@
 import shading { vec2 }
 import ./appetite { Appetite }
-import ./track
 
 const lake = Water { size: vec2(400, 200) }
 const fed = Appetite { recent_catch: 300, wake: 900, expected_alone: 100 }
@@ -43,9 +42,9 @@ test "a ray joins a rich wake, and passes up a poor one" {
 
 test "an overgrazed tail peels away from the back, and stops at a ray that's fed" {
   var school = chain_of([starved, fed, starved, starved])
-  mull(edit school, 3)
+  mull(edit school, 2)
   expect school.chains.length(0) == 3 and school.chains.is_leader(3)
-  mull(edit school, 3)
+  mull(edit school, 2)
   expect school.chains.length(0) == 2 and school.chains.links[1].ahead == 0
 }
 

@@ -47,7 +47,7 @@ pub fn Speck.meet(edit self, mouth: Mouth, ray: RayId, edit rng: Rng) -> Fate? {
     :swallowed => return outcome
     :dodges => sign(aside) * mix(0.3, 2, luck)
     :flinches => aside * mix(0.45, 1.05, luck)
-    :swept => aside * mix(0.62, 1, luck)
+    :swept => aside * mix(0.55, 0.95, luck)
   }
 
   @dart = mouth.forward.perpendicular() * ((new_aside - aside) * drag)

@@ -34,3 +34,20 @@ pub fn Survey.best(self, score: fn(Vec2, F32) -> F32) -> Vec2 {
 
   best
 }
+
+// The middle of the patch that a place is in.
+pub fn Survey.heart_of(self, place: Vec2) -> Vec2 {
+  var heart = place
+  for _ in 0..3 {
+    var pull = Vec2.zero(), weight: F32 = 0.001
+    for tile in @thickness.around(heart, 16) {
+      surplus = max(@thickness.values[tile] - @average, 0)
+      pull += (@thickness.center_of(tile) - heart) * surplus
+      weight += surplus
+    }
+
+    heart += pull / weight
+  }
+
+  heart
+}

@@ -41,7 +41,7 @@ pub type Current { layers: List<Eddies> }
 
 // Three layers of eddies swell and reverse at different rates, so the flow is always changing.
 pub fn Water.current(self) -> Current {
-  Current { layers: [@eddies(90, 173, 9), @eddies(52, 109, 5), @eddies(29, 67, 2)] }
+  Current { layers: [@eddies(90, 173, 7), @eddies(52, 109, 3), @eddies(29, 67, 1.2)] }
 }
 
 // A whole number of eddies fits each way, so no water crosses the shore.

@@ -1,0 +1,39 @@
+import random
+import shading { vec2 }
+
+const lake = Water { size: vec2(200, 100) }
+const middle = vec2(100, 50)
+
+// One speck to the square unit, and so many more in a disk in the middle.
+fn survey_with(patch: Size) -> Survey {
+  var rng = random.new(1)
+  open_water = List.filled_by(20_000, _ => lake.somewhere(edit rng))
+  disk =
+    List.filled_by(patch, k => middle + direction(F32(k) * 2.4) * (F32(k) / F32(patch)).sqrt() * 22)
+  Survey(open_water + disk, lake.size)
+}
+
+test "a wheel begins at the edge of a thick patch, and not in thin water or from far off" {
+  (near, far) = (Ray { at: vec2(82, 50), heading: 0 }, Ray { at: vec2(60, 50), heading: 0 })
+  wheel = Wheel.begin(near, vec2(95, 45), [], survey_with(6000), lake) else panic("no wheel")
+  expect (wheel.center - middle).length() < 4
+  expect Wheel.begin(far, middle, [], survey_with(6000), lake) is none
+  expect Wheel.begin(near, middle, [], survey_with(0), lake) is none
+}
+
+test "a leader spirals counterclockwise, until its chain would close" {
+  var wheel = Wheel { center: middle, radius: 20 }, ray = Ray { at: vec2(80, 50), heading: 1.5 }
+  for steps in 0..1800 {
+    wheel.turn(ray.speed, wheel.least_radius(9 * tau, [wheel]), Water { ..lake, steps })
+    ray.swim(wheel.course(ray))
+    expect steps < 60 or ray.bend < 0
+  }
+
+  expect (ray.at - wheel.center).length().is_near(9, 1) and wheel.laps_closed > 1
+}
+
+test "a second chain stays outside the first" {
+  (inner, outer) = (Wheel { center: middle, radius: 8 }, Wheel { center: middle, radius: 20 })
+  expect outer.least_radius(30, [inner, outer]) == 8 + pitch
+  expect inner.least_radius(30, [inner, outer]) < 8
+}
