@@ -1,61 +1,63 @@
 import shading { Vec2, vec2 }
-import test_tabs { BrowserTab, TestColor, css, open_blank_tab, wait }
-import ./life/bay { Bay }
+import test_tabs { TestColor, open_blank_tab, wait }
+import ./life/ray { Ray }
+import ./life/spark { Spark }
+import ./life/track { mark_count }
+import ./picture/manta
+import ./visit { Visit }
 
 with test_tabs
 
-const width = 640
-const height = 360
-const aspect: F32 = 640.0 / 360.0
+fn brightness(color: TestColor) -> Int { color.r + color.g + color.b }
 
-// The GPU is drawn in software, so it's only asked for the frames that a test looks at.
-fn open_bay() -> BrowserTab {
-  tab = open_blank_tab()
-  tab.add_gpu()
-  tab.resize(width, height)
-  tab.set_frame_rate(10)
-  tab.visit("/")
-  tab.set_gpu_drawing(false)
-  tab
+fn count_near(sparks: [Spark], place: Vec2, radius: F32) -> Int {
+  sparks.count(spark => (spark.at - place).length_squared() < radius * radius)
 }
 
-fn develop(tab: BrowserTab) {
-  tab.set_gpu_drawing(true)
-  wait(200ms)
-  tab.set_gpu_drawing(false)
+fn is_clear_of(rays: [Ray], place: Vec2, distance: F32) -> Bool {
+  rays.all(ray => (ray.at - place).length() > distance)
 }
 
-fn color_of(tab: BrowserTab, bay: Bay, place: Vec2) -> TestColor {
-  uv = place / bay.water.size
-  tab.color_at(css("canvas"), F64(uv.x) * F64(width), F64(uv.y) * F64(height))
+test "plankton glows where it's thick, sparkles where it's thin, and burns gold in a wake" {
+  set_time_limit(3m)
+  var visit = Visit()
+  visit.watch_for(4s)
+  (sparks, rays) = (visit.sparks(), visit.seen.rays)
+  grid = List
+    .filled_by(120, k => vec2(F32(k % 15) + 1, F32(k / 15) + 1) * 11.5)
+    .filter(place => is_clear_of(rays, place, 8))
+    .sorted_by(place => count_near(sparks, place, 3))
+  (thin, thick) = (grid[..12], grid[grid.size - 12..])
+  expect brightness(visit.average_at(thin)) < 130
+  expect brightness(visit.average_at(thick)) > 280
+
+  large = sparks.filter(spark => spark.looks > 0.998 and count_near(sparks, spark.at, 3) < 50)
+  expect visit.average_at(large.map(spark => spark.at)).b > visit.average_at(thin).b + 50
+
+  tired = sparks.filter(spark => spark.tiredness > 0.4 and is_clear_of(rays, spark.at, 3))
+  gold = visit.average_at(tired.map(spark => spark.at))
+  expect gold.r > 150 and gold.r > gold.b + 30
 }
 
-test "the water glows where the plankton is thick, and is dark where it's thin" {
-  set_time_limit(2m)
-  tab = open_bay()
-  develop(tab)
-  bay = Bay(1, aspect)
-  specks = bay.plankton.specks
-  places = specks[..40]
-    .map(speck => speck.at)
-    .sorted_by(place => specks.count(speck => (speck.at - place).length() < 2))
-  expect color_of(tab, bay, places[39]).g > 130
-  expect color_of(tab, bay, places[0]).g < 90
-}
+test "rays have dark backs and pale shoulders, and their wingtips trail ribbons" {
+  set_time_limit(3m)
+  var visit = Visit()
+  visit.watch_for(4s)
+  (sparks, rays) = (visit.sparks(), visit.seen.rays)
+  marked = rays.filter(ray => ray.looks > 0.2)
+  backs = visit.average_at(marked.map(ray => ray.at - ray.forward() * 0.5))
+  expect backs.r < 90
+  for side in [F32(-0.2), 0.2] {
+    shoulders = marked.map(ray => ray.at + vec2(0.13, side).rotate(ray.forward()) * ray.reach)
+    expect visit.average_at(shoulders).r > backs.r + 50
+  }
 
-test "a ray has a dark back and pale shoulders" {
-  set_time_limit(2m)
-  tab = open_bay()
-  develop(tab)
-  var bay = Bay(1, aspect)
-  for _ in 0..6 { bay.step() }  // The page has run for a fifth of a second.
-  ray = bay.school.members.map(member => member.ray).last_where(ray => ray.looks > 0.2)
-    else panic("most rays are marked")
-  shoulders =
-    [-0.2, 0.2].map(side => ray.at + vec2(0.13, F32(side)).rotate(ray.forward()) * ray.reach)
-  back = color_of(tab, bay, ray.at)
-  expect back.g < 70
-  expect shoulders.all(place => color_of(tab, bay, place).r > back.r + 25)
+  marks = List
+    .filled_by(rays.size, id => visit.seen.marks[id * mark_count + 6])
+    .filter(mark => count_near(sparks, mark.at, 7) < 260)
+  on_ribbons = marks.map(mark => manta.wingtip(mark, 1))
+  beside = marks.map(mark => manta.wingtip(mark, 1) + mark.forward().perpendicular() * 2)
+  expect visit.average_at(on_ribbons).g > visit.average_at(beside).g + 25
 }
 
 test "a browser with no GPU is told so" {

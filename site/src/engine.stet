@@ -7,7 +7,7 @@ import ./life/water { Water }
 pub unique type Engine { bay: Bay }
 
 // All that the page draws, as of the latest step. `specks` is in the form that `spark.pack` gives.
-pub data Snapshot { water: Water, specks: List<F32>, rays: List<Ray> }
+pub data Snapshot { water: Water, specks: List<F32>, rays: List<Ray>, marks: List<Ray> }
 
 // `aspect` is the window's width over its height.
 export fn start(aspect: F32) -> Engine { Engine { bay: Bay(1, aspect) } }
@@ -20,5 +20,6 @@ export fn advance(edit engine: Engine, steps: Size, aspect: F32) -> Snapshot {
     water: bay.water,
     specks: bay.plankton.packed(),
     rays: bay.school.members.map(member => member.ray),
+    marks: bay.school.members.flat_map(member => member.track.marks),
   }
 }

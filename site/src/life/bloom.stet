@@ -7,14 +7,22 @@ import ./water { Water, steps_a_second }
 const bloom_radius: F32 = 24
 pub const steps_to_open = 9 * steps_a_second
 
-// `age` is in steps. `twist` is a random angle, which gives each bloom its own outline.
-pub data Bloom { at: Vec2, twist: F32, age: Int = 0 }
+// Blooms take these in turn, so that neighbors differ.
+const tints: [F32; 5] = [0.95, 0.05, 0.7, 0.3, 0.82]
+
+// `age` is in steps. `twist` is a random angle, which gives each bloom its own outline. `tint` is
+// the color of its specks, from 0 to 1.
+pub data Bloom { at: Vec2, twist: F32, tint: F32, age: Int = 0 }
 
 // Of a few random places, it takes the one that's farthest from all the `busy` ones.
-pub fn Bloom.new(busy: [Vec2], water: Water, edit rng: Rng) -> Bloom {
+pub fn Bloom.new(number: Size, busy: [Vec2], water: Water, edit rng: Rng) -> Bloom {
   places = List.filled_by(12, _ => water.somewhere(edit rng, margin: bloom_radius))
   quiet = places.max_by(place => busy.map(other => (other - place).length()).min() else 0)
-  Bloom { at: quiet else panic("there are twelve places"), twist: F32(rng.float()) * tau }
+  Bloom {
+    at: quiet else panic("there are twelve places"),
+    twist: F32(rng.float()) * tau,
+    tint: tints[number % tints.size],
+  }
 }
 
 // A place near the bloom's growing edge. Over its whole life, these fill it about evenly.

@@ -25,13 +25,14 @@ pub type Plankton {
   pub readonly specks: List<Speck>,
   pub readonly ledger: Ledger,
   pub readonly bloom: Bloom? = none,
+  bloom_count: Size,
 }
 
 // Half of the specks begin in three blooms that have already opened.
 pub fn Plankton.new(slot_count: Size, ray_count: Size, water: Water, edit rng: Rng) -> Plankton {
   var blooms = List<Bloom>()
-  for _ in 0..3 {
-    blooms.push(Bloom(blooms.map(open => open.at), water, edit rng))
+  for number in 0..3 {
+    blooms.push(Bloom(number, blooms.map(open => open.at), water, edit rng))
   }
 
   var specks = List<Speck>(), ledger = Ledger(slot_count, ray_count)
@@ -42,7 +43,7 @@ pub fn Plankton.new(slot_count: Size, ray_count: Size, water: Water, edit rng: R
     }
   }
 
-  Plankton { specks, ledger }
+  Plankton { specks, ledger, bloom_count: blooms.size }
 }
 
 // Fills some of the empty slots. A new bloom keeps away from the `busy` places.
@@ -52,7 +53,8 @@ pub fn Plankton.breed(edit self, busy: [Vec2], water: Water, edit rng: Rng) {
     @hatch_every(steps_to_open, bloom, water, edit rng)
     @bloom = if bloom.age < steps_to_open { Bloom { ..bloom, age: bloom.age + 1 } } else { none }
   } else if F64(@living()) < F64(@specks.size) * (1.0 - share_for_a_bloom) {
-    @bloom = Bloom(busy, water, edit rng)
+    @bloom = Bloom(@bloom_count, busy, water, edit rng)
+    @bloom_count += 1
   }
 }
 
@@ -66,13 +68,9 @@ fn Plankton.hatch_every(edit self, period: Size, bloom: Bloom?, water: Water, ed
 }
 
 fn hatchling(bloom: Bloom?, water: Water, edit rng: Rng) -> Speck {
-  at = if bloom is some(open) {
-    open.birthplace(water, edit rng)
-  } else {
-    water.somewhere(edit rng)
-  }
-
-  Speck { at, looks: F32(rng.float()) }
+  looks = F32(rng.float())
+  parent = bloom else return Speck { at: water.somewhere(edit rng), looks }
+  Speck { at: parent.birthplace(water, edit rng), looks, tint: parent.tint }
 }
 
 // What one mouth did in a step. `stirred` counts the specks that it left tired in its wake.

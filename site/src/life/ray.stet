@@ -29,7 +29,7 @@ pub data Course { toward: Vec2, speed: F32 = cruising_speed }
 
 pub fn Ray.new(at: Vec2, heading: F32, edit rng: Rng) -> Ray {
   (age, looks) = rng.float32_pair()
-  Ray { at, heading, stroke: looks * tau, reach: mix(3.1, 4.1, age), looks }
+  Ray { at, heading, stroke: looks * tau, reach: mix(3.3, 4.4, age), looks }
 }
 
 pub fn Ray.forward(self) -> Vec2 { direction(@heading) }

@@ -8,10 +8,17 @@ test "a speck arrives as it was sent" {
     tired_for: tired_seconds,
     presence: 0.5,
     looks: 0.25,
+    tint: 0.75,
   }
 
   pack(speck, edit numbers)
   expect numbers.size == 2 * numbers_a_spark
-  expect unpack(numbers, 1)
-    == Spark { at: vec2(1, 2), velocity: vec2(5, 6), tiredness: 1, presence: 0.5, looks: 0.25 }
+  expect unpack(numbers, 1) == Spark {
+    at: vec2(1, 2),
+    velocity: vec2(5, 6),
+    tiredness: 1,
+    presence: 0.5,
+    looks: 0.25,
+    tint: 0.75,
+  }
 }

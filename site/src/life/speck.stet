@@ -12,8 +12,8 @@ const seconds_to_appear: F32 = 2
 const drag: F32 = 4
 
 // `drift` is how the water around it moves, and `dart` is how it moves through that water.
-// `presence` rises to 1 after it hatches. `looks` is a random number below 1, for its size and
-// tint.
+// `presence` rises to 1 after it hatches. `looks` is a random number below 1, for its size and its
+// twinkle. `tint` runs from 0 to 1, and comes from the bloom that it hatched in.
 pub data Speck {
   at: Vec2,
   drift: Vec2 = Vec2.zero(),
@@ -22,6 +22,7 @@ pub data Speck {
   last_met: RayId? = none,
   presence: F32 = 0,
   looks: F32 = 0,
+  tint: F32 = 0.5,
 }
 
 pub fn Speck.is_tired(self) -> Bool { @tired_for > 0 }

@@ -1,22 +1,23 @@
 // A manta, seen from above. Its shape is cut out of one quad.
 // On its body, x runs toward its nose and y toward either wingtip, which is at 1.
 import gpu
-import graphics { Fragment, RenderPass, Texture }
+import graphics { RenderPass }
 import shading {
-  Quad, Rgb, Rgba, Vec2, abs, cos, exp, fract, mix, noise, rgb, saturate, sign, sin, smoothstep,
-  vec2, vec3,
+  Quad, Rgb, Rgba, Vec2, abs, black, cos, exp, fract, mix, noise, rgb, saturate, sign, sin,
+  smoothstep, vec2, vec3,
 }
 import ../life/ray { Ray }
-import ./glow
+import ./glow { Haze }
+import ./seabed
 import ./view { View }
 
-const moonlight = rgb(0.3, 0.52, 0.8)
+const moonlight = rgb(0.42, 0.6, 0.85)
 const stirred_water = rgb(0.1, 0.75, 1)
 
-pub fn draw(edit pass: RenderPass, rays: gpu.Buffer<Ray>, haze: Texture, view: View) {
+pub fn draw(edit pass: RenderPass, rays: gpu.Buffer<Ray>, haze: Haze, view: View) {
   pass.draw_quads(
     rays,
-    :alpha,
+    :premultiplied,
     ray => quad_of(ray),
     (pixel, ray) => color_at(pixel.position_2d(), ray, haze, view),
   )
@@ -27,7 +28,7 @@ fn quad_of(ray: Ray) -> Quad {
   Quad {
     center: ray.at - forward * 0.4,
     across: forward * 1.2,
-    down: forward.perpendicular() * 1.15,
+    down: forward.perpendicular() * 1.3,
   }
 }
 
@@ -40,11 +41,23 @@ fn on_body(place: Vec2, ray: Ray) -> Vec2 {
   whip = sin(ray.stroke + x * 4) * min(x + 0.5, 0).powi(2) * 0.07
   y = offset.dot(forward.perpendicular()) - curve * x * x * 0.4 - whip
 
-  // A wing looks shorter at each end of its beat, and so does the inner one in a turn.
+  out = y * mix(1, 1 / span(ray, sign(y)), smoothstep(0.1, 0.7, abs(y)))
+  vec2(x + sweep(ray, abs(out)), out)
+}
+
+// A wing looks shorter at each end of its beat, and so does the inner one in a turn. `side` is -1
+// for the left wing and 1 for the right.
+fn span(ray: Ray, side: F32) -> F32 {
   lift = sin(ray.stroke)
-  span = 1 - lift * lift * 0.17 + lift * 0.05 - max(curve * sign(y), 0) * 0.16
-  out = y * mix(1, 1 / span, smoothstep(0.1, 0.7, abs(y)))
-  vec2(x + out * out * cos(ray.stroke - abs(out)) * 0.11, out)
+  1 - lift * lift * 0.15 + lift * 0.07 - max(ray.bend * ray.reach * side, 0) * 0.16
+}
+
+// How far the beat has carried this part of a wing backward.
+fn sweep(ray: Ray, out: F32) -> F32 { out * out * cos(ray.stroke - out) * 0.11 }
+
+pub fn wingtip(ray: Ray, side: F32) -> Vec2 {
+  ray.at
+    + vec2(-0.2 - sweep(ray, 1), side * span(ray, side) * 0.98).rotate(ray.forward()) * ray.reach
 }
 
 // Roughly the distance to the ray's outline, which is negative inside it.
@@ -93,17 +106,20 @@ fn markings(at: Vec2, ray: Ray) -> F32 {
   if ray.looks < 0.12 { fins } else { saturate(shoulders + chevron * 0.22 + tips * 0.6 + fins) }
 }
 
-fn color_at(place: Vec2, ray: Ray, haze: Texture, view: View) -> Rgba? {
+// A faint shadow around it sets it off from whatever it passes over.
+fn color_at(place: Vec2, ray: Ray, haze: Haze, view: View) -> Rgba {
   at = on_body(place, ray)
   (outside, pixel) = (outline(at), view.pixel / ray.reach)
-  if outside > pixel { return none }
+  shadow = black.with_alpha(smoothstep(0.13, -0.1, wings(at)))
+  if outside > pixel { return shadow }
 
   // Plankton lights the edges from below, and sparks where the wings brush it.
-  nearby = glow.haze_color(haze.sample(place / view.bay_size))
-  rim = exp(min(outside, 0) / max(0.016, pixel * 0.7))
-  skin = rgb(0.018, 0.026, 0.05).mix(rgb(0.62, 0.7, 0.72), markings(at, ray))
-  lit = skin * (moonlight * exposure(at, ray) + nearby * 0.6)
-  (lit + (stirred_water * 0.2 + nearby * 0.6) * rim).with_alpha(smoothstep(pixel, -pixel, outside))
+  nearby = haze.around(place)
+  rim = (stirred_water * 0.22 + nearby * 0.5) * exp(min(outside, 0) / max(0.016, pixel * 0.7))
+  skin = rgb(0.04, 0.085, 0.18).mix(rgb(0.7, 0.8, 0.8), markings(at, ray))
+  dapple = 1 + seabed.caustics(place * 1.6, view) * 0.7
+  lit = skin * (moonlight * (exposure(at, ray) * dapple) + nearby * 0.35) + rim
+  shadow.mix(lit.opaque(), smoothstep(pixel, -pixel, outside))
 }
 
 // How much moonlight this part of its back catches, including the sheen.

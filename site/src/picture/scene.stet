@@ -2,10 +2,13 @@
 import browser
 import gpu
 import graphics { Frame }
-import shading { Camera2d, Vec2, black }
+import shading { Camera2d, Vec2, transparent }
 import ../engine { Snapshot }
-import ./glow
+import ./film
+import ./glow { Haze }
 import ./manta
+import ./ribbons
+import ./seabed
 import ./view { View }
 
 pub fn draw(canvas: HTMLCanvasElement, bay: Snapshot, lag: F32) {
@@ -21,11 +24,16 @@ pub fn draw(canvas: HTMLCanvasElement, bay: Snapshot, lag: F32) {
 
   specks = gpu.Buffer.of(bay.specks)
   rays = gpu.Buffer.of(bay.rays.map(ray => ray.after(-lag)))
-  haze = glow.map_haze(edit frame, specks, view)
-  frame.render_to_screen(black, (edit pass) => {
+  haze = Haze(edit frame, specks, view)
+  scene = frame.render_to_texture(frame.width, frame.height, transparent, (edit pass) => {
     pass.camera = camera
-    pass.fill(pixel => glow.haze_color(haze.sample(pixel.position_2d() / view.bay_size)))
-    glow.draw_specks(edit pass, specks, view)
+    pass.fill(
+      pixel => seabed.color_at(pixel.position_2d(), view) + haze.color_at(pixel.position_2d())
+    )
+    glow.draw_sparks(edit pass, specks, view)
+    ribbons.draw(edit pass, rays, gpu.Buffer.of(bay.marks), view)
     manta.draw(edit pass, rays, haze, view)
   })
+
+  film.develop(frame, scene)
 }

@@ -1,0 +1,53 @@
+// Helpers for tests that look at the page's picture.
+import shading { Vec2 }
+import test_tabs { BrowserTab, TestColor, css, open_blank_tab, wait }
+import ./engine { Engine, Snapshot }
+import ./life/spark { Spark, numbers_a_spark, unpack }
+import ./life/water { steps_a_second }
+
+const width = 800
+const height = 450
+const aspect: F32 = 800.0 / 450.0
+
+// `twin` is the same bay as the page's, run here, so that a test knows where to look.
+pub type Visit { pub tab: BrowserTab, pub twin: Engine, pub seen: Snapshot }
+
+pub fn Visit.new() -> Visit {
+  tab = open_blank_tab()
+  tab.add_gpu()
+  tab.resize(width, height)
+  tab.set_frame_rate(5)
+  tab.visit("/")
+  tab.set_gpu_drawing(false)
+  var twin = engine.start(aspect)
+  seen = engine.advance(edit twin, 0, aspect)
+  Visit { tab, twin, seen }
+}
+
+// The GPU is drawn in software, so it's only asked for the last two frames.
+pub fn Visit.watch_for(edit self, time: Duration) {
+  wait(time - 400ms)
+  @tab.set_gpu_drawing(true)
+  wait(400ms)
+  @tab.set_gpu_drawing(false)
+  @seen = engine.advance(edit @twin, time.ms() * steps_a_second / 1000, aspect)
+}
+
+pub fn Visit.sparks(self) -> List<Spark> {
+  List.filled_by(@seen.specks.size / numbers_a_spark, k => unpack(@seen.specks, k))
+}
+
+pub fn Visit.color_at(self, place: Vec2) -> TestColor {
+  uv = place / @seen.water.size
+  @tab.color_at(css("canvas"), F64(uv.x) * F64(width), F64(uv.y) * F64(height))
+}
+
+// One pixel could land on a speck, so most tests go by the average over a dozen places.
+pub fn Visit.average_at(self, places: [Vec2]) -> TestColor {
+  colors = List.filled_by(12, k => @color_at(places[k * places.size / 12]))
+  TestColor {
+    r: colors.sum(color => color.r) / 12,
+    g: colors.sum(color => color.g) / 12,
+    b: colors.sum(color => color.b) / 12,
+  }
+}
