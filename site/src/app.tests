@@ -1,4 +1,5 @@
-import shading { Vec2, vec2 }
+import math { tau }
+import shading { Vec2, direction, vec2 }
 import test_tabs { TestColor, open_blank_tab, wait }
 import ./life/ray { Ray }
 import ./life/spark { Spark }
@@ -58,6 +59,33 @@ test "rays have dark backs and pale shoulders, and their wingtips trail ribbons"
   on_ribbons = marks.map(mark => manta.wingtip(mark, 1))
   beside = marks.map(mark => manta.wingtip(mark, 1) + mark.forward().perpendicular() * 2)
   expect visit.average_at(on_ribbons).g > visit.average_at(beside).g + 25
+}
+
+// A dozen places in a circle.
+fn ring(center: Vec2, radius: F32) -> List<Vec2> {
+  List.filled_by(12, k => center + direction(F32(k) * tau / 12) * radius)
+}
+
+// The darkest open water, away from the shore.
+fn empty_place(visit: Visit) -> Vec2 {
+  sparks = visit.sparks()
+  List
+      .filled_by(40, k => vec2(F32(k % 10) * 14 + 28, F32(k / 10) * 16 + 26))
+      .min_by(place => count_near(sparks, place, 22))
+    else panic("there are forty places")
+}
+
+test "a press lights a lantern, and plankton gathers around it" {
+  set_time_limit(3m)
+  var visit = Visit()
+  visit.watch_for(1s)
+  place = empty_place(visit)
+  before = visit.average_at(ring(place, 13))
+  visit.point_at(place)
+  visit.tab.pointer_down()
+  visit.watch_for(7s)
+  expect visit.average_at(ring(place, 0.4)).r > 200
+  expect visit.average_at(ring(place, 13)).b > before.b + 50
 }
 
 test "a browser with no GPU is told so" {

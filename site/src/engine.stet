@@ -1,16 +1,25 @@
 // The page's way into the bay. These functions run as Wasm, which moves tens of thousands of specks
 // several times faster than JavaScript does, and the bay stays there between calls.
 import ./life/bay { Bay }
+import ./life/lanterns { Hand, Lantern }
 import ./life/ray { Ray }
 import ./life/water { Water }
 
 pub unique type Engine { bay: Bay }
 
 // All that the page draws, as of the latest step. `specks` is in the form that `spark.pack` gives.
-pub data Snapshot { water: Water, specks: List<F32>, rays: List<Ray>, marks: List<Ray> }
+pub data Snapshot {
+  water: Water,
+  specks: List<F32>,
+  rays: List<Ray>,
+  marks: List<Ray>,
+  lanterns: List<Lantern>,
+}
 
 // `aspect` is the window's width over its height.
 export fn start(aspect: F32) -> Engine { Engine { bay: Bay(1, aspect) } }
+
+export fn carry_lantern(edit engine: Engine, hand: Hand) { engine.bay.carry_lantern(hand) }
 
 export fn advance(edit engine: Engine, steps: Size, aspect: F32) -> Snapshot {
   edit bay = engine.bay
@@ -21,5 +30,6 @@ export fn advance(edit engine: Engine, steps: Size, aspect: F32) -> Snapshot {
     specks: bay.plankton.packed(),
     rays: bay.school.members.map(member => member.ray),
     marks: bay.school.members.flat_map(member => member.track.marks),
+    lanterns: bay.lanterns.all(),
   }
 }

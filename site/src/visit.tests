@@ -33,6 +33,11 @@ pub fn Visit.watch_for(edit self, time: Duration) {
   @seen = engine.advance(edit @twin, time.ms() * steps_a_second / 1000, aspect)
 }
 
+pub fn Visit.point_at(self, place: Vec2) {
+  uv = place / @seen.water.size
+  @tab.point_at(css("canvas"), F64(uv.x) * F64(width), F64(uv.y) * F64(height))
+}
+
 pub fn Visit.sparks(self) -> List<Spark> {
   List.filled_by(@seen.specks.size / numbers_a_spark, k => unpack(@seen.specks, k))
 }

@@ -1,5 +1,6 @@
 // The bay and all that lives in it. Nothing in this folder draws, so plain tests can run it.
 import random { Rng }
+import ./lanterns { Hand, Lanterns }
 import ./plankton { Plankton }
 import ./school { School }
 import ./survey { Survey }
@@ -14,6 +15,7 @@ pub type Bay {
   pub readonly water: Water,
   pub readonly plankton: Plankton,
   pub readonly school: School,
+  pub readonly lanterns: Lanterns = Lanterns(),
   survey: Survey,
   plan: Plan,
   rng: Rng,
@@ -25,7 +27,7 @@ pub fn Bay.new(seed: Int, aspect: F32, plan: Plan = Plan {}) -> Bay {
   water = Water { size: size_of(plan.area, aspect) }
   plankton = Plankton(plan.speck_count, plan.ray_count, water, edit rng)
   school = School(plan.ray_count, water, edit rng)
-  Bay { water, plankton, school, survey: plankton.survey(water), plan, rng }
+  Bay { water, plankton, school, survey: Survey(plankton.places(), water.size), plan, rng }
 }
 
 // The bay takes the window's shape but keeps its area, so life in it goes on much as before.
@@ -34,16 +36,20 @@ pub fn Bay.reshape(edit self, aspect: F32) {
   if size == @water.size { return }
   @plankton.stretch(size / @water.size)
   @school.stretch(size / @water.size)
+  @lanterns.stretch(size / @water.size)
   @water.size = size
 }
 
+pub fn Bay.carry_lantern(edit self, hand: Hand) { @lanterns.carry(hand) }
+
 pub fn Bay.step(edit self) {
   @water.steps += 1
+  @lanterns.step()
   @school.regroup()
   @school.swim(@survey, @water)
   @plankton.breed(@school.haunts(), @water, edit @rng)
-  @plankton.drift(@water)
+  @plankton.drift(@lanterns, @water)
   hauls = @plankton.feed(@school.mouths(), @water, edit @rng)
   @school.digest(hauls, @survey)
-  if @water.steps % steps_between_surveys == 0 { @survey = @plankton.survey(@water) }
+  if @water.steps % steps_between_surveys == 0 { @survey = Survey(@plankton.places(), @water.size) }
 }

@@ -5,14 +5,14 @@ import shading { Vec2 }
 import ../rules/chains { RayId }
 import ../rules/ledger { Ledger }
 import ./bloom { Bloom, steps_to_open }
+import ./lanterns { Lanterns }
 import ./mouth { Mouth }
 import ./spark
 import ./speck { Speck }
-import ./survey { Survey }
 import ./tiles { Tiles }
 import ./water { Water, steps_a_second }
 
-// The current changes slowly, so each speck only looks it up once in this many steps.
+// Each speck only checks the current and the lanterns once in this many steps.
 const steps_between_lookups = 15
 
 // An empty slot hatches in open water within this many steps, unless a bloom takes it first.
@@ -110,12 +110,12 @@ fn mouths_by_tile(mouths: [Mouth], water: Water) -> Tiles<List<RayId>> {
   nearby
 }
 
-pub fn Plankton.drift(edit self, water: Water) {
+pub fn Plankton.drift(edit self, lanterns: Lanterns, water: Water) {
   current = water.current()
   for slot in water.steps % steps_between_lookups..@specks.size by steps_between_lookups {
     edit speck = @specks[slot]
     speck.at = water.inside(speck.at)
-    speck.drift = current.at(speck.at)
+    speck.drift = current.at(speck.at) + lanterns.pull(speck)
   }
 }
 
@@ -124,13 +124,14 @@ pub fn Plankton.stretch(edit self, scale: Vec2) {
   for edit speck in @specks { speck.at = speck.at * scale }
 }
 
-pub fn Plankton.survey(self, water: Water) -> Survey {
+// Where the living specks are.
+pub fn Plankton.places(self) -> List<Vec2> {
   var places = List<Vec2>()
   for slot, speck in @specks {
     if @ledger.is_alive(slot) { places.push(speck.at) }
   }
 
-  Survey(places, water.size)
+  places
 }
 
 // Only the living specks are drawn.

@@ -27,9 +27,21 @@ pub fn choose_goal(ray: Ray, rivals: [Vec2], survey: Survey, water: Water) -> Ve
 }
 
 // It swings from side to side on its way, and straightens as it arrives.
-pub fn meander(ray: Ray, goal: Vec2, water: Water) -> Course {
+pub fn meander(ray: Ray, goal: Vec2, strangers: [Vec2], water: Water) -> Course {
   distance = (goal - ray.at).length()
   swing = sin(water.cycle(13) + ray.looks * 60) * 0.75 * smoothstep(10, 30, distance)
   way = (goal - ray.at).normalize_or_zero().rotate(direction(swing))
-  Course { toward: water.inside(ray.at + way * 12, margin: shore_margin) }
+  heading = (way + room_to_pass(ray, strangers)).normalize_or_zero()
+  Course { toward: water.inside(ray.at + heading * 12, margin: shore_margin) }
+}
+
+// A nudge away from the rays that it's about to meet. They can still cross, one above the other.
+fn room_to_pass(ray: Ray, strangers: [Vec2]) -> Vec2 {
+  soon = ray.at + ray.forward() * 4
+  var nudge = Vec2.zero()
+  for stranger in strangers {
+    nudge += (soon - stranger).normalize_or_zero() * smoothstep(11, 3, (soon - stranger).length())
+  }
+
+  nudge * (0.9 / max(nudge.length(), 1))
 }

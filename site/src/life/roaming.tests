@@ -22,3 +22,9 @@ test "with nothing to eat, a ray still has somewhere to go" {
   goal = goal_between(0, 0, [])
   expect lake.inside(goal, margin: shore_margin) == goal
 }
+
+test "a ray veers around a stranger in its way" {
+  ray = Ray { at: vec2(100, 50), heading: 0 }
+  expect meander(ray, vec2(109, 50), [], lake).toward.y == 50
+  expect meander(ray, vec2(109, 50), [vec2(106, 52)], lake).toward.y < 46
+}

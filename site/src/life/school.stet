@@ -13,8 +13,6 @@ import ./track
 import ./water { Water, steps_a_second }
 import ./wheel { Wheel }
 
-const fewest_for_a_wheel = 3
-
 pub type School { pub readonly members: List<Member>, pub readonly chains: Chains }
 
 // The rays arrive in short chains, so that there's something to watch from the start.
@@ -94,27 +92,31 @@ fn School.lead(edit self, id: RayId, survey: Survey, water: Water) -> Course {
   // The leaders take turns to think, so that no step is slow.
   if (water.steps + id) % (steps_a_second / 2) == 0 { @rethink(id, survey, water) }
   (length, wheels) = (@length_of_chain(id), @wheels())
+  strangers = @others(id).map(other => @members[other].ray.at)
   edit leader = @members[id]
   if edit leader.wheel is some(wheel) {
     wheel.turn(leader.ray.speed, wheel.least_radius(length, wheels), water)
     return wheel.course(leader.ray)
   }
 
-  roaming.meander(leader.ray, leader.goal, water)
+  roaming.meander(leader.ray, leader.goal, strangers, water)
 }
 
 fn School.rethink(edit self, id: RayId, survey: Survey, water: Water) {
   rivals = @others(id).map(other => @members[other].goal)
   wheels = @wheels()
-  has_company = @chains.length(id) >= fewest_for_a_wheel
   edit leader = @members[id]
+  goal = roaming.choose_goal(leader.ray, rivals, survey, water)
   if leader.wheel is some(wheel) {
-    if not has_company or wheel.is_spent(leader.appetite, survey) { leader.start_afresh() }
+    if wheel.is_spent(leader.appetite, survey) or wheel.is_outshone_by(goal, survey) {
+      leader.start_afresh()
+    }
+
     return
   }
 
-  leader.goal = roaming.choose_goal(leader.ray, rivals, survey, water)
-  if has_company and leader.is_settled() {
+  leader.goal = goal
+  if leader.is_settled() {
     leader.wheel = Wheel.begin(leader.ray, leader.goal, wheels, survey, water)
     leader.goal = leader.wheel?.center else leader.goal
   }

@@ -11,7 +11,7 @@ const seconds_to_appear: F32 = 2
 // A dart carries a speck as far as its first speed, divided by this.
 const drag: F32 = 4
 
-// `drift` is how the water around it moves, and `dart` is how it moves through that water.
+// `drift` is its slow motion, with the current or toward a lantern, and `dart` is its quick one.
 // `presence` rises to 1 after it hatches. `looks` is a random number below 1, for its size and its
 // twinkle. `tint` runs from 0 to 1, and comes from the bloom that it hatched in.
 pub data Speck {

@@ -30,7 +30,7 @@ pub fn Wheel.begin(
   survey: Survey,
   water: Water,
 ) -> Wheel? {
-  heart = water.inside(survey.heart_of(goal), margin: widest)
+  heart = water.inside(survey.heart_of(goal), margin: widest + 4)
   center = wheels.first_where(other => other.is_around(heart))?.center else heart
   distance = (leader.at - center).length()
   is_thick = survey.thickness_at(center) > survey.average * thick_enough
@@ -54,7 +54,7 @@ pub fn Wheel.least_radius(self, chain_length: F32, wheels: [Wheel]) -> F32 {
 
 pub fn Wheel.turn(edit self, speed: F32, least_radius: F32, water: Water) {
   laps = speed * step_seconds / (tau * @radius)
-  @center = water.inside(@center + water.current().at(@center) * step_seconds, margin: @radius)
+  @center = water.inside(@center + water.current().at(@center) * step_seconds, margin: @radius + 4)
   @radius += clamp(least_radius - @radius, -pitch * laps, pitch * laps * 2)
   if @radius < least_radius + 0.1 { @laps_closed += laps }
 }
@@ -63,6 +63,12 @@ pub fn Wheel.turn(edit self, speed: F32, least_radius: F32, water: Water) {
 pub fn Wheel.is_spent(self, leader: Appetite, survey: Survey) -> Bool {
   is_fed = leader.recent_catch > leader.expected_alone
   survey.thickness_at(@center) < survey.average * 0.4 or (@laps_closed > 0.7 and not is_fed)
+}
+
+// A far richer patch elsewhere, as a lantern can make, draws a chain out of its wheel.
+pub fn Wheel.is_outshone_by(self, place: Vec2, survey: Survey) -> Bool {
+  rival = survey.thickness_at(place)
+  not @is_around(place) and rival > max(survey.thickness_at(@center) * 1.8, survey.average * 3)
 }
 
 pub fn Wheel.course(self, leader: Ray) -> Course {

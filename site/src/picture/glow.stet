@@ -38,8 +38,8 @@ pub fn Haze.color_at(self, place: Vec2) -> Rgb {
   hue = hue_of((soft.b + 0.15) / (soft.r + 0.3))
   rgb(0.001, 0.008, 0.035) * smoothstep(0, 2.2, thickness)
     + hue * (cover * 0.42 * (1 - exp(-(thickness / 7.5).powi(2))))
-    + rgb(0.25, 0.4, 0.3) * (1 - exp(-(thickness / 22).powi(3)))
-    + rgb(0.6, 0.2, 0.03) * (1 - exp(-(sharp.g / 9).powi(2)))
+    + rgb(0.12, 0.25, 0.2) * (1 - exp(-(thickness / 22).powi(3)))
+    + rgb(0.4, 0.11, 0.01) * (1 - exp(-(sharp.g / 9).powi(2)))
 }
 
 // The light that falls on something from the plankton all around it.

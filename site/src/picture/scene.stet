@@ -6,6 +6,7 @@ import shading { Camera2d, Vec2, transparent }
 import ../engine { Snapshot }
 import ./film
 import ./glow { Haze }
+import ./lamplight
 import ./manta
 import ./ribbons
 import ./seabed
@@ -31,6 +32,7 @@ pub fn draw(canvas: HTMLCanvasElement, bay: Snapshot, lag: F32) {
       pixel => seabed.color_at(pixel.position_2d(), view) + haze.color_at(pixel.position_2d())
     )
     glow.draw_sparks(edit pass, specks, view)
+    lamplight.draw(edit pass, bay.lanterns, view)
     ribbons.draw(edit pass, rays, gpu.Buffer.of(bay.marks), view)
     manta.draw(edit pass, rays, haze, view)
   })

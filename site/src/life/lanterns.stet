@@ -1,0 +1,68 @@
+// Lanterns, which plankton swims toward. A hand carries one, and it burns on for a while wherever
+// it's let go.
+import shading { Vec2, fract, mix, smoothstep }
+import ./speck { Speck }
+import ./water { step_seconds }
+
+const most_lanterns = 8
+const seconds_to_burn_out: F32 = 16
+
+// The keenest specks see a lantern from `reach` away, and all settle within `patch_radius` of it.
+const reach: F32 = 60
+const patch_radius: F32 = 24
+const swimming_speed: F32 = 4.2
+
+// `id` stays the same for as long as it's the same touch. `strength` runs from 0 to 1.
+pub data Hand { id: Int, at: Vec2, strength: F32 }
+
+// `fuel` and `glow` run from 0 to 1, and the glow eases toward the fuel.
+pub data Lantern { at: Vec2, fuel: F32, glow: F32 = 0 }
+
+// Each is kept under the id of the hand that lit it, with the oldest first.
+pub type Lanterns { lit: Map<Int, Lantern> = Map() }
+
+pub fn Lanterns.new() -> Lanterns { Lanterns {} }
+
+pub fn Lanterns.all(self) -> List<Lantern> { @lit.values() }
+
+pub fn Lanterns.carry(edit self, hand: Hand) {
+  edit lantern = @lit.get_or_insert(hand.id, Lantern { at: hand.at, fuel: 0 })
+  (lantern.at, lantern.fuel) = (hand.at, hand.strength)
+  if @lit.size <= most_lanterns { return }
+  dimmest = @lit.keys().min_by(id => @lit.get(id)?.fuel else 0)
+  @lit.retain((id, _) => id != dimmest)
+}
+
+pub fn Lanterns.step(edit self) {
+  for _, edit lantern in @lit {
+    lantern.fuel -= step_seconds / seconds_to_burn_out
+    lantern.glow =
+      mix(lantern.glow, max(lantern.fuel, 0).sqrt() * min(lantern.fuel * 2, 1), 4 * step_seconds)
+  }
+
+  @lit.retain((_, lantern) => lantern.fuel > 0)
+}
+
+// How a speck swims because of the lanterns. Each speck stops at its own distance, so a patch has a
+// soft edge and never shrinks to a point. Some see less far than others, so the water isn't left
+// bare.
+pub fn Lanterns.pull(self, speck: Speck) -> Vec2 {
+  comfort = (1 - (1 - fract(speck.looks * 97)).sqrt()).sqrt() * patch_radius
+  sight = reach * mix(0.35, 1, fract(speck.looks * 61))
+  var velocity = Vec2.zero(), total: F32 = 0
+  for _, lantern in @lit {
+    distance = (lantern.at - speck.at).length()
+    inward = (lantern.at - speck.at).normalize_or_zero()
+    eagerness = smoothstep(comfort, comfort + 7, distance)
+    swirl = smoothstep(0, 30, distance) * 0.45
+    attention = smoothstep(sight, sight * 0.5, distance) * lantern.glow
+    velocity += (inward * eagerness + inward.perpendicular() * swirl) * attention
+    total += attention
+  }
+
+  velocity * (swimming_speed / max(total, 1))
+}
+
+pub fn Lanterns.stretch(edit self, scale: Vec2) {
+  for _, edit lantern in @lit { lantern.at = lantern.at * scale }
+}

@@ -1,0 +1,51 @@
+// Turns pointer events into what the bay understands. Places here run from (0, 0) to (1, 1) across
+// the window.
+import shading { Vec2 }
+
+// A mouse that's only moving carries a fainter lantern than one that's pressed.
+const hover_strength: F32 = 0.3
+
+// `pointer` is the browser's number for a finger or a mouse. `id` is new at each press and release,
+// so that a lantern stays where it was let go.
+pub data Touch { pointer: Int, id: Int, at: Vec2, is_pressed: Bool, is_over: Bool = false }
+
+pub fn Touch.strength(self) -> F32 {
+  if @is_pressed { 1 } else { hover_strength }
+}
+
+pub type Touches { active: List<Touch> = [], next_id: Int = 0 }
+
+pub fn Touches.new() -> Touches { Touches {} }
+
+pub fn Touches.press(edit self, pointer: Int, at: Vec2) {
+  @release(pointer)
+  @begin(pointer, at, is_pressed: true)
+}
+
+pub fn Touches.move(edit self, pointer: Int, at: Vec2) {
+  match @active.find_where(touch => touch.pointer == pointer and not touch.is_over) {
+    some(found) => @active[found].at = at
+    none => @begin(pointer, at, is_pressed: false)
+  }
+}
+
+pub fn Touches.release(edit self, pointer: Int) {
+  for edit touch in @active {
+    if touch.pointer == pointer { touch.is_over = true }
+  }
+}
+
+// A mouse that's been left lying on the screen stops gathering plankton.
+pub fn Touches.forget_hovering(edit self) { @active.retain(touch => touch.is_pressed) }
+
+// A touch that's over is given once more, so that even the briefest tap lights a lantern.
+pub fn Touches.collect(edit self) -> List<Touch> {
+  seen = copy @active
+  @active.retain(touch => not touch.is_over)
+  seen
+}
+
+fn Touches.begin(edit self, pointer: Int, at: Vec2, is_pressed: Bool = false) {
+  @active.push(Touch { pointer, id: @next_id, at, is_pressed })
+  @next_id += 1
+}

@@ -1,0 +1,28 @@
+import shading { vec2 }
+
+test "a tap between two frames is seen once" {
+  var touches = Touches()
+  touches.press(1, vec2(0.5, 0.5))
+  touches.release(1)
+  expect touches.collect().map(touch => touch.is_pressed) == [true]
+  expect touches.collect().is_empty()
+}
+
+test "two fingers move separately" {
+  var touches = Touches()
+  touches.press(1, vec2(0.1, 0.1))
+  touches.press(2, vec2(0.9, 0.9))
+  touches.move(1, vec2(0.2, 0.2))
+  expect touches.collect().map(touch => touch.at) == [vec2(0.2, 0.2), vec2(0.9, 0.9)]
+}
+
+test "a mouse that moves on after a click leaves that lantern behind" {
+  var touches = Touches()
+  touches.press(1, vec2(0.1, 0.1))
+  touches.release(1)
+  touches.move(1, vec2(0.3, 0.3))
+  [clicked, hovering] = touches.collect() else panic("there should be two")
+  expect clicked.id != hovering.id and hovering.strength() < clicked.strength()
+  touches.forget_hovering()
+  expect touches.collect().is_empty()
+}
