@@ -1,19 +1,13 @@
-// The page: it keeps the bay in step with the clock, and draws it on each frame.
+// The page: it finds a GPU, passes input to the stage, and has it draw each frame.
 import browser
 import gpu
 import graphics
 import shading { Vec2, vec2 }
 import site
-import ./engine
-import ./life/lanterns { Hand }
-import ./life/water { step_seconds }
-import ./picture/scene
+import ./stage { Stage }
 import ./touches { Touches }
 
 const config = site.Config { wasm: ["site/src/engine"] }
-
-// A hidden tab gets no frames, and the bay doesn't hurry to catch up afterward.
-const longest_frame: F32 = 0.2
 
 var screen: HTMLCanvasElement? = none
 var has_gpu: Bool? = none
@@ -35,21 +29,14 @@ task find_gpu {
 task play {
   run while @has_gpu == true and @screen is some(canvas)
 
-  var bay = engine.start(fit(canvas))
-  var last_frame = await Window.next_frame(), lag: F32 = 0
+  var stage = Stage(fit(canvas))
+  var last_frame = await Window.next_frame()
   loop {
     now = await Window.next_frame()
-    lag -= min(F32((now - last_frame) / 1000.0), longest_frame)
+    stage.feel(edit @touches)
+    stage.advance(F32((now - last_frame) / 1000.0), fit(canvas))
+    stage.draw(canvas)
     last_frame = now
-    steps = (-lag / step_seconds).ceil().to_int_clamped(0, 100)
-    lag += F32(steps) * step_seconds
-    snapshot = engine.advance(edit bay, steps, fit(canvas))
-    for touch in @touches.collect() {
-      at = touch.at * snapshot.water.size
-      engine.carry_lantern(edit bay, Hand { id: touch.id, at, strength: touch.strength() })
-    }
-
-    scene.draw(canvas, snapshot, lag)
   }
 }
 
@@ -61,6 +48,14 @@ fn fit(canvas: HTMLCanvasElement) -> F32 {
 
 fn place_of(event: PointerEvent) -> Vec2 {
   vec2(F32(event.x / max(event.width, 1.0)), F32(event.y / max(event.height, 1.0)))
+}
+
+fn press(event: PointerEvent) {
+  if event.button == 0 {
+    @touches.press(event.id, place_of(event), event.time_stamp)
+  } else {
+    @touches.splash(place_of(event))
+  }
 }
 
 action notice_movement() {
@@ -76,7 +71,8 @@ view Page() {
       role="img"
       aria-label="A bay of glowing plankton at night."
       on.mount={@screen = element}
-      on.pointerdown={@touches.press(event.id, place_of(event))}
+      on.pointerdown={press(event)}
+      on.contextmenu.prevent={}
       on.pointermove={
         @touches.move(event.id, place_of(event))
         notice_movement()

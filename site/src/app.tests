@@ -3,6 +3,7 @@ import shading { Vec2, direction, vec2 }
 import test_tabs { TestColor, open_blank_tab, wait }
 import ./life/ray { Ray }
 import ./life/spark { Spark }
+import ./life/splash { Splash }
 import ./life/track { mark_count }
 import ./picture/manta
 import ./visit { Visit }
@@ -86,6 +87,24 @@ test "a press lights a lantern, and plankton gathers around it" {
   visit.watch_for(7s)
   expect visit.average_at(ring(place, 0.4)).r > 200
   expect visit.average_at(ring(place, 13)).b > before.b + 50
+}
+
+test "a double tap makes a ring that spreads, and the plankton inside it flares" {
+  set_time_limit(3m)
+  var visit = Visit()
+  visit.watch_for(1s)
+  place = empty_place(visit)
+  visit.point_at(place)
+  for _ in 0..2 {
+    visit.tab.pointer_down()
+    visit.tab.pointer_up()
+  }
+
+  visit.watch_for(600ms)
+  radius = Splash { at: place, age: 0.6 }.radius()
+  outside = visit.average_at(ring(place, radius + 4))
+  expect visit.average_at(ring(place, radius)).g > outside.g + 80
+  expect visit.average_at(ring(place, radius / 2)).r > outside.r + 25
 }
 
 test "a browser with no GPU is told so" {

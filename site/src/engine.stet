@@ -1,8 +1,10 @@
 // The page's way into the bay. These functions run as Wasm, which moves tens of thousands of specks
 // several times faster than JavaScript does, and the bay stays there between calls.
+import shading { Vec2 }
 import ./life/bay { Bay }
 import ./life/lanterns { Hand, Lantern }
 import ./life/ray { Ray }
+import ./life/splash { Splash }
 import ./life/water { Water }
 
 pub unique type Engine { bay: Bay }
@@ -14,12 +16,15 @@ pub data Snapshot {
   rays: List<Ray>,
   marks: List<Ray>,
   lanterns: List<Lantern>,
+  splashes: List<Splash>,
 }
 
 // `aspect` is the window's width over its height.
 export fn start(aspect: F32) -> Engine { Engine { bay: Bay(1, aspect) } }
 
 export fn carry_lantern(edit engine: Engine, hand: Hand) { engine.bay.carry_lantern(hand) }
+
+export fn splash_at(edit engine: Engine, place: Vec2) { engine.bay.splash(place) }
 
 export fn advance(edit engine: Engine, steps: Size, aspect: F32) -> Snapshot {
   edit bay = engine.bay
@@ -31,5 +36,6 @@ export fn advance(edit engine: Engine, steps: Size, aspect: F32) -> Snapshot {
     rays: bay.school.members.map(member => member.ray),
     marks: bay.school.members.flat_map(member => member.track.marks),
     lanterns: bay.lanterns.all(),
+    splashes: bay.splashes,
   }
 }

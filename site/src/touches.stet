@@ -13,14 +13,32 @@ pub fn Touch.strength(self) -> F32 {
   if @is_pressed { 1 } else { hover_strength }
 }
 
-pub type Touches { active: List<Touch> = [], next_id: Int = 0 }
+// `time` is in milliseconds.
+data Tap { at: Vec2, time: F64 }
+
+pub type Touches {
+  active: List<Touch> = [],
+  splashes: List<Vec2> = [],
+  last_tap: Tap? = none,
+  next_id: Int = 0,
+}
 
 pub fn Touches.new() -> Touches { Touches {} }
 
-pub fn Touches.press(edit self, pointer: Int, at: Vec2) {
+// A second press that comes soon after the first, and close to it, is a splash.
+pub fn Touches.press(edit self, pointer: Int, at: Vec2, time: F64) {
   @release(pointer)
-  @begin(pointer, at, is_pressed: true)
+  if @last_tap.take() is some(tap) and time - tap.time < 350.0 and (tap.at - at).length() < 0.04 {
+    @splash(at)
+  } else {
+    @last_tap = Tap { at, time }
+    @begin(pointer, at, is_pressed: true)
+  }
 }
+
+pub fn Touches.splash(edit self, at: Vec2) { @splashes.push(at) }
+
+pub fn Touches.collect_splashes(edit self) -> List<Vec2> { replace(edit @splashes, []) }
 
 pub fn Touches.move(edit self, pointer: Int, at: Vec2) {
   match @active.find_where(touch => touch.pointer == pointer and not touch.is_over) {

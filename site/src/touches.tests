@@ -2,7 +2,7 @@ import shading { vec2 }
 
 test "a tap between two frames is seen once" {
   var touches = Touches()
-  touches.press(1, vec2(0.5, 0.5))
+  touches.press(1, vec2(0.5, 0.5), 0.0)
   touches.release(1)
   expect touches.collect().map(touch => touch.is_pressed) == [true]
   expect touches.collect().is_empty()
@@ -10,19 +10,30 @@ test "a tap between two frames is seen once" {
 
 test "two fingers move separately" {
   var touches = Touches()
-  touches.press(1, vec2(0.1, 0.1))
-  touches.press(2, vec2(0.9, 0.9))
+  touches.press(1, vec2(0.1, 0.1), 0.0)
+  touches.press(2, vec2(0.9, 0.9), 0.0)
   touches.move(1, vec2(0.2, 0.2))
   expect touches.collect().map(touch => touch.at) == [vec2(0.2, 0.2), vec2(0.9, 0.9)]
 }
 
 test "a mouse that moves on after a click leaves that lantern behind" {
   var touches = Touches()
-  touches.press(1, vec2(0.1, 0.1))
+  touches.press(1, vec2(0.1, 0.1), 0.0)
   touches.release(1)
   touches.move(1, vec2(0.3, 0.3))
   [clicked, hovering] = touches.collect() else panic("there should be two")
   expect clicked.id != hovering.id and hovering.strength() < clicked.strength()
   touches.forget_hovering()
   expect touches.collect().is_empty()
+}
+
+test "only a quick second press in the same place is a splash" {
+  var touches = Touches()
+  touches.press(1, vec2(0.5, 0.5), 0.0)
+  touches.press(1, vec2(0.5, 0.5), 900.0)
+  touches.press(1, vec2(0.7, 0.5), 1000.0)
+  expect touches.collect_splashes().is_empty()
+  touches.press(1, vec2(0.7, 0.5), 1200.0)
+  expect touches.collect_splashes() == [vec2(0.7, 0.5)]
+  expect touches.collect_splashes().is_empty()
 }

@@ -1,8 +1,10 @@
 // The bay and all that lives in it. Nothing in this folder draws, so plain tests can run it.
 import random { Rng }
+import shading { Vec2 }
 import ./lanterns { Hand, Lanterns }
 import ./plankton { Plankton }
 import ./school { School }
+import ./splash { Splash }
 import ./survey { Survey }
 import ./water { Water, size_of }
 
@@ -16,6 +18,7 @@ pub type Bay {
   pub readonly plankton: Plankton,
   pub readonly school: School,
   pub readonly lanterns: Lanterns = Lanterns(),
+  pub readonly splashes: List<Splash> = [],
   survey: Survey,
   plan: Plan,
   rng: Rng,
@@ -42,14 +45,28 @@ pub fn Bay.reshape(edit self, aspect: F32) {
 
 pub fn Bay.carry_lantern(edit self, hand: Hand) { @lanterns.carry(hand) }
 
+pub fn Bay.splash(edit self, at: Vec2) {
+  @splashes.push(Splash { at })
+  @lanterns.douse(at)
+}
+
 pub fn Bay.step(edit self) {
   @water.steps += 1
-  @lanterns.step()
   @school.regroup()
   @school.swim(@survey, @water)
   @plankton.breed(@school.haunts(), @water, edit @rng)
   @plankton.drift(@lanterns, @water)
   hauls = @plankton.feed(@school.mouths(), @water, edit @rng)
   @school.digest(hauls, @survey)
+  @lanterns.step()
+  @spread_alarm()
   if @water.steps % steps_between_surveys == 0 { @survey = Survey(@plankton.places(), @water.size) }
+}
+
+fn Bay.spread_alarm(edit self) {
+  splash.spread(edit @splashes)
+  for scare in @splashes.filter_map(ring => ring.scare()) {
+    @school.startle(scare)
+    @plankton.scatter(scare)
+  }
 }

@@ -1,4 +1,3 @@
-import shading { Vec2 }
 import ./water { steps_a_second }
 
 pub const cove = Plan { area: 7000, speck_count: 9000, ray_count: 14 }
@@ -44,4 +43,28 @@ test "a lantern gathers plankton into a patch, and a chain comes to wheel around
 
   expect most > before * 2
   expect has_wheeled
+}
+
+test "a splash scatters the rays that it reaches, and they form chains again" {
+  set_time_limit(2m)
+  var bay = Bay(1, 1.6, plan: cove)
+  run_for(edit bay, 2)
+  place = bay.school.members[2].ray.at
+  expect bay.school.chains.length(2) > 3
+  bay.splash(place)
+  run_for(edit bay, 1)
+  for id, member in bay.school.members {
+    distance = (member.ray.at - place).length()
+    if distance < 12 {
+      expect member.is_startled() and bay.school.chains.length(id) == 1
+    }
+
+    if distance > 35 { expect not member.is_startled() }
+  }
+
+  expect bay.plankton.specks.all(
+    speck => speck.is_tired() or (speck.at - place).length() > 12 or speck.presence < 1
+  )
+  run_for(edit bay, 40)
+  expect bay.school.chains.links.count(link => link.ahead is not none) >= cove.ray_count / 2
 }

@@ -33,6 +33,11 @@ pub fn Lanterns.carry(edit self, hand: Hand) {
   @lit.retain((id, _) => id != dimmest)
 }
 
+// A splash puts out the lanterns that it lands on, such as the one from its own first tap.
+pub fn Lanterns.douse(edit self, place: Vec2) {
+  @lit.retain((_, lantern) => (lantern.at - place).length() > 8)
+}
+
 pub fn Lanterns.step(edit self) {
   for _, edit lantern in @lit {
     lantern.fuel -= step_seconds / seconds_to_burn_out

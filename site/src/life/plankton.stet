@@ -9,6 +9,7 @@ import ./lanterns { Lanterns }
 import ./mouth { Mouth }
 import ./spark
 import ./speck { Speck }
+import ./splash { Scare }
 import ./tiles { Tiles }
 import ./water { Water, steps_a_second }
 
@@ -117,6 +118,10 @@ pub fn Plankton.drift(edit self, lanterns: Lanterns, water: Water) {
     speck.at = water.inside(speck.at)
     speck.drift = current.at(speck.at) + lanterns.pull(speck)
   }
+}
+
+pub fn Plankton.scatter(edit self, scare: Scare) {
+  for edit speck in @specks { speck.flee(scare) }
 }
 
 pub fn Plankton.stretch(edit self, scale: Vec2) {

@@ -8,6 +8,7 @@ import ./mouth { Mouth }
 import ./plankton { Haul }
 import ./ray { Course, Ray }
 import ./roaming
+import ./splash { Scare }
 import ./survey { Survey }
 import ./track
 import ./water { Water, steps_a_second }
@@ -41,9 +42,14 @@ pub fn School.digest(edit self, hauls: [Haul], survey: Survey) {
   }
 }
 
+pub fn School.startle(edit self, scare: Scare) {
+  for edit member in @members { member.take_fright(scare) }
+}
+
 pub fn School.regroup(edit self) {
   for id in 0..@members.size {
-    if @members[id].wants_to_leave() {
+    is_bolting = @members[id].is_startled() and @chains.length(id) > 1
+    if is_bolting or @members[id].wants_to_leave() {
       if @chains.leave(id, @members[id].mood()) { @members[id].start_afresh() }
     } else if @tempting_tail(id) is some(tail) {
       if @chains.join(id, tail) { @members[id].start_afresh() }
@@ -76,7 +82,7 @@ pub fn School.swim(edit self, survey: Survey, water: Water) {
   for id in 0..@members.size {
     course = match @chains.links[id].ahead {
       some(ahead) => @follow(id, ahead)
-      none => @lead(id, survey, water)
+      none => @members[id].escape(water) else @lead(id, survey, water)
     }
 
     @members[id].swim(course)

@@ -3,6 +3,7 @@ import random { Rng }
 import shading { Vec2, mix, sign }
 import ../rules/chains { RayId }
 import ./mouth { Fate, Mouth, fate, gape, slow_chance }
+import ./splash { Scare }
 import ./water { step_seconds }
 
 pub const tired_seconds: F32 = 3
@@ -34,6 +35,13 @@ pub fn Speck.step(edit self) {
   @dart = @dart * (1 - drag * step_seconds)
   @tired_for -= step_seconds
   if not @is_tired() { (@dart, @last_met) = (Vec2.zero(), none) }
+}
+
+// A speck that has the strength darts away from a scare, and is then tired too.
+pub fn Speck.flee(edit self, scare: Scare) {
+  if @is_tired() or not scare.reaches(@at) { return }
+  @dart = (@at - scare.at).normalize_or_zero() * (mix(0.3, 2.2, @looks) * drag)
+  @tired_for = tired_seconds * 0.85
 }
 
 // Returns none unless the mouth has just reached this speck. A mouth takes several steps to pass,

@@ -9,6 +9,7 @@ import ./glow { Haze }
 import ./lamplight
 import ./manta
 import ./ribbons
+import ./ripples
 import ./seabed
 import ./view { View }
 
@@ -35,6 +36,7 @@ pub fn draw(canvas: HTMLCanvasElement, bay: Snapshot, lag: F32) {
     lamplight.draw(edit pass, bay.lanterns, view)
     ribbons.draw(edit pass, rays, gpu.Buffer.of(bay.marks), view)
     manta.draw(edit pass, rays, haze, view)
+    ripples.draw(edit pass, bay.splashes, view)
   })
 
   film.develop(frame, scene)

@@ -9,7 +9,7 @@ pub type RayId = Size
 pub data Link { chain: Int, place: Size, ahead: RayId? }
 
 // How a ray is doing. Catches are in specks a minute.
-pub data Mood { recent_catch: Int, expected_alone: Int, is_startled: Bool }
+pub data Mood { recent_catch: F32, expected_alone: F32, is_startled: Bool }
 
 pub type Chains { pub readonly links: List<Link>, next_chain: Int }
   // Each ray has at most one direct follower.
@@ -108,7 +108,8 @@ pub fn Chains.leave(edit self, ray: RayId, mood: Mood) -> Bool {
     }
   }
 
-  if mood.recent_catch >= mood.expected_alone and not mood.is_startled { return false }
+  is_hungry = mood.recent_catch < mood.expected_alone
+  if not is_hungry and not mood.is_startled { return false }
   gap = @links[ray]
   @links = @links.map(link => link.closing_up(gap))
   @links[ray] = Link { chain: @next_chain, place: 0, ahead: none }
