@@ -3,7 +3,7 @@ import random { Rng }
 import shading { Vec2 }
 import ./lanterns { Hand, Lanterns }
 import ./plankton { Plankton }
-import ./school { School }
+import ./school { School, keeps_content_rays }
 import ./splash { Splash }
 import ./survey { Survey }
 import ./water { Water, size_of }
@@ -51,6 +51,9 @@ pub fn Bay.splash(edit self, at: Vec2) {
 }
 
 pub fn Bay.step(edit self) {
+  // A ray only leaves its chain when it's hungry or startled.
+  claim keeps_content_rays(old @school, @school.chains)
+
   @water.steps += 1
   @school.regroup()
   @school.swim(@survey, @water)

@@ -51,15 +51,15 @@ test "a splash scatters the rays that it reaches, and they form chains again" {
   run_for(edit bay, 2)
   place = bay.school.members[2].ray.at
   expect bay.school.chains.length(2) > 3
+  distances = bay.school.members.map(member => (member.ray.at - place).length())
   bay.splash(place)
   run_for(edit bay, 1)
   for id, member in bay.school.members {
-    distance = (member.ray.at - place).length()
-    if distance < 12 {
+    if distances[id] < 12 {
       expect member.is_startled() and bay.school.chains.length(id) == 1
     }
 
-    if distance > 35 { expect not member.is_startled() }
+    if distances[id] > 35 { expect not member.is_startled() }
   }
 
   expect bay.plankton.specks.all(

@@ -15,6 +15,25 @@ import ./water { Water, steps_a_second }
 import ./wheel { Wheel }
 
 pub type School { pub readonly members: List<Member>, pub readonly chains: Chains }
+  claim @members.size == @chains.links.size
+
+// A ray is content if it's calm, and is catching no less than it expects alone.
+spec fn is_content(member: Member) -> Bool {
+  member.fright is none and not (member.appetite.recent_catch < member.appetite.expected_alone)
+}
+
+// Any two content rays that shared a chain in `before` still do in `after`.
+pub spec fn keeps_content_rays(before: School, after: Chains) -> Bool {
+  after.links.size == before.members.size and every a in 0..before.members.size {
+    every b in 0..before.members.size {
+      if is_content(before.members[a])
+          and is_content(before.members[b])
+          and before.chains.are_together(a, b) {
+        after.are_together(a, b)
+      }
+    }
+  }
+}
 
 // The rays arrive in short chains, so that there's something to watch from the start.
 pub fn School.new(ray_count: Size, water: Water, edit rng: Rng) -> School {
@@ -47,6 +66,8 @@ pub fn School.startle(edit self, scare: Scare) {
 }
 
 pub fn School.regroup(edit self) {
+  claim keeps_content_rays(old self, @chains)
+
   for id in 0..@members.size {
     is_bolting = @members[id].is_startled() and @chains.length(id) > 1
     if is_bolting or @members[id].wants_to_leave() {
