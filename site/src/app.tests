@@ -56,7 +56,7 @@ test "rays have dark backs and pale shoulders, and their wingtips trail ribbons"
 
   marks = List
     .filled_by(rays.size, id => visit.seen.marks[id * mark_count + 6])
-    .filter(mark => count_near(sparks, mark.at, 7) < 260)
+    .sorted_by(mark => count_near(sparks, mark.at, 7))[..12]
   on_ribbons = marks.map(mark => manta.wingtip(mark, 1))
   beside = marks.map(mark => manta.wingtip(mark, 1) + mark.forward().perpendicular() * 2)
   expect visit.average_at(on_ribbons).g > visit.average_at(beside).g + 25
@@ -81,12 +81,15 @@ test "a press lights a lantern, and plankton gathers around it" {
   var visit = Visit()
   visit.watch_for(1s)
   place = empty_place(visit)
-  before = visit.average_at(ring(place, 13))
+  before = visit.average_at(ring(place, 10))
   visit.point_at(place)
   visit.tab.pointer_down()
   visit.watch_for(7s)
   expect visit.average_at(ring(place, 0.4)).r > 200
-  expect visit.average_at(ring(place, 13)).b > before.b + 50
+
+  // The lantern's own light is warm, so only plankton can make the water bluer.
+  after = visit.average_at(ring(place, 10))
+  expect after.b - after.r > before.b - before.r + 30
 }
 
 test "a double tap makes a ring that spreads, and the plankton inside it flares" {

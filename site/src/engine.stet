@@ -5,7 +5,10 @@ import ./life/bay { Bay }
 import ./life/lanterns { Hand, Lantern }
 import ./life/ray { Ray }
 import ./life/splash { Splash }
-import ./life/water { Water }
+import ./life/water { Water, steps_a_second }
+
+// The bay runs unseen for a while, so that the first picture already has wheels and dark lanes.
+const head_start = 22 * steps_a_second
 
 pub unique type Engine { bay: Bay }
 
@@ -20,7 +23,11 @@ pub data Snapshot {
 }
 
 // `aspect` is the window's width over its height.
-export fn start(aspect: F32) -> Engine { Engine { bay: Bay(1, aspect) } }
+export fn start(aspect: F32) -> Engine {
+  var bay = Bay(1, aspect)
+  for _ in 0..head_start { bay.step() }
+  Engine { bay }
+}
 
 export fn carry_lantern(edit engine: Engine, hand: Hand) { engine.bay.carry_lantern(hand) }
 

@@ -29,5 +29,5 @@ pub fn catch_alone(thickness: F32) -> F32 {
 // Whether it would eat better behind `tail`. A leader also thinks of its followers, each of which
 // would get less than the one before.
 pub fn Appetite.is_tempted_by(self, tail: Appetite, followers: Size) -> Bool {
-  tail.wake * 0.2 * F32(0.72).powi(followers) > @expected_alone
+  tail.wake * 0.2 * F32(0.8).powi(followers) > @expected_alone
 }

@@ -1,6 +1,7 @@
 // The bay and all that lives in it. Nothing in this folder draws, so plain tests can run it.
 import random { Rng }
 import shading { Vec2 }
+import ./bloom
 import ./lanterns { Hand, Lanterns }
 import ./plankton { Plankton }
 import ./school { School, keeps_content_rays }
@@ -28,8 +29,9 @@ pub type Bay {
 pub fn Bay.new(seed: Int, aspect: F32, plan: Plan = Plan {}) -> Bay {
   var rng = random.new(seed)
   water = Water { size: size_of(plan.area, aspect) }
-  plankton = Plankton(plan.speck_count, plan.ray_count, water, edit rng)
-  school = School(plan.ray_count, water, edit rng)
+  blooms = bloom.first_blooms(water, edit rng)
+  plankton = Plankton(plan.speck_count, plan.ray_count, blooms, water, edit rng)
+  school = School(plan.ray_count, blooms.map(open => open.at), water, edit rng)
   Bay { water, plankton, school, survey: Survey(plankton.places(), water.size), plan, rng }
 }
 
@@ -58,12 +60,18 @@ pub fn Bay.step(edit self) {
   @school.regroup()
   @school.swim(@survey, @water)
   @plankton.breed(@school.haunts(), @water, edit @rng)
+  @plankton.rise_to(@lanterns.all(), @water, edit @rng)
   @plankton.drift(@lanterns, @water)
   hauls = @plankton.feed(@school.mouths(), @water, edit @rng)
   @school.digest(hauls, @survey)
   @lanterns.step()
   @spread_alarm()
-  if @water.steps % steps_between_surveys == 0 { @survey = Survey(@plankton.places(), @water.size) }
+  if @water.steps % steps_between_surveys == 0 { @resurvey() }
+}
+
+fn Bay.resurvey(edit self) {
+  @survey = Survey(@plankton.places(), @water.size)
+  for lantern in @lanterns.all() { @survey.count_on(lantern) }
 }
 
 fn Bay.spread_alarm(edit self) {

@@ -1,3 +1,4 @@
+import shading { vec2 }
 import ./water { steps_a_second }
 
 pub const cove = Plan { area: 7000, speck_count: 9000, ray_count: 14 }
@@ -63,8 +64,58 @@ test "a splash scatters the rays that it reaches, and they form chains again" {
   }
 
   expect bay.plankton.specks.all(
-    speck => speck.is_tired() or (speck.at - place).length() > 12 or speck.presence < 1
+    speck => speck.is_tired() or (speck.at - place).length() > 12 or speck.age < 1
   )
   run_for(edit bay, 40)
   expect bay.school.chains.links.count(link => link.ahead is not none) >= cove.ray_count / 2
+}
+
+// Every ray is in sight, and none has two rays on its tail.
+fn is_orderly(bay: Bay) -> Bool {
+  followed = bay.school.chains.links.filter_map(link => link.ahead)
+  Set.of(followed).size == followed.size
+    and bay.school.members.all(
+      member => (bay.water.inside(member.ray.at) - member.ray.at).length() < 6
+    )
+}
+
+test "left alone for minutes, the bay keeps its plankton, its chains and its wheels" {
+  set_time_limit(4m)
+  var bay = Bay(3, 1.6, plan: cove)
+  run_for(edit bay, 120)
+  var seconds_wheeling = 0, longest = 0, departures = 0
+  for _ in 0..120 {
+    before = copy bay.school.chains
+    run_for(edit bay, 1)
+    expect is_orderly(bay) and bay.plankton.ledger.living() > cove.speck_count * 3 / 4
+    for id, member in bay.school.members {
+      length = bay.school.chains.length(id)
+      longest = max(longest, length)
+      if member.wheel is not none and length >= 4 { seconds_wheeling += 1 }
+      if length == 1 and before.length(id) > 1 { departures += 1 }
+    }
+  }
+
+  expect seconds_wheeling > 30 and longest >= 7 and departures >= 3
+}
+
+// Places are in 255ths of the bay, and an aspect is in 32nds.
+type Meddling = lantern(u8, u8) | splash(u8, u8) | reshape(u8)
+type Meddlings = List<Meddling> where it.size <= 6
+
+test "nothing that a viewer does can lose a ray or a speck" (seed: u8, meddlings: Meddlings) {
+  set_time_limit(2m)
+  var bay = Bay(seed, 1.6, plan: Plan { speck_count: 300, ray_count: 6 })
+  for id, meddling in meddlings {
+    match meddling {
+      :lantern(x, y) =>
+        bay.carry_lantern(Hand { id, at: vec2(F32(x), F32(y)) / 255 * bay.water.size, strength: 1 })
+      :splash(x, y) => bay.splash(vec2(F32(x), F32(y)) / 255 * bay.water.size)
+      :reshape(aspect) => bay.reshape(F32(aspect) / 32)
+    }
+
+    run_for(edit bay, 2)
+    expect is_orderly(bay)
+    expect bay.plankton.places().all(at => (bay.water.inside(at) - at).length() < 6)
+  }
 }

@@ -25,6 +25,16 @@ pub fn Bloom.new(number: Size, busy: [Vec2], water: Water, edit rng: Rng) -> Blo
   }
 }
 
+// The blooms that a new bay begins with.
+pub fn first_blooms(water: Water, edit rng: Rng) -> List<Bloom> {
+  var blooms = List<Bloom>()
+  for number in 0..4 {
+    blooms.push(Bloom(number, blooms.map(open => open.at), water, edit rng))
+  }
+
+  blooms
+}
+
 // A place near the bloom's growing edge. Over its whole life, these fill it about evenly.
 pub fn Bloom.birthplace(self, water: Water, edit rng: Rng) -> Vec2 {
   angle = F32(rng.float()) * tau

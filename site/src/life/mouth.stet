@@ -11,7 +11,7 @@ pub const wash: F32 = 2
 pub const depth: F32 = 0.6
 
 // How often a fresh speck is too slow to dodge.
-pub const slow_chance = 0.15
+pub const slow_chance = 0.13
 
 pub data Mouth { at: Vec2, forward: Vec2 }
 

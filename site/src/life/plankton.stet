@@ -5,19 +5,22 @@ import shading { Vec2 }
 import ../rules/chains { RayId }
 import ../rules/ledger { Ledger }
 import ./bloom { Bloom, steps_to_open }
-import ./lanterns { Lanterns }
+import ./lanterns { Lantern, Lanterns }
 import ./mouth { Mouth }
 import ./spark
-import ./speck { Speck }
+import ./speck { Speck, lifespan, seconds_to_appear }
 import ./splash { Scare }
 import ./tiles { Tiles }
 import ./water { Water, steps_a_second }
 
-// Each speck only checks the current and the lanterns once in this many steps.
+// Each speck only checks its age, the current and the lanterns once in this many steps.
 const steps_between_lookups = 15
 
 // An empty slot hatches in open water within this many steps, unless a bloom takes it first.
-const steps_between_hatchings = 110 * steps_a_second
+const steps_between_hatchings = 70 * steps_a_second
+
+// Under a lantern, it hatches within this many.
+const steps_to_rise = 11 * steps_a_second
 
 // A bloom opens once this share of the slots is empty, so blooms keep pace with the rays' hunger.
 const share_for_a_bloom = 0.13
@@ -29,18 +32,20 @@ pub type Plankton {
   bloom_count: Size,
 }
 
-// Half of the specks begin in three blooms that have already opened.
-pub fn Plankton.new(slot_count: Size, ray_count: Size, water: Water, edit rng: Rng) -> Plankton {
-  var blooms = List<Bloom>()
-  for number in 0..3 {
-    blooms.push(Bloom(number, blooms.map(open => open.at), water, edit rng))
-  }
-
+// Each of the blooms begins fully open, with a seventh of the specks.
+pub fn Plankton.new(
+  slot_count: Size,
+  ray_count: Size,
+  blooms: [Bloom],
+  water: Water,
+  edit rng: Rng,
+) -> Plankton {
   var specks = List<Speck>(), ledger = Ledger(slot_count, ray_count)
   for slot in 0..slot_count {
-    bloom = blooms.get(slot % 6).map(open => Bloom { ..open, age: rng.below(steps_to_open) })
+    bloom = blooms.get(slot % 7).map(open => Bloom { ..open, age: rng.below(steps_to_open) })
+    age = seconds_to_appear + F32(rng.float()) * lifespan * 0.7
     if ledger.hatch(slot) {
-      specks.push(Speck { ..hatchling(bloom, water, edit rng), presence: 1 })
+      specks.push(Speck { ..hatchling(bloom, water, edit rng), age })
     }
   }
 
@@ -53,13 +58,18 @@ pub fn Plankton.breed(edit self, busy: [Vec2], water: Water, edit rng: Rng) {
   if @bloom is some(bloom) {
     @hatch_every(steps_to_open, bloom, water, edit rng)
     @bloom = if bloom.age < steps_to_open { Bloom { ..bloom, age: bloom.age + 1 } } else { none }
-  } else if F64(@living()) < F64(@specks.size) * (1.0 - share_for_a_bloom) {
+  } else if F64(@ledger.living()) < F64(@specks.size) * (1.0 - share_for_a_bloom) {
     @bloom = Bloom(@bloom_count, busy, water, edit rng)
     @bloom_count += 1
   }
 }
 
-pub fn Plankton.living(self) -> Int { @ledger.hatched - @ledger.swallowed() }
+// A bright lantern also draws specks up from the deep, so it makes a patch even in grazed water.
+pub fn Plankton.rise_to(edit self, lanterns: [Lantern], water: Water, edit rng: Rng) {
+  lantern = rng.choice(lanterns.filter(lit => lit.glow > 0.6)) else return
+  ring = Bloom { at: lantern.at, twist: water.cycle(9), tint: 0.68, age: steps_to_open }
+  @hatch_every(steps_to_rise, ring, water, edit rng)
+}
 
 // Visits a few slots, chosen so that each has its turn once in `period` steps.
 fn Plankton.hatch_every(edit self, period: Size, bloom: Bloom?, water: Water, edit rng: Rng) {
@@ -115,6 +125,7 @@ pub fn Plankton.drift(edit self, lanterns: Lanterns, water: Water) {
   current = water.current()
   for slot in water.steps % steps_between_lookups..@specks.size by steps_between_lookups {
     edit speck = @specks[slot]
+    if speck.age >= lifespan { @ledger.wither(slot) }
     speck.at = water.inside(speck.at)
     speck.drift = current.at(speck.at) + lanterns.pull(speck)
   }

@@ -8,8 +8,7 @@ const pond = Water { size: vec2(120, 40) }
 // Rays swim in a straight line from left to right, this many seconds apart.
 fn catches_in_line(ray_count: Size, seconds_apart: F32) -> List<Int> {
   var rng = random.new(1)
-  var plankton = Plankton(12_000, ray_count, pond, edit rng)
-  for edit speck in plankton.specks { speck.at = pond.somewhere(edit rng) }
+  var plankton = Plankton(12_000, ray_count, [], pond, edit rng)
   var rays = List.filled_by(
     ray_count,
     k => Ray { at: vec2(-3, 20), heading: 0 }.after(-F32(k) * seconds_apart),
@@ -42,7 +41,7 @@ test "specks recover, so a distant follower does little better than the leader" 
 
 test "two mouths in the same place never both get a speck" {
   var rng = random.new(1)
-  var plankton = Plankton(50, 2, pond, edit rng)
+  var plankton = Plankton(50, 2, [], pond, edit rng)
   mouth = Mouth { at: vec2(20, 20), forward: vec2(1, 0) }
   for edit speck in plankton.specks { speck = Speck { at: vec2(19.8, 20), tired_for: 2 } }
   for round in 0..2 {
@@ -56,7 +55,7 @@ test "two mouths in the same place never both get a speck" {
 test "a bloom opens away from the rays once enough has been eaten" {
   var rng = random.new(1)
   lake = Water { size: vec2(200, 100) }
-  var plankton = Plankton(5000, 1, lake, edit rng)
+  var plankton = Plankton(5000, 1, [], lake, edit rng)
   plankton.breed([vec2(30, 50)], lake, edit rng)
   expect plankton.bloom is none
 
@@ -64,14 +63,26 @@ test "a bloom opens away from the rays once enough has been eaten" {
   plankton.breed([vec2(30, 50)], lake, edit rng)
   heart = plankton.bloom?.at else panic("no bloom opened")
   for steps in 0..steps_to_open { plankton.breed([], Water { ..lake, steps }, edit rng) }
-  expect heart.x > 120 and plankton.living() == 5000
+  expect heart.x > 120 and plankton.ledger.living() == 5000
   expect plankton.specks[..1000].count(speck => (speck.at - heart).length() < 28) > 700
 }
 
 test "a swallowed speck's slot hatches a new one" {
   var rng = random.new(1)
-  var plankton = Plankton(1, 1, pond, edit rng)
+  var plankton = Plankton(1, 1, [], pond, edit rng)
   expect plankton.ledger.swallow(0, 0)
   for steps in 0..steps_between_hatchings { plankton.breed([], Water { ..pond, steps }, edit rng) }
   expect plankton.ledger.is_alive(0) and plankton.ledger.hatched == 2
+}
+
+test "specks that are never eaten wither in the end" {
+  var rng = random.new(1)
+  var plankton = Plankton(100, 0, [], pond, edit rng)
+  for steps in 0..370 * steps_a_second {
+    plankton.drift(Lanterns(), Water { ..pond, steps })
+    _ = plankton.feed([], pond, edit rng)
+    if steps == 60 * steps_a_second { expect plankton.ledger.living() == 100 }
+  }
+
+  expect plankton.ledger.withered == 100
 }

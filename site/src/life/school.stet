@@ -14,6 +14,8 @@ import ./track
 import ./water { Water, steps_a_second }
 import ./wheel { Wheel }
 
+const first_chain_length = 8
+
 pub type School { pub readonly members: List<Member>, pub readonly chains: Chains }
   claim @members.size == @chains.links.size
 
@@ -35,14 +37,16 @@ pub spec fn keeps_content_rays(before: School, after: Chains) -> Bool {
   }
 }
 
-// The rays arrive in short chains, so that there's something to watch from the start.
-pub fn School.new(ray_count: Size, water: Water, edit rng: Rng) -> School {
+// The rays begin in chains, and one is at the rim of each patch, so that there's something to watch
+// from the start.
+pub fn School.new(ray_count: Size, patches: [Vec2], water: Water, edit rng: Rng) -> School {
   var members = List<Member>(), chains = Chains(ray_count)
   for id in 0..ray_count {
     var ray = Ray(water.somewhere(edit rng, margin: 25), F32(rng.float()) * tau, edit rng)
-    if id % 6 != 0 and chains.join(id, id - 1) {
-      place = members[id - 1].ray.after(-1.25)
-      ray = Ray { ..ray, at: place.at, heading: place.heading }
+    if id % first_chain_length != 0 and chains.join(id, id - 1) {
+      ray = Ray { ..members[id - 1].ray.after(-1.3), reach: ray.reach, looks: ray.looks }
+    } else if patches.get(id / first_chain_length) is some(patch) {
+      (ray.at, ray.bend) = (patch + ray.forward().perpendicular() * 19, -1.0 / 19.0)
     }
 
     members.push(Member(ray))
@@ -134,7 +138,9 @@ fn School.rethink(edit self, id: RayId, survey: Survey, water: Water) {
   wheels = @wheels()
   edit leader = @members[id]
   goal = roaming.choose_goal(leader.ray, rivals, survey, water)
-  if leader.wheel is some(wheel) {
+  if edit leader.wheel is some(wheel) {
+    wheel.keep_to_patch(survey)
+    leader.goal = wheel.center
     if wheel.is_spent(leader.appetite, survey) or wheel.is_outshone_by(goal, survey) {
       leader.start_afresh()
     }

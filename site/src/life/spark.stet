@@ -12,7 +12,7 @@ pub fn pack(speck: Speck, edit numbers: List<F32>) {
   (at, velocity) = (speck.at, speck.drift + speck.dart)
   tiredness = max(speck.tired_for, 0) / tired_seconds
   numbers.extend([at.x, at.y, velocity.x, velocity.y])
-  numbers.extend([tiredness, speck.presence, speck.looks, speck.tint])
+  numbers.extend([tiredness, speck.presence(), speck.looks, speck.tint])
 }
 
 pub fn unpack(numbers: [F32], position: Size) -> Spark {

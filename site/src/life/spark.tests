@@ -6,7 +6,7 @@ test "a speck arrives as it was sent" {
     drift: vec2(3, 4),
     dart: vec2(2, 2),
     tired_for: tired_seconds,
-    presence: 0.5,
+    age: 1,
     looks: 0.25,
     tint: 0.75,
   }

@@ -1,19 +1,24 @@
 // One speck of plankton.
 import random { Rng }
-import shading { Vec2, mix, sign }
+import shading { Vec2, mix, saturate, sign }
 import ../rules/chains { RayId }
 import ./mouth { Fate, Mouth, fate, gape, slow_chance }
 import ./splash { Scare }
 import ./water { step_seconds }
 
 pub const tired_seconds: F32 = 3
-const seconds_to_appear: F32 = 2
+pub const seconds_to_appear: F32 = 2
+const seconds_to_fade: F32 = 10
+
+// Most specks are eaten long before this. But if they lived forever, those by the shore, where rays
+// can't graze, would come to be more than half of the plankton.
+pub const lifespan: F32 = 360
 
 // A dart carries a speck as far as its first speed, divided by this.
 const drag: F32 = 4
 
 // `drift` is its slow motion, with the current or toward a lantern, and `dart` is its quick one.
-// `presence` rises to 1 after it hatches. `looks` is a random number below 1, for its size and its
+// `age` is in seconds. `looks` is a random number below 1, for its size and its
 // twinkle. `tint` runs from 0 to 1, and comes from the bloom that it hatched in.
 pub data Speck {
   at: Vec2,
@@ -21,16 +26,21 @@ pub data Speck {
   dart: Vec2 = Vec2.zero(),
   tired_for: F32 = 0,
   last_met: RayId? = none,
-  presence: F32 = 0,
+  age: F32 = 0,
   looks: F32 = 0,
   tint: F32 = 0.5,
 }
 
 pub fn Speck.is_tired(self) -> Bool { @tired_for > 0 }
 
+// It fades in after it hatches, and out as it withers. This runs from 0 to 1.
+pub fn Speck.presence(self) -> F32 {
+  saturate(min(@age / seconds_to_appear, (lifespan - @age) / seconds_to_fade))
+}
+
 pub fn Speck.step(edit self) {
   @at += (@drift + @dart) * step_seconds
-  @presence = min(@presence + step_seconds / seconds_to_appear, 1)
+  @age += step_seconds
   if not @is_tired() { return }
   @dart = @dart * (1 - drag * step_seconds)
   @tired_for -= step_seconds
@@ -56,7 +66,7 @@ pub fn Speck.meet(edit self, mouth: Mouth, ray: RayId, edit rng: Rng) -> Fate? {
     :swallowed => return outcome
     :dodges => sign(aside) * mix(0.3, 2, luck)
     :flinches => aside * mix(0.45, 1.05, luck)
-    :swept => aside * mix(0.55, 0.95, luck)
+    :swept => aside * mix(0.6, 1, luck)
   }
 
   @dart = mouth.forward.perpendicular() * ((new_aside - aside) * drag)

@@ -1,6 +1,7 @@
 // How thick the plankton is across the bay, as the rays judge it. They sense whole patches, and
 // not single specks or lanes. A thickness is a number of specks to the square unit.
-import shading { Vec2 }
+import shading { Vec2, smoothstep }
+import ./lanterns { Lantern }
 import ./tiles { Tiles, tile_width }
 
 // Each tile is averaged with those that are this near.
@@ -19,6 +20,14 @@ pub fn Survey.new(places: [Vec2], bay_size: Vec2) -> Survey {
   }
 
   Survey { thickness, average: F32(places.size) / (bay_size.x * bay_size.y) }
+}
+
+// Rays have learned that a lantern means food, so they set out before the plankton has gathered.
+pub fn Survey.count_on(edit self, lantern: Lantern) {
+  for tile in @thickness.around(lantern.at, 20) {
+    nearness = smoothstep(20, 0, (@thickness.center_of(tile) - lantern.at).length())
+    @thickness.values[tile] += @average * 5 * nearness * lantern.glow.powi(2)
+  }
 }
 
 pub fn Survey.thickness_at(self, place: Vec2) -> F32 { @thickness.at(place) }

@@ -34,6 +34,11 @@ pub fn Water.inside(self, at: Vec2, margin: F32 = 0) -> Vec2 {
   at.max(vec2(margin, margin)).min(@size - vec2(margin, margin))
 }
 
+pub fn Water.distance_to_shore(self, at: Vec2) -> F32 {
+  nearest = at.min(@size - at)
+  min(nearest.x, nearest.y)
+}
+
 // A checkerboard of eddies that fills the bay. `waves` is in radians to the unit.
 data Eddies { waves: Vec2, strength: F32 }
 

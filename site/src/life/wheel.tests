@@ -37,3 +37,19 @@ test "a second chain stays outside the first" {
   expect outer.least_radius(30, [inner, outer]) == 8 + pitch
   expect inner.least_radius(30, [inner, outer]) < 8
 }
+
+test "a wheel that's off to one side moves onto a very rich patch, but not onto a lesser one" {
+  var wheel = Wheel { center: middle + vec2(22, 0), radius: 15 }
+  wheel.keep_to_patch(survey_with(2000))
+  expect wheel.center == middle + vec2(22, 0)
+
+  rich = survey_with(12_000)
+  for _ in 0..30 { wheel.keep_to_patch(rich) }
+  expect (wheel.center - middle).length() < 4
+}
+
+test "a wheel by the shore is small enough to stay in sight" {
+  var wheel = Wheel { center: vec2(3, 50), radius: 22 }
+  wheel.turn(5, 8, lake)
+  expect wheel.center.x - wheel.radius > 4
+}

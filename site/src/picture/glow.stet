@@ -72,11 +72,11 @@ fn radius_of(spark: Spark) -> F32 { 0.08 + spark.looks.powi(10) * 0.12 + warmth_
 // A tired speck burns gold, and cools as it recovers.
 fn warmth_of(spark: Spark) -> F32 { smoothstep(0, 0.45, spark.tiredness) }
 
-// A speck flashes as it hatches, and as it darts.
+// A speck flares as it hatches or withers, and flashes as it darts.
 fn color_of(spark: Spark, view: View) -> Rgb {
   twinkle = smoothstep(0.3, 1, sin(view.sway * 150 + spark.looks * 4000))
   newness = 1 - spark.presence
-  fresh = (hue_of(spark.tint) + rgb(0.04, 0.2, 0.12)) * (0.9 + twinkle * 1.4 + newness * 14)
+  fresh = (hue_of(spark.tint) + rgb(0.04, 0.2, 0.12)) * (0.9 + twinkle * 1.4 + newness * 10)
   ember = rgb(1.8, 0.25, 0.4).mix(rgb(3, 1.25, 0.2), spark.tiredness)
   fresh.mix(ember, warmth_of(spark)) + rgb(2, 2, 1.6) * spark.tiredness.powi(12)
 }

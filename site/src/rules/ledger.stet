@@ -1,5 +1,5 @@
 // Which specks are alive, and who swallowed the rest. The bay has a fixed number of slots for
-// specks. A slot is used again after its speck is swallowed, but by a new speck with a new number.
+// specks. A slot is used again after its speck is gone, but by a new speck with a new number.
 import ./chains { RayId }
 
 pub type Slot = Size
@@ -13,6 +13,7 @@ pub type Ledger {
   pub readonly slots: List<SpeckNumber?>,
   pub readonly catches: List<Int>,
   pub readonly hatched: Int = 0,
+  pub readonly withered: Int = 0,
   eaten: ProofOnly<List<SpeckNumber>> = proof_only([]),
 }
   // Every speck is swallowed at most once, and one that's been swallowed is never alive again.
@@ -22,9 +23,10 @@ pub type Ledger {
   claim every slot in @slots {
     every number in @eaten { slot != number }
   }
-  // Each swallowed speck counts for one ray, and each speck that has hatched is alive or swallowed.
+  // Each swallowed speck counts for one ray, and each that has hatched is alive, swallowed or
+  // withered.
   claim @catches.sum() == @eaten.size
-  claim @hatched == @slots.count(slot => slot is not none) + @catches.sum()
+  claim @hatched == @slots.count(slot => slot is not none) + @catches.sum() + @withered
   // No two specks share a number.
   claim every a in 0..@slots.size {
     every b in 0..@slots.size { a == b or @slots[a] is none or @slots[a] != @slots[b] }
@@ -43,6 +45,12 @@ pub fn Ledger.new(slot_count: Size, ray_count: Size) -> Ledger {
 pub fn Ledger.is_alive(self, slot: Slot) -> Bool { @slots[slot] is not none }
 
 pub fn Ledger.swallowed(self) -> Int { @catches.sum() }
+
+pub fn Ledger.living(self) -> Int {
+  claim result == @slots.count(slot => slot is not none)
+
+  @hatched - @swallowed() - @withered
+}
 
 // Puts a new speck in a slot. Returns false, and changes nothing, if the slot already has one.
 pub fn Ledger.hatch(edit self, slot: Slot) -> Bool {
@@ -76,4 +84,13 @@ pub fn Ledger.swallow(edit self, slot: Slot, ray: RayId) -> Bool {
   @catches[ray] += 1
   @eaten = proof_only(@eaten + [number])
   true
+}
+
+// Empties the slot of a speck that has died of old age. No ray gets it.
+pub fn Ledger.wither(edit self, slot: Slot) {
+  require slot < @slots.size
+  claim not @is_alive(slot)
+  claim @catches == old @catches and @eaten == old @eaten
+
+  if @slots[slot].take() is not none { @withered += 1 }
 }

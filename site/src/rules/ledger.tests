@@ -15,3 +15,11 @@ test "a slot is used again by a new speck, but only once it's empty" {
   expect ledger.slots[0] != first
   expect (ledger.hatched, ledger.swallowed()) == (2, 1)
 }
+
+test "a withered speck can't be swallowed" {
+  var ledger = Ledger(1, 1)
+  expect ledger.hatch(0)
+  ledger.wither(0)
+  expect not ledger.swallow(0, 0)
+  expect (ledger.living(), ledger.withered, ledger.swallowed()) == (0, 1, 0)
+}
