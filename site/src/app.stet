@@ -4,14 +4,22 @@ import gpu
 import graphics
 import shading { Vec2, vec2 }
 import site
+import ./life/census { Census }
+import ./panel/caption { Caption }
+import ./panel/controls { Controls }
 import ./stage { Stage }
 import ./touches { Touches }
 
 const config = site.Config { wasm: ["site/src/engine"] }
 
+// Numbers that changed on every frame would be a blur.
+const ms_between_readings = 500.0
+
 var screen: HTMLCanvasElement? = none
 var has_gpu: Bool? = none
 var touches = Touches()
+var census: Census? = none
+var is_idle = false
 
 // A browser may take its GPU away, as after a long sleep, and then have none for a while.
 task find_gpu {
@@ -30,13 +38,18 @@ task play {
   run while @has_gpu == true and @screen is some(canvas)
 
   var stage = Stage(fit(canvas))
-  var last_frame = await Window.next_frame()
+  var last_frame = await Window.next_frame(), next_reading = 0.0
+  wake()
   loop {
     now = await Window.next_frame()
-    stage.feel(edit @touches)
-    stage.advance(F32((now - last_frame) / 1000.0), fit(canvas))
-    stage.draw(canvas)
+    seconds = F32((now - last_frame) / 1000.0)
     last_frame = now
+    stage.feel(edit @touches)
+    stage.advance(if controls.is_paused { 0 } else { seconds }, fit(canvas))
+    stage.draw(canvas)
+    if now >= next_reading {
+      (@census, next_reading) = (stage.census(), now + ms_between_readings)
+    }
   }
 }
 
@@ -58,29 +71,43 @@ fn press(event: PointerEvent) {
   }
 }
 
-action notice_movement() {
+// Shows the words and buttons, until the viewer has been still for a while.
+action wake() {
   restart if running
 
-  await sleep(4s)
+  @is_idle = false
+  await sleep(3s)
   @touches.forget_hovering()
+  await sleep(9s)
+  @is_idle = true
 }
 
 view Page() {
-  <main>
+  <main
+    class="dark"
+    class.idle={@is_idle and not controls.is_paused}
+    on.pointerdown={wake()}
+    on.pointermove={wake()}
+    on.keydown={
+      wake()
+      controls.hear(event)
+    }
+  >
     <canvas
       role="img"
-      aria-label="A bay of glowing plankton at night."
+      aria-label="Manta rays feed in chains and wheels, in a bay of glowing plankton at night."
       on.mount={@screen = element}
       on.pointerdown={press(event)}
-      on.contextmenu.prevent={}
-      on.pointermove={
-        @touches.move(event.id, place_of(event))
-        notice_movement()
-      }
+      on.pointermove={@touches.move(event.id, place_of(event))}
       on.pointerup={@touches.release(event.id)}
       on.pointercancel={@touches.release(event.id)}
       on.pointerleave={@touches.release(event.id)}
+      on.contextmenu.prevent={}
     ></canvas>
-    if @has_gpu == false { <p>"This page needs WebGPU."</p> }
+    if @has_gpu == false {
+      <p class="notice">"This page needs WebGPU."</p>
+    } else {
+      <div class="overlay"><Caption census={@census}/><Controls/></div>
+    }
   </main>
 }

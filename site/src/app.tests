@@ -1,12 +1,13 @@
 import math { tau }
 import shading { Vec2, direction, vec2 }
-import test_tabs { TestColor, open_blank_tab, wait }
+import test_tabs { TestColor, becomes_true, css, open_blank_tab, wait }
+import ./engine
 import ./life/ray { Ray }
 import ./life/spark { Spark }
 import ./life/splash { Splash }
 import ./life/track { mark_count }
 import ./picture/manta
-import ./visit { Visit }
+import ./visit { Visit, open_page }
 
 with test_tabs
 
@@ -108,6 +109,50 @@ test "a double tap makes a ring that spreads, and the plankton inside it flares"
   outside = visit.average_at(ring(place, radius + 4))
   expect visit.average_at(ring(place, radius)).g > outside.g + 80
   expect visit.average_at(ring(place, radius / 2)).r > outside.r + 25
+}
+
+test "the caption counts the bay, which stands still while it's paused" {
+  set_time_limit(3m)
+  visit = Visit()
+  tab = visit.tab
+  tab.click("Pause")
+  wait(2s)
+  counted = engine.census(visit.twin)
+  counts = [
+    "44 rays",
+    "{counted.chains} chains",
+    "longest {counted.longest}",
+    "{counted.swallowed.with_commas()} specks swallowed",
+  ]
+  expect tab.texts(css(".census span")) == counts
+
+  tab.press("p")
+  wait(1s)
+  expect tab.texts(css(".census span"))[3] != counts[3]
+}
+
+test "the words fade when nobody is there, and the help opens by its key" {
+  set_time_limit(3m)
+  tab = open_page()
+  wait(10s)
+  expect tab.is_visible("Manta Ribbons") and tab.count(css(".idle")) == 0
+  wait(3s)
+  expect tab.count(css(".idle")) == 1
+  tab.press("?")
+  expect tab.is_visible("Why mantas queue") and tab.count(css(".idle")) == 0
+  tab.click("Back to the bay")
+  expect not tab.is_visible("Why mantas queue")
+}
+
+test "the picture comes back after the GPU is lost" {
+  set_time_limit(3m)
+  tab = open_page()
+  tab.lose_gpu(missing_for: 3s)
+  expect becomes_true(4s, () => tab.is_visible("This page needs WebGPU."))
+  expect becomes_true(6s, () => tab.is_visible("Manta Ribbons"))
+  tab.set_gpu_drawing(true)
+  wait(600ms)
+  expect [100.0, 300.0, 500.0].any(x => tab.color_at(css("canvas"), x, 225.0).b > 60)
 }
 
 test "a browser with no GPU is told so" {

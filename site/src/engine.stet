@@ -2,6 +2,7 @@
 // several times faster than JavaScript does, and the bay stays there between calls.
 import shading { Vec2 }
 import ./life/bay { Bay }
+import ./life/census { Census }
 import ./life/lanterns { Hand, Lantern }
 import ./life/ray { Ray }
 import ./life/splash { Splash }
@@ -45,4 +46,8 @@ export fn advance(edit engine: Engine, steps: Size, aspect: F32) -> Snapshot {
     lanterns: bay.lanterns.all(),
     splashes: bay.splashes,
   }
+}
+
+export fn census(engine: Engine) -> Census {
+  Census.of(engine.bay.school.chains, engine.bay.plankton.ledger)
 }

@@ -1,6 +1,7 @@
 // The running bay: it takes the viewer's touches, keeps in step with the clock, and is drawn.
 import browser
 import ./engine { Engine, Snapshot }
+import ./life/census { Census }
 import ./life/lanterns { Hand }
 import ./life/water { step_seconds }
 import ./picture/scene
@@ -38,3 +39,5 @@ pub fn Stage.advance(edit self, seconds: F32, aspect: F32) {
 }
 
 pub fn Stage.draw(self, canvas: HTMLCanvasElement) { scene.draw(canvas, @snapshot, @lag) }
+
+pub fn Stage.census(self) -> Census { engine.census(@engine) }

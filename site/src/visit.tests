@@ -12,13 +12,18 @@ const aspect: F32 = 800.0 / 450.0
 // `twin` is the same bay as the page's, run here, so that a test knows where to look.
 pub type Visit { pub tab: BrowserTab, pub twin: Engine, pub seen: Snapshot }
 
-pub fn Visit.new() -> Visit {
+pub fn open_page() -> BrowserTab {
   tab = open_blank_tab()
   tab.add_gpu()
   tab.resize(width, height)
   tab.set_frame_rate(5)
   tab.visit("/")
   tab.set_gpu_drawing(false)
+  tab
+}
+
+pub fn Visit.new() -> Visit {
+  tab = open_page()
   var twin = engine.start(aspect)
   seen = engine.advance(edit twin, 0, aspect)
   Visit { tab, twin, seen }

@@ -1,0 +1,15 @@
+// The bay in numbers, for the page to show.
+import ../rules/chains { Chains }
+import ../rules/ledger { Ledger }
+
+// A ray that swims alone isn't counted among the `chains`.
+pub data Census { rays: Int, chains: Int, longest: Int, swallowed: Int }
+
+pub fn Census.of(chains: Chains, ledger: Ledger) -> Census {
+  Census {
+    rays: chains.links.size,
+    chains: chains.links.count(link => link.place == 1),
+    longest: chains.links.map(link => link.place + 1).max() else 0,
+    swallowed: ledger.swallowed(),
+  }
+}

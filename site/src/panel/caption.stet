@@ -1,0 +1,17 @@
+// The title, a hint, and the bay's numbers.
+import ../life/census { Census }
+
+pub view Caption(census: Census?) {
+  <header>
+    <h1>"Manta Ribbons"</h1>
+    <p>"Press and hold to gather plankton. Double-tap to splash."</p>
+    if census is some(counts) {
+      <p class="muted census">
+        <span>{counts.rays.with_noun("ray", "rays")}</span>
+        <span>{counts.chains.with_noun("chain", "chains")}</span>
+        <span>"longest {counts.longest}"</span>
+        <span>"{counts.swallowed.with_commas()} specks swallowed"</span>
+      </p>
+    }
+  </header>
+}

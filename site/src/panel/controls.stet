@@ -1,0 +1,68 @@
+// The buttons and keys, and what the viewer has chosen with them.
+import browser
+import icons { Drawing, Icon }
+import widgets/shortcuts { Command }
+import widgets/tooltips { Tooltips }
+import ./about { About }
+
+pub type Action = pause | full_screen | about
+
+pub var is_paused = Window.matches_media("(prefers-reduced-motion: reduce)")
+var shows_about = false
+var listener = shortcuts.Listener()
+
+live commands = [
+  Command { id: Action.pause, label: if @is_paused { "Play" } else { "Pause" }, keys: "p" },
+  Command { id: Action.full_screen, label: "Full screen", keys: "f" },
+  Command { id: Action.about, label: "About", keys: "?" },
+]
+
+pub fn hear(key: KeyEvent) {
+  if @listener.press(key, @commands) is some(chosen) { perform(chosen) }
+}
+
+fn perform(chosen: Action) {
+  match chosen {
+    :pause => @is_paused = not @is_paused
+    :full_screen => toggle_full_screen()
+    :about => @shows_about = true
+  }
+}
+
+action toggle_full_screen() {
+  skip if running
+
+  if document.fullscreen_element is not none {
+    await document.exit_fullscreen()
+  } else {
+    await document.document_element.request_fullscreen()
+  }
+}
+
+fn icon_of(chosen: Action, is_still: Bool) -> Drawing {
+  match chosen {
+    :pause => if is_still { icons.play } else { icons.pause }
+    :full_screen => icons.maximize
+    :about => icons.info
+  }
+}
+
+pub view Controls() {
+  <nav class="row" aria-label="Controls">
+    for command in @commands key command.id {
+      <button
+        class="ghost icon"
+        aria-label={command.label}
+        data-tip={command.label}
+        data-tip-keys={command.keys.upper_ascii()}
+        on.click={perform(command.id)}
+      >
+        <Icon name={icon_of(command.id, @is_paused)}/>
+      </button>
+    }
+  </nav>
+  <Tooltips/>
+  if @shows_about {
+    <About on.close={@shows_about = false}><shortcuts.Sheet commands={@commands}/></About>
+  }
+}
