@@ -35,3 +35,9 @@ canvas { position: fixed; inset: 0; width: 100%; height: 100%; touch-action: non
 .notice { position: fixed; inset: 40% 1rem auto; text-align: center; }
 dialog { background: rgb(6 18 42 / 0.94); }
 dialog p { color: inherit; }
+
+aside.card { position: fixed; top: 1rem; right: 1rem; width: 17rem; background: rgb(4 14 36 / 0.85); }
+aside h2 { font-family: var(--font-heading); font-size: 1.5rem; font-weight: 400; }
+.rate { display: grid; grid-template-columns: 1fr auto; row-gap: 0.2rem; }
+.rate .bar { grid-column: 1 / -1; height: 4px; border-radius: 2px; background: #3aa0e8; transition: width 0.3s linear; }
+.rate.golden .bar { background: #ffb454; }

@@ -5,7 +5,9 @@ import graphics
 import shading { Vec2, vec2 }
 import site
 import ./life/census { Census }
+import ./life/portrait { Portrait }
 import ./panel/caption { Caption }
+import ./panel/card { Card }
 import ./panel/controls { Controls }
 import ./stage { Stage }
 import ./touches { Touches }
@@ -13,12 +15,13 @@ import ./touches { Touches }
 const config = site.Config { wasm: ["site/src/engine"] }
 
 // Numbers that changed on every frame would be a blur.
-const ms_between_readings = 500.0
+const ms_between_readings = 300.0
 
 var screen: HTMLCanvasElement? = none
 var has_gpu: Bool? = none
 var touches = Touches()
 var census: Census? = none
+var portrait: Portrait? = none
 var is_idle = false
 
 // A browser may take its GPU away, as after a long sleep, and then have none for a while.
@@ -46,9 +49,11 @@ task play {
     last_frame = now
     stage.feel(edit @touches)
     stage.advance(if controls.is_paused { 0 } else { seconds }, fit(canvas))
+    stage.ride(controls.ridden, seconds)
     stage.draw(canvas)
     if now >= next_reading {
-      (@census, next_reading) = (stage.census(), now + ms_between_readings)
+      (@census, @portrait) = (stage.census(), stage.portrait())
+      next_reading = now + ms_between_readings
     }
   }
 }
@@ -108,6 +113,9 @@ view Page() {
       <p class="notice">"This page needs WebGPU."</p>
     } else {
       <div class="overlay"><Caption census={@census}/><Controls/></div>
+      if @portrait is some(shown) {
+        <Card portrait={shown} on.next={controls.ride_next_ray()}/>
+      }
     }
   </main>
 }

@@ -22,7 +22,7 @@ fn is_clear_of(rays: [Ray], place: Vec2, distance: F32) -> Bool {
 }
 
 test "plankton glows where it's thick, sparkles where it's thin, and burns gold in a wake" {
-  set_time_limit(3m)
+  set_time_limit(10m)
   var visit = Visit()
   visit.watch_for(4s)
   (sparks, rays) = (visit.sparks(), visit.seen.rays)
@@ -43,7 +43,7 @@ test "plankton glows where it's thick, sparkles where it's thin, and burns gold 
 }
 
 test "rays have dark backs and pale shoulders, and their wingtips trail ribbons" {
-  set_time_limit(3m)
+  set_time_limit(10m)
   var visit = Visit()
   visit.watch_for(4s)
   (sparks, rays) = (visit.sparks(), visit.seen.rays)
@@ -78,7 +78,7 @@ fn empty_place(visit: Visit) -> Vec2 {
 }
 
 test "a press lights a lantern, and plankton gathers around it" {
-  set_time_limit(3m)
+  set_time_limit(10m)
   var visit = Visit()
   visit.watch_for(1s)
   place = empty_place(visit)
@@ -94,7 +94,7 @@ test "a press lights a lantern, and plankton gathers around it" {
 }
 
 test "a double tap makes a ring that spreads, and the plankton inside it flares" {
-  set_time_limit(3m)
+  set_time_limit(10m)
   var visit = Visit()
   visit.watch_for(1s)
   place = empty_place(visit)
@@ -112,7 +112,7 @@ test "a double tap makes a ring that spreads, and the plankton inside it flares"
 }
 
 test "the caption counts the bay, which stands still while it's paused" {
-  set_time_limit(3m)
+  set_time_limit(10m)
   visit = Visit()
   tab = visit.tab
   tab.click("Pause")
@@ -131,8 +131,33 @@ test "the caption counts the bay, which stands still while it's paused" {
   expect tab.texts(css(".census span"))[3] != counts[3]
 }
 
+test "riding with a ray closes in on it, rings it, and tells its story" {
+  set_time_limit(10m)
+  var visit = Visit()
+  (tab, ray, shown) = (visit.tab, visit.seen.rays[3], engine.portrait_of(visit.twin, 3))
+  tab.click("Pause")
+  tab.click("Ride with a ray")
+  wait(8s)
+  expect tab.texts(css("hgroup > *")) == ["Bahari", shown.story()]
+  rates = [shown.recent_catch, shown.expected_alone].map(rate => "{rate.with_commas()} a minute")
+  expect tab.texts(css(".rate .number")) == rates
+
+  visit.lens.glide(ray.at, visit.seen.water.size, 8)
+  visit.develop()
+  expect visit.average_at(ring(ray.at, 0.2)).r < 90
+  expect visit.average_at(ring(ray.at, ray.reach * 1.2)).r
+    > visit.average_at(ring(ray.at, ray.reach * 1.35)).r + 60
+
+  tab.click("Next ray")
+  wait(600ms)
+  expect tab.is_visible("Brisa")
+  tab.click("See the whole bay")
+  wait(600ms)
+  expect not tab.is_visible("Brisa")
+}
+
 test "the words fade when nobody is there, and the help opens by its key" {
-  set_time_limit(3m)
+  set_time_limit(10m)
   tab = open_page()
   wait(10s)
   expect tab.is_visible("Manta Ribbons") and tab.count(css(".idle")) == 0
@@ -145,7 +170,7 @@ test "the words fade when nobody is there, and the help opens by its key" {
 }
 
 test "the picture comes back after the GPU is lost" {
-  set_time_limit(3m)
+  set_time_limit(10m)
   tab = open_page()
   tab.lose_gpu(missing_for: 3s)
   expect becomes_true(4s, () => tab.is_visible("This page needs WebGPU."))

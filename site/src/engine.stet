@@ -4,9 +4,11 @@ import shading { Vec2 }
 import ./life/bay { Bay }
 import ./life/census { Census }
 import ./life/lanterns { Hand, Lantern }
+import ./life/portrait { Portrait }
 import ./life/ray { Ray }
 import ./life/splash { Splash }
 import ./life/water { Water, steps_a_second }
+import ./rules/chains { RayId }
 
 // The bay runs unseen for a while, so that the first picture already has wheels and dark lanes.
 const head_start = 22 * steps_a_second
@@ -51,3 +53,5 @@ export fn advance(edit engine: Engine, steps: Size, aspect: F32) -> Snapshot {
 export fn census(engine: Engine) -> Census {
   Census.of(engine.bay.school.chains, engine.bay.plankton.ledger)
 }
+
+export fn portrait_of(engine: Engine, id: RayId) -> Portrait { Portrait.of(engine.bay, id) }

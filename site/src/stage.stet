@@ -1,43 +1,70 @@
 // The running bay: it takes the viewer's touches, keeps in step with the clock, and is drawn.
 import browser
-import ./engine { Engine, Snapshot }
+import shading { Camera2d, Vec2 }
+import ./engine { Engine }
 import ./life/census { Census }
 import ./life/lanterns { Hand }
+import ./life/portrait { Portrait }
 import ./life/water { step_seconds }
-import ./picture/scene
+import ./picture/lens { Lens }
+import ./picture/scene { Scene }
+import ./rules/chains { RayId }
 import ./touches { Touches }
 
 // A hidden tab gets no frames, and the bay doesn't hurry to catch up afterward.
 const longest_frame: F32 = 0.2
 
 // The bay moves in whole steps, so it runs up to one step ahead of the clock. That's the `lag`.
-pub type Stage { engine: Engine, snapshot: Snapshot, aspect: F32, lag: F32 = 0 }
+pub type Stage {
+  engine: Engine,
+  scene: Scene,
+  aspect: F32,
+  lag: F32 = 0,
+  lens: Lens = Lens {},
+  ridden: RayId? = none,
+}
 
 // `aspect` is the window's width over its height.
 pub fn Stage.new(aspect: F32) -> Stage {
   var running = engine.start(aspect)
-  snapshot = engine.advance(edit running, 0, aspect)
-  Stage { engine: running, snapshot, aspect }
+  scene = Scene(engine.advance(edit running, 0, aspect))
+  Stage { engine: running, scene, aspect }
 }
 
 pub fn Stage.feel(edit self, edit touches: Touches) {
-  size = @snapshot.water.size
   for touch in touches.collect() {
-    hand = Hand { id: touch.id, at: touch.at * size, strength: touch.strength() }
+    hand = Hand { id: touch.id, at: @in_bay(touch.at), strength: touch.strength() }
     engine.carry_lantern(edit @engine, hand)
   }
 
-  for at in touches.collect_splashes() { engine.splash_at(edit @engine, at * size) }
+  for at in touches.collect_splashes() {
+    place = @in_bay(at)
+    engine.splash_at(edit @engine, place)
+  }
 }
+
+// The place in the bay for one in the window, which runs from (0, 0) to (1, 1).
+fn Stage.in_bay(self, at: Vec2) -> Vec2 { @camera().top_left + at * @camera().size }
+
+fn Stage.camera(self) -> Camera2d { @lens.camera(@scene.bay.water.size) }
 
 pub fn Stage.advance(edit self, seconds: F32, aspect: F32) {
   @lag -= min(seconds, longest_frame)
   steps = (-@lag / step_seconds).ceil().to_int_clamped(0, 100)
   if steps == 0 and aspect == @aspect { return }
   @lag += F32(steps) * step_seconds
-  (@snapshot, @aspect) = (engine.advance(edit @engine, steps, aspect), aspect)
+  (@scene, @aspect) = (Scene(engine.advance(edit @engine, steps, aspect)), aspect)
 }
 
-pub fn Stage.draw(self, canvas: HTMLCanvasElement) { scene.draw(canvas, @snapshot, @lag) }
+// `choice` counts through the rays, and starts again after the last.
+pub fn Stage.ride(edit self, choice: Size?, seconds: F32) {
+  rays = @scene.bay.rays
+  @ridden = choice.map(number => number % rays.size)
+  @lens.glide(@ridden.map(id => rays[id].after(-@lag).at), @scene.bay.water.size, seconds)
+}
+
+pub fn Stage.draw(self, canvas: HTMLCanvasElement) { @scene.draw(canvas, @camera(), @lag, @ridden) }
 
 pub fn Stage.census(self) -> Census { engine.census(@engine) }
+
+pub fn Stage.portrait(self) -> Portrait? { engine.portrait_of(@engine, try @ridden) }

@@ -4,13 +4,19 @@ import test_tabs { BrowserTab, TestColor, css, open_blank_tab, wait }
 import ./engine { Engine, Snapshot }
 import ./life/spark { Spark, numbers_a_spark, unpack }
 import ./life/water { steps_a_second }
+import ./picture/lens { Lens }
 
 const width = 800
 const height = 450
 const aspect: F32 = 800.0 / 450.0
 
 // `twin` is the same bay as the page's, run here, so that a test knows where to look.
-pub type Visit { pub tab: BrowserTab, pub twin: Engine, pub seen: Snapshot }
+pub type Visit {
+  pub tab: BrowserTab,
+  pub twin: Engine,
+  pub seen: Snapshot,
+  pub lens: Lens = Lens {},
+}
 
 pub fn open_page() -> BrowserTab {
   tab = open_blank_tab()
@@ -29,18 +35,28 @@ pub fn Visit.new() -> Visit {
   Visit { tab, twin, seen }
 }
 
-// The GPU is drawn in software, so it's only asked for the last two frames.
 pub fn Visit.watch_for(edit self, time: Duration) {
   wait(time - 400ms)
-  @tab.set_gpu_drawing(true)
-  wait(400ms)
-  @tab.set_gpu_drawing(false)
+  @develop()
   @seen = engine.advance(edit @twin, time.ms() * steps_a_second / 1000, aspect)
 }
 
+// The GPU is drawn in software, so it's only asked for the two frames before a look.
+pub fn Visit.develop(self) {
+  @tab.set_gpu_drawing(true)
+  wait(400ms)
+  @tab.set_gpu_drawing(false)
+}
+
+fn Visit.pixel_of(self, place: Vec2) -> (F64, F64) {
+  camera = @lens.camera(@seen.water.size)
+  uv = (place - camera.top_left) / camera.size
+  (F64(uv.x) * F64(width), F64(uv.y) * F64(height))
+}
+
 pub fn Visit.point_at(self, place: Vec2) {
-  uv = place / @seen.water.size
-  @tab.point_at(css("canvas"), F64(uv.x) * F64(width), F64(uv.y) * F64(height))
+  (x, y) = @pixel_of(place)
+  @tab.point_at(css("canvas"), x, y)
 }
 
 pub fn Visit.sparks(self) -> List<Spark> {
@@ -48,8 +64,8 @@ pub fn Visit.sparks(self) -> List<Spark> {
 }
 
 pub fn Visit.color_at(self, place: Vec2) -> TestColor {
-  uv = place / @seen.water.size
-  @tab.color_at(css("canvas"), F64(uv.x) * F64(width), F64(uv.y) * F64(height))
+  (x, y) = @pixel_of(place)
+  @tab.color_at(css("canvas"), x, y)
 }
 
 // One pixel could land on a speck, so most tests go by the average over a dozen places.

@@ -5,13 +5,22 @@ import widgets/shortcuts { Command }
 import widgets/tooltips { Tooltips }
 import ./about { About }
 
-pub type Action = pause | full_screen | about
+pub type Action = ride | pause | full_screen | about
 
 pub var is_paused = Window.matches_media("(prefers-reduced-motion: reduce)")
+var is_riding = false
+var ray_number: Size = 3
 var shows_about = false
 var listener = shortcuts.Listener()
 
+pub live ridden: Size? = if @is_riding { @ray_number } else { none }
+
 live commands = [
+  Command {
+    id: Action.ride,
+    label: if @is_riding { "See the whole bay" } else { "Ride with a ray" },
+    keys: "r",
+  },
   Command { id: Action.pause, label: if @is_paused { "Play" } else { "Pause" }, keys: "p" },
   Command { id: Action.full_screen, label: "Full screen", keys: "f" },
   Command { id: Action.about, label: "About", keys: "?" },
@@ -21,8 +30,11 @@ pub fn hear(key: KeyEvent) {
   if @listener.press(key, @commands) is some(chosen) { perform(chosen) }
 }
 
+pub fn ride_next_ray() { @ray_number += 1 }
+
 fn perform(chosen: Action) {
   match chosen {
+    :ride => @is_riding = not @is_riding
     :pause => @is_paused = not @is_paused
     :full_screen => toggle_full_screen()
     :about => @shows_about = true
@@ -39,8 +51,9 @@ action toggle_full_screen() {
   }
 }
 
-fn icon_of(chosen: Action, is_still: Bool) -> Drawing {
+fn icon_of(chosen: Action, is_close: Bool, is_still: Bool) -> Drawing {
   match chosen {
+    :ride => if is_close { icons.zoom_out } else { icons.zoom_in }
     :pause => if is_still { icons.play } else { icons.pause }
     :full_screen => icons.maximize
     :about => icons.info
@@ -57,7 +70,7 @@ pub view Controls() {
         data-tip-keys={command.keys.upper_ascii()}
         on.click={perform(command.id)}
       >
-        <Icon name={icon_of(command.id, @is_paused)}/>
+        <Icon name={icon_of(command.id, @is_riding, @is_paused)}/>
       </button>
     }
   </nav>

@@ -46,7 +46,7 @@ pub fn Haze.color_at(self, place: Vec2) -> Rgb {
 pub fn Haze.around(self, place: Vec2) -> Rgb {
   soft = @soft.sample(place / @bay_size)
   hue_of((soft.b + 0.15) / (soft.r + 0.3)) * smoothstep(0, 12, soft.r) * 0.6
-    + rgb(1.6, 0.65, 0.12) * smoothstep(0, 4, soft.g)
+    + rgb(1.2, 0.5, 0.08) * smoothstep(0, 5, soft.g)
 }
 
 // The tints run from violet, through the blue of open water, to green.

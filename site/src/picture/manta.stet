@@ -23,6 +23,19 @@ pub fn draw(edit pass: RenderPass, rays: gpu.Buffer<Ray>, haze: Haze, view: View
   )
 }
 
+// A thin ring picks out the ray that the viewer is riding with.
+pub fn draw_halo(edit pass: RenderPass, ridden: Ray, view: View) {
+  pass.draw_quads(
+    gpu.Buffer.of([ridden]),
+    :add,
+    ray => Quad.square(ray.at, ray.reach * 1.4),
+    (pixel, ray) => {
+      off = abs((pixel.position_2d() - ray.at).length() - ray.reach * 1.2)
+      rgb(0.36, 0.36, 0.3).with_alpha(smoothstep(view.pixel * 1.3 + 0.03, 0, off))
+    },
+  )
+}
+
 fn quad_of(ray: Ray) -> Quad {
   forward = ray.forward() * ray.reach
   Quad {
@@ -49,7 +62,7 @@ fn on_body(place: Vec2, ray: Ray) -> Vec2 {
 // for the left wing and 1 for the right.
 fn span(ray: Ray, side: F32) -> F32 {
   lift = sin(ray.stroke)
-  1 - lift * lift * 0.15 + lift * 0.07 - max(ray.bend * ray.reach * side, 0) * 0.16
+  1 - lift * lift * 0.12 + lift * 0.06 - max(ray.bend * ray.reach * side, 0) * 0.1
 }
 
 // How far the beat has carried this part of a wing backward.

@@ -2,8 +2,10 @@
 import browser
 import gpu
 import graphics { Frame }
-import shading { Camera2d, Vec2, transparent }
+import shading { Camera2d, transparent }
 import ../engine { Snapshot }
+import ../life/ray { Ray }
+import ../rules/chains { RayId }
 import ./film
 import ./glow { Haze }
 import ./lamplight
@@ -13,31 +15,39 @@ import ./ripples
 import ./seabed
 import ./view { View }
 
-pub fn draw(canvas: HTMLCanvasElement, bay: Snapshot, lag: F32) {
+// A snapshot, with its long lists sent to the GPU. It may be drawn for several frames.
+pub type Scene { pub readonly bay: Snapshot, sparks: gpu.Buffer<F32>, marks: gpu.Buffer<Ray> }
+
+pub fn Scene.new(take bay: Snapshot) -> Scene {
+  (sparks, marks) = (gpu.Buffer.of(bay.specks), gpu.Buffer.of(bay.marks))
+  Scene { bay, sparks, marks }
+}
+
+pub fn Scene.draw(self, canvas: HTMLCanvasElement, camera: Camera2d, lag: F32, ridden: RayId?) {
   var frame = Frame.new(canvas)
-  camera = Camera2d { top_left: Vec2.zero(), size: bay.water.size }
+  pixel_width = camera.size.y / F32(frame.height)
   view = View {
     camera,
-    bay_size: bay.water.size,
-    pixel: camera.size.y / F32(frame.height),
+    bay_size: @bay.water.size,
+    pixel: pixel_width,
     lag,
-    sway: bay.water.cycle(600),
+    sway: @bay.water.cycle(600),
   }
 
-  specks = gpu.Buffer.of(bay.specks)
-  rays = gpu.Buffer.of(bay.rays.map(ray => ray.after(-lag)))
-  haze = Haze(edit frame, specks, view)
-  scene = frame.render_to_texture(frame.width, frame.height, transparent, (edit pass) => {
+  rays = gpu.Buffer.of(@bay.rays.map(ray => ray.after(-lag)))
+  haze = Haze(edit frame, @sparks, view)
+  light = frame.render_to_texture(frame.width, frame.height, transparent, (edit pass) => {
     pass.camera = camera
     pass.fill(
       pixel => seabed.color_at(pixel.position_2d(), view) + haze.color_at(pixel.position_2d())
     )
-    glow.draw_sparks(edit pass, specks, view)
-    lamplight.draw(edit pass, bay.lanterns, view)
-    ribbons.draw(edit pass, rays, gpu.Buffer.of(bay.marks), view)
+    glow.draw_sparks(edit pass, @sparks, view)
+    lamplight.draw(edit pass, @bay.lanterns, view)
+    ribbons.draw(edit pass, rays, @marks, view)
     manta.draw(edit pass, rays, haze, view)
-    ripples.draw(edit pass, bay.splashes, view)
+    if ridden is some(id) { manta.draw_halo(edit pass, @bay.rays[id].after(-lag), view) }
+    ripples.draw(edit pass, @bay.splashes, view)
   })
 
-  film.develop(frame, scene)
+  film.develop(frame, light)
 }
