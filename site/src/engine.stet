@@ -6,6 +6,7 @@ import ./life/census { Census }
 import ./life/lanterns { Hand, Lantern }
 import ./life/portrait { Portrait }
 import ./life/ray { Ray }
+import ./life/shark { Shark }
 import ./life/splash { Splash }
 import ./life/water { Water, steps_a_second }
 import ./rules/chains { RayId }
@@ -23,6 +24,7 @@ pub data Snapshot {
   marks: List<Ray>,
   lanterns: List<Lantern>,
   splashes: List<Splash>,
+  shark: Shark?,
 }
 
 // `aspect` is the window's width over its height.
@@ -47,6 +49,7 @@ export fn advance(edit engine: Engine, steps: Size, aspect: F32) -> Snapshot {
     marks: bay.school.members.flat_map(member => member.track.marks),
     lanterns: bay.lanterns.all(),
     splashes: bay.splashes,
+    shark: bay.visitor,
   }
 }
 

@@ -5,6 +5,7 @@ import ./bloom
 import ./lanterns { Hand, Lanterns }
 import ./plankton { Plankton }
 import ./school { School, keeps_content_rays }
+import ./shark { Shark }
 import ./splash { Splash }
 import ./survey { Survey }
 import ./water { Water, size_of }
@@ -20,6 +21,7 @@ pub type Bay {
   pub readonly school: School,
   pub readonly lanterns: Lanterns = Lanterns(),
   pub readonly splashes: List<Splash> = [],
+  pub readonly visitor: Shark? = none,
   survey: Survey,
   plan: Plan,
   rng: Rng,
@@ -66,6 +68,7 @@ pub fn Bay.step(edit self) {
   @school.digest(hauls, @survey)
   @lanterns.step()
   @spread_alarm()
+  @prowl()
   if @water.steps % steps_between_surveys == 0 { @resurvey() }
 }
 
@@ -80,4 +83,15 @@ fn Bay.spread_alarm(edit self) {
     @school.startle(scare)
     @plankton.scatter(scare)
   }
+}
+
+fn Bay.prowl(edit self) {
+  if shark.is_due(@water) and @rng.choice(@school.mouths()) is some(target) {
+    @visitor = Shark(target.at, @water, edit @rng)
+  }
+
+  prowler = @visitor else return
+  @school.startle(prowler.menace())
+  @plankton.scatter(prowler.bow_wave())
+  @visitor = prowler.cruise(@water)
 }

@@ -70,6 +70,22 @@ test "a splash scatters the rays that it reaches, and they form chains again" {
   expect bay.school.chains.links.count(link => link.ahead is not none) >= cove.ray_count / 2
 }
 
+test "a shark comes from out of sight, startles rays on its way, and leaves" {
+  set_time_limit(2m)
+  var bay = Bay(1, 1.6, plan: cove)
+  bay.water.steps = 69 * steps_a_second
+  run_for(edit bay, 1)
+  arrival = bay.visitor?.at else panic("no shark came")
+  expect bay.water.distance_to_shore(arrival) < 0
+  var has_startled = false
+  for _ in 0..30 {
+    run_for(edit bay, 1)
+    has_startled = has_startled or bay.school.members.any(member => member.is_startled())
+  }
+
+  expect has_startled and bay.visitor is none
+}
+
 // Every ray is in sight, and none has two rays on its tail.
 fn is_orderly(bay: Bay) -> Bool {
   followed = bay.school.chains.links.filter_map(link => link.ahead)

@@ -15,7 +15,8 @@ pub view About(on.close, children: view()) {
     </p>
     <p>
       "Press to light a lantern, which gathers plankton, and drag to carry it. "
-      "Double-tap or right-click to splash the water and startle the rays."
+      "Double-tap or right-click to splash the water and startle the rays. "
+      "A passing shark startles them too."
     </p>
     children()
     <footer><button class="primary" on.click={on.close()}>"Back to the bay"</button></footer>

@@ -10,6 +10,7 @@ import ./film
 import ./glow { Haze }
 import ./lamplight
 import ./manta
+import ./prowler
 import ./ribbons
 import ./ripples
 import ./seabed
@@ -45,6 +46,7 @@ pub fn Scene.draw(self, canvas: HTMLCanvasElement, camera: Camera2d, lag: F32, r
     lamplight.draw(edit pass, @bay.lanterns, view)
     ribbons.draw(edit pass, rays, @marks, view)
     manta.draw(edit pass, rays, haze, view)
+    if @bay.shark is some(shark) { prowler.draw(edit pass, shark, haze, view) }
     if ridden is some(id) { manta.draw_halo(edit pass, @bay.rays[id].after(-lag), view) }
     ripples.draw(edit pass, @bay.splashes, view)
   })
