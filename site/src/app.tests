@@ -111,15 +111,16 @@ test "a double tap makes a ring that spreads, and the plankton inside it flares"
   expect visit.average_at(ring(place, radius / 2)).r > outside.r + 25
 }
 
-test "the shark shows pale against the water" {
+test "the shark is drawn where it swims" {
   set_time_limit(10m)
   var visit = Visit()
   visit.watch_for(55s)
   shark = visit.seen.shark else panic("the shark is due by now")
   spine = List.filled_by(12, k => shark.at - shark.forward * (3 + F32(k) * 0.4))
   back = visit.average_at(spine)
-  water = visit.average_at(spine.map(place => place + shark.forward * 14))
-  expect back.r > water.r + 40 and back.b > back.r
+
+  // Nothing else in the bay is this slate gray.
+  expect 75 < back.r < back.g < back.b < back.r + 70
 }
 
 test "the caption counts the bay, which stands still while it's paused" {

@@ -27,7 +27,7 @@ pub fn choose_goal(ray: Ray, rivals: [Vec2], survey: Survey, water: Water) -> Ve
 }
 
 // It swings from side to side on its way, and straightens as it arrives.
-pub fn meander(ray: Ray, goal: Vec2, strangers: [Vec2], water: Water) -> Course {
+pub fn meander(ray: Ray, goal: Vec2, strangers: [Ray], water: Water) -> Course {
   distance = (goal - ray.at).length()
   swing = sin(water.cycle(13) + ray.looks * 60) * 0.75 * smoothstep(10, 30, distance)
   way = (goal - ray.at).normalize_or_zero().rotate(direction(swing))
@@ -36,12 +36,25 @@ pub fn meander(ray: Ray, goal: Vec2, strangers: [Vec2], water: Water) -> Course 
 }
 
 // A nudge away from the rays that it's about to meet. They can still cross, one above the other.
-fn room_to_pass(ray: Ray, strangers: [Vec2]) -> Vec2 {
+fn room_to_pass(ray: Ray, strangers: [Ray]) -> Vec2 {
   soon = ray.at + ray.forward() * 4
   var nudge = Vec2.zero()
   for stranger in strangers {
-    nudge += (soon - stranger).normalize_or_zero() * smoothstep(11, 3, (soon - stranger).length())
+    nudge += (soon - stranger.at).normalize_or_zero()
+      * smoothstep(11, 3, (soon - stranger.at).length())
   }
 
   nudge * (0.9 / max(nudge.length(), 1))
+}
+
+// A leader that's on top of a stranger going its way slows down, and lets that chain draw ahead.
+pub fn give_way(ray: Ray, course: Course, strangers: [Ray]) -> Course {
+  is_blocked = strangers.any(other => {
+    offset = other.at - ray.at
+    offset.length() < 5.5
+      and offset.dot(ray.forward()) > 0
+      and other.forward().dot(ray.forward()) > 0.6
+  })
+
+  if is_blocked { Course { ..course, speed: course.speed * 0.62 } } else { course }
 }

@@ -26,5 +26,12 @@ test "with nothing to eat, a ray still has somewhere to go" {
 test "a ray veers around a stranger in its way" {
   ray = Ray { at: vec2(100, 50), heading: 0 }
   expect meander(ray, vec2(109, 50), [], lake).toward.y == 50
-  expect meander(ray, vec2(109, 50), [vec2(106, 52)], lake).toward.y < 46
+  expect meander(ray, vec2(109, 50), [Ray { at: vec2(106, 52), heading: 3 }], lake).toward.y < 46
+}
+
+test "of two rays in one lane, only the one behind gives way" {
+  (front, back) = (Ray { at: vec2(103, 51), heading: 0 }, Ray { at: vec2(100, 50), heading: 0 })
+  course = Course { toward: vec2(120, 50) }
+  expect give_way(back, course, [front]).speed < course.speed
+  expect give_way(front, course, [back]) == course
 }

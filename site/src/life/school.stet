@@ -123,14 +123,16 @@ fn School.lead(edit self, id: RayId, survey: Survey, water: Water) -> Course {
   // The leaders take turns to think, so that no step is slow.
   if (water.steps + id) % (steps_a_second / 2) == 0 { @rethink(id, survey, water) }
   (length, wheels) = (@length_of_chain(id), @wheels())
-  strangers = @others(id).map(other => @members[other].ray.at)
+  strangers = @others(id).map(other => @members[other].ray)
   edit leader = @members[id]
-  if edit leader.wheel is some(wheel) {
+  course = if edit leader.wheel is some(wheel) {
     wheel.turn(leader.ray.speed, wheel.least_radius(length, wheels), water)
-    return wheel.course(leader.ray)
+    wheel.course(leader.ray)
+  } else {
+    roaming.meander(leader.ray, leader.goal, strangers, water)
   }
 
-  roaming.meander(leader.ray, leader.goal, strangers, water)
+  roaming.give_way(leader.ray, course, strangers)
 }
 
 fn School.rethink(edit self, id: RayId, survey: Survey, water: Water) {
