@@ -26,6 +26,7 @@ canvas { position: fixed; inset: 0; width: 100%; height: 100%; touch-action: non
 .overlay h1 { margin: 0; font-size: 1.9rem; font-weight: 400; letter-spacing: 0.02em; }
 .overlay nav { --gap: 0.25rem; }
 .census { font-size: 0.85rem; font-variant-numeric: tabular-nums; }
+.census span { display: inline-block; white-space: pre; }
 .census span + span::before { content: " · "; }
 
 /* On a wall screen, all but the bay fades away once nobody is touching it. */

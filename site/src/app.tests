@@ -160,6 +160,17 @@ test "riding with a ray closes in on it, rings it, and tells its story" {
   expect visit.average_at(ring(ray.at, ray.reach * 1.2)).r
     > visit.average_at(ring(ray.at, ray.reach * 1.35)).r + 60
 
+  // A press lands where it's seen to, although the view has moved.
+  aside = ray.at + vec2(-9, 4)
+  tab.click("Play")
+  visit.point_at(aside)
+  tab.pointer_down()
+  wait(600ms)
+  visit.develop()
+  flame = visit.average_at(ring(aside, 0.3))
+  expect flame.r > 225 and flame.b > 225
+  tab.pointer_up()
+
   tab.click("Next ray")
   wait(600ms)
   expect tab.is_visible("Brisa")
@@ -190,6 +201,16 @@ test "the picture comes back after the GPU is lost" {
   tab.set_gpu_drawing(true)
   wait(600ms)
   expect [100.0, 300.0, 500.0].any(x => tab.color_at(css("canvas"), x, 225.0).b > 60)
+}
+
+test "someone who asks for less motion starts with the bay paused" {
+  set_time_limit(10m)
+  tab = open_blank_tab()
+  tab.add_gpu()
+  tab.set_reduced_motion(true)
+  tab.resize(320, 200)
+  tab.visit("/")
+  expect tab.is_visible("Play") and not tab.is_visible("Pause")
 }
 
 test "a browser with no GPU is told so" {

@@ -11,9 +11,10 @@ pub const step_seconds: F32 = 1.0 / 30.0
 // on for weeks.
 pub data Water { size: Vec2, steps: Int = 0 }
 
-// The size of a bay that has this area, and this ratio of width to height.
+// The size of a bay that has this area, and this ratio of width to height. A bay that was any
+// narrower would have no room for a wheel, so beyond these limits the picture is stretched.
 pub fn size_of(area: F32, aspect: F32) -> Vec2 {
-  shape = aspect.clamp(0.3, 4.0)
+  shape = aspect.clamp(0.2, 6.0)
   vec2(shape, 1) * (area / shape).sqrt()
 }
 

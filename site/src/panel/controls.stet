@@ -10,6 +10,7 @@ pub type Action = ride | pause | full_screen | about
 pub var is_paused = Window.matches_media("(prefers-reduced-motion: reduce)")
 var is_riding = false
 var ray_number: Size = 3
+var can_fill_screen = document.fullscreen_enabled
 var shows_about = false
 var listener = shortcuts.Listener()
 
@@ -24,7 +25,7 @@ live commands = [
   Command { id: Action.pause, label: if @is_paused { "Play" } else { "Pause" }, keys: "p" },
   Command { id: Action.full_screen, label: "Full screen", keys: "f" },
   Command { id: Action.about, label: "About", keys: "?" },
-]
+].filter(command => command.id != :full_screen or @can_fill_screen)
 
 pub fn hear(key: KeyEvent) {
   if @listener.press(key, @commands) is some(chosen) { perform(chosen) }

@@ -7,8 +7,8 @@ pub type Slot = Size
 // Specks are numbered in the order that they hatch.
 pub type SpeckNumber = Int
 
-// `catches` has each ray's total. `eaten` has the number of every speck that was ever swallowed,
-// and is only kept in proofs.
+// `catches` has each ray's total, and `withered` counts deaths of old age. `eaten` has the number
+// of every speck that was ever swallowed, and is only kept in proofs.
 pub type Ledger {
   pub readonly slots: List<SpeckNumber?>,
   pub readonly catches: List<Int>,
