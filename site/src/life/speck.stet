@@ -14,12 +14,12 @@ const seconds_to_fade: F32 = 10
 // can't graze, would come to be more than half of the plankton.
 pub const lifespan: F32 = 360
 
-// A dart carries a speck as far as its first speed, divided by this.
+// How quickly the water stops a dart. To travel a distance, a speck starts at this many times that.
 const drag: F32 = 4
 
 // `drift` is its slow motion, with the current or toward a lantern, and `dart` is its quick one.
-// `age` is in seconds. `looks` is a random number below 1, for its size and its
-// twinkle. `tint` runs from 0 to 1, and comes from the bloom that it hatched in.
+// `age` is in seconds. `looks` is a random number below 1, for its size, its twinkle and its
+// habits. `tint` runs from 0 to 1, and comes from the bloom that it hatched in.
 pub data Speck {
   at: Vec2,
   drift: Vec2 = Vec2.zero(),

@@ -7,7 +7,8 @@ import ./ray { Course, Ray, tightest_turn }
 import ./survey { Survey }
 import ./water { Water, step_seconds }
 
-// A patch is worth circling if it's this many times as thick as the bay's average.
+// A patch is worth circling if it's this many times as thick as the bay's average. It usually takes
+// a lantern to make one very rich.
 const thick_enough: F32 = 1.35
 const very_rich: F32 = 4
 
