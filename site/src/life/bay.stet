@@ -4,7 +4,7 @@ import shading { Vec2 }
 import ./bloom
 import ./lanterns { Hand, Lanterns }
 import ./plankton { Plankton }
-import ./school { School, keeps_content_rays }
+import ./school { School, keeps_content_rays, only_leavers_go }
 import ./shark { Shark }
 import ./splash { Splash }
 import ./survey { Survey }
@@ -56,6 +56,7 @@ pub fn Bay.splash(edit self, at: Vec2) {
 
 pub fn Bay.step(edit self) {
   // A ray only leaves its chain when it's hungry or startled.
+  claim only_leavers_go(old @school, @school.chains)
   claim keeps_content_rays(old @school, @school.chains)
 
   @water.steps += 1

@@ -37,6 +37,40 @@ pub spec fn keeps_content_rays(before: School, after: Chains) -> Bool {
   }
 }
 
+// A ray goes as soon as it's startled, or once it's hungry and out of patience. So a content ray
+// never does.
+spec fn is_leaving(member: Member) -> Bool {
+  not is_content(member) and (member.fright is not none or member.wants_to_leave())
+}
+
+// The rays that are leaving in `before` follow nobody in `after`. All the others, hungry or not,
+// keep their places in line.
+pub spec fn only_leavers_go(before: School, after: Chains) -> Bool {
+  after.links.size == before.members.size and every a, first in before.members {
+    if is_leaving(first) {
+      after.links[a].ahead is none
+    } else {
+      every b, second in before.members {
+        is_leaving(second) or stays_ahead(a, b, before.chains, after)
+      }
+    }
+  }
+}
+
+// If `a` was ahead of `b` it still is, no ray has cut in between them, and if `b` followed it
+// directly it still does.
+spec fn stays_ahead(a: RayId, b: RayId, before: Chains, after: Chains) -> Bool {
+  if before.is_ahead(a, b) {
+    after.is_ahead(a, b)
+      and (before.links[b].ahead != a or after.links[b].ahead == a)
+      and every between in 0..after.links.size {
+        if after.is_ahead(a, between) and after.is_ahead(between, b) {
+          before.is_ahead(a, between) and before.is_ahead(between, b)
+        }
+      }
+  }
+}
+
 // The rays begin in chains, and one is at the rim of each patch, so that there's something to watch
 // from the start.
 pub fn School.new(ray_count: Size, patches: [Vec2], water: Water, edit rng: Rng) -> School {
@@ -70,9 +104,23 @@ pub fn School.startle(edit self, scare: Scare) {
 }
 
 pub fn School.regroup(edit self) {
+  claim only_leavers_go(old self, @chains)
   claim keeps_content_rays(old self, @chains)
 
+  spec before = self
   for id in 0..@members.size {
+    // The rays take turns, so only the leavers before `id` have gone.
+    invariant @members.size == before.members.size
+    invariant every a in id..@members.size { identical(@members[a], before.members[a]) }
+    invariant every a in 0..id { not is_leaving(before.members[a]) or @chains.is_leader(a) }
+    invariant every a, first in before.members {
+      every b, second in before.members {
+        (a < id and is_leaving(first))
+          or (b < id and is_leaving(second))
+          or stays_ahead(a, b, before.chains, @chains)
+      }
+    }
+
     is_bolting = @members[id].is_startled() and @chains.length(id) > 1
     if is_bolting or @members[id].wants_to_leave() {
       if @chains.leave(id, @members[id].mood()) { @members[id].start_afresh() }
@@ -85,7 +133,7 @@ pub fn School.regroup(edit self) {
 // The nearest tail that this ray can reach, and would do better behind.
 fn School.tempting_tail(self, id: RayId) -> RayId? {
   member = @members[id]
-  if not @chains.is_leader(id) or not member.is_settled() { return none }
+  if not @chains.is_leader(id) or not member.is_settled() or member.is_startled() { return none }
   followers = @chains.length(id) - 1
   tails = @others(id).filter(other => {
     member.can_reach(@members[other])

@@ -48,6 +48,16 @@ test "an overgrazed tail peels away from the back, and stops at a ray that's fed
   expect school.chains.length(0) == 2 and school.chains.links[1].ahead == 0
 }
 
+test "a chain keeps its order when rays bolt from its front and its middle at once" {
+  var school = chain_of([fed, starved, fed, fed, fed, starved])
+  for id in [0, 2, 3] {
+    school.members[id].take_fright(Scare { at: school.members[id].ray.at, radius: 1 })
+  }
+
+  school.regroup()
+  expect school.chains.links.map(link => link.ahead) == [none, none, none, none, some(1), some(4)]
+}
+
 test "followers settle nose to tail behind a meandering leader" {
   var school = chain_of([fed, fed, fed, fed, fed])
   survey = Survey([vec2(380, 30)], lake.size)

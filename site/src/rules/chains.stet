@@ -49,6 +49,11 @@ pub fn Chains.new(ray_count: Size) -> Chains {
 
 pub fn Chains.are_together(self, a: RayId, b: RayId) -> Bool { @links[a].chain == @links[b].chain }
 
+// Whether `a` is somewhere ahead of `b` in the same chain.
+pub spec fn Chains.is_ahead(self, a: RayId, b: RayId) -> Bool {
+  @links[a].chain == @links[b].chain and @links[a].place < @links[b].place
+}
+
 pub fn Chains.is_leader(self, ray: RayId) -> Bool { @links[ray].ahead is none }
 
 pub fn Chains.is_tail(self, ray: RayId) -> Bool {
@@ -79,6 +84,14 @@ pub fn Chains.join(edit self, leader: RayId, tail: RayId) -> Bool {
     other == leader or @links[other].ahead == (old @links)[other].ahead
   }
 
+  // Both chains keep their order, and all of one comes after all of the other.
+  claim every a in 0..@links.size {
+    every b in 0..@links.size {
+      @is_ahead(a, b)
+        == old (@is_ahead(a, b) or (result and @are_together(a, tail) and @are_together(b, leader)))
+    }
+  }
+
   if not @is_leader(leader) or not @is_tail(tail) or @are_together(leader, tail) { return false }
   (joining, last) = (@links[leader].chain, @links[tail])
   @links = @links.map(link => if link.chain != joining {
@@ -105,6 +118,26 @@ pub fn Chains.leave(edit self, ray: RayId, mood: Mood) -> Bool {
   claim every a in 0..@links.size {
     every b in 0..@links.size {
       a == ray or b == ray or @are_together(a, b) == (old self).are_together(a, b)
+    }
+  }
+
+  // The others keep their order, and only its own follower comes to follow another ray.
+  claim every a in 0..@links.size {
+    every b in 0..@links.size {
+      a == ray or b == ray or @is_ahead(a, b) == (old self).is_ahead(a, b)
+    }
+  }
+
+  claim if result {
+    every other, was in old @links {
+      @links[other].ahead
+        == if other == ray {
+          none
+        } else if was.ahead == ray {
+          (old @links)[ray].ahead
+        } else {
+          was.ahead
+        }
     }
   }
 
