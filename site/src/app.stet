@@ -4,6 +4,8 @@ import gpu
 import graphics
 import shading { Vec2, vec2 }
 import site
+import ./engine
+import ./life/bay { Bay }
 import ./life/census { Census }
 import ./life/portrait { Portrait }
 import ./panel/caption { Caption }
@@ -13,6 +15,9 @@ import ./stage { Stage }
 import ./touches { Touches }
 
 const config = site.Config { wasm: ["site/src/engine"] }
+
+// The bay's rules are proved of its methods, so the page mustn't go around them by starting over.
+claim never uses Bay.new except [engine.start]
 
 // Numbers that changed on every frame would be a blur.
 const ms_between_readings = 300.0

@@ -143,6 +143,19 @@ test "the caption counts the bay, which stands still while it's paused" {
   expect tab.texts(css(".census span"))[3] != counts[3]
 }
 
+test "resizing the window keeps the chains and the count of specks" {
+  set_time_limit(10m)
+  tab = open_page()
+  wait(2s)
+  tab.click("Pause")
+  wait(1s)
+  counts = tab.texts(css(".census span"))
+  expect counts[1] != "0 chains"
+  tab.resize(700, 600)
+  wait(1s)
+  expect tab.texts(css(".census span")) == counts
+}
+
 test "riding with a ray closes in on it, rings it, and tells its story" {
   set_time_limit(10m)
   var visit = Visit()

@@ -39,6 +39,9 @@ export fn carry_lantern(edit engine: Engine, hand: Hand) { engine.bay.carry_lant
 export fn splash_at(edit engine: Engine, place: Vec2) { engine.bay.splash(place) }
 
 export fn advance(edit engine: Engine, steps: Size, aspect: F32) -> Snapshot {
+  claim engine.bay.water.steps == old engine.bay.water.steps + steps
+  claim if steps == 0 { identical(engine.bay.school.chains, old engine.bay.school.chains) }
+
   edit bay = engine.bay
   bay.reshape(aspect)
   for _ in 0..steps { bay.step() }

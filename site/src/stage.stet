@@ -23,6 +23,8 @@ pub type Stage {
   lens: Lens = Lens {},
   ridden: RayId? = none,
 }
+  // Nothing that the viewer does starts a new bay.
+  claim every method { engine.start never called }
 
 // `aspect` is the window's width over its height.
 pub fn Stage.new(aspect: F32) -> Stage {

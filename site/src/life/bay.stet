@@ -15,7 +15,8 @@ const steps_between_surveys = 20
 // Tests use smaller bays than the page does.
 pub data Plan { area: F32 = 19_000, speck_count: Size = 54_000, ray_count: Size = 44 }
 
-pub type Bay {
+// It's unique so that no old copy can be put back in its place.
+pub unique type Bay {
   pub readonly water: Water,
   pub readonly plankton: Plankton,
   pub readonly school: School,
@@ -26,6 +27,8 @@ pub type Bay {
   plan: Plan,
   rng: Rng,
 }
+  // Only a step changes the chains. A resize, a lantern or a splash leaves them just as they were.
+  claim every method except [step] { identical(@school.chains, old @school.chains) }
 
 // `aspect` is the window's width over its height.
 pub fn Bay.new(seed: Int, aspect: F32, plan: Plan = Plan {}) -> Bay {

@@ -19,6 +19,15 @@ test "the plankton drifts, and stays in the bay when the window changes shape" {
   expect bay.plankton.specks.all(speck => (bay.water.inside(speck.at) - speck.at).length() < 0.1)
 }
 
+test "a resize breaks no chain, and brings back no speck" {
+  var bay = Bay(1, 1.6, plan: cove)
+  run_for(edit bay, 3)
+  (links, slots) = (copy bay.school.chains.links, copy bay.plankton.ledger.slots)
+  expect links.any(link => link.place > 3) and slots.has(none)
+  bay.reshape(0.5)
+  expect bay.school.chains.links == links and bay.plankton.ledger.slots == slots
+}
+
 fn specks_near(bay: Bay, place: Vec2, radius: F32) -> Int {
   bay.plankton.places().count(at => (at - place).length() < radius)
 }

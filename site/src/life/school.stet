@@ -18,6 +18,7 @@ const first_chain_length = 8
 
 pub type School { pub readonly members: List<Member>, pub readonly chains: Chains }
   claim @members.size == @chains.links.size
+  claim every method except [regroup] { identical(@chains, old @chains) }
 
 // A ray is content if it's calm, and is catching no less than it expects alone.
 spec fn is_content(member: Member) -> Bool {
