@@ -9,14 +9,14 @@ pub fn run_for(edit bay: Bay, seconds: Int) {
 
 test "the plankton drifts, and stays in the bay when the window changes shape" {
   var bay = Bay(1, 1.6, plan: cove)
-  start = bay.plankton.specks[0].at
+  start = bay.plankton.specks[0]?.at
   run_for(edit bay, 3)
-  expect bay.plankton.specks[0].at != start
+  expect bay.plankton.specks[0] is some(drifted) and drifted.at != start
 
   bay.reshape(0.5)
   run_for(edit bay, 1)
   expect bay.water.size.y > bay.water.size.x
-  expect bay.plankton.specks.all(speck => (bay.water.inside(speck.at) - speck.at).length() < 0.1)
+  expect bay.plankton.places().all(at => (bay.water.inside(at) - at).length() < 0.1)
 }
 
 test "a resize breaks no chain, and brings back no speck" {
@@ -72,9 +72,9 @@ test "a splash scatters the rays that it reaches, and they form chains again" {
     if distances[id] > 35 { expect not member.is_startled() }
   }
 
-  expect bay.plankton.specks.all(
-    speck => speck.is_tired() or (speck.at - place).length() > 12 or speck.age < 1
-  )
+  expect bay.plankton.specks
+    .filter_map(slot => slot)
+    .all(speck => speck.is_tired() or (speck.at - place).length() > 12 or speck.age < 1)
   run_for(edit bay, 40)
   expect bay.school.chains.links.count(link => link.ahead is not none) >= cove.ray_count / 2
 }

@@ -1,5 +1,5 @@
-// All of the bay's plankton. The ledger says which slots hold a living speck, and `specks` says
-// where each of those is.
+// All of the bay's plankton. `specks` has the living ones, and the ledger has each one's number in
+// the same slot.
 import random { Rng }
 import shading { Vec2 }
 import ../rules/chains { RayId }
@@ -26,11 +26,15 @@ const steps_to_rise = 11 * steps_a_second
 const share_for_a_bloom = 0.13
 
 pub type Plankton {
-  pub readonly specks: List<Speck>,
+  pub readonly specks: List<Speck?>,
   pub readonly ledger: Ledger,
   pub readonly bloom: Bloom? = none,
   bloom_count: Size,
 }
+  // A slot holds a speck just when the ledger says that one is alive there. So nothing is left of a
+  // swallowed speck, to draw or to bring back.
+  claim @specks.size == @ledger.slots.size
+  claim every slot, speck in @specks { (speck is none) == (@ledger.slots[slot] is none) }
 
 // Each of the blooms begins fully open, with a seventh of the specks.
 pub fn Plankton.new(
@@ -40,8 +44,11 @@ pub fn Plankton.new(
   water: Water,
   edit rng: Rng,
 ) -> Plankton {
-  var specks = List<Speck>(), ledger = Ledger(slot_count, ray_count)
+  var specks = List<Speck?>(), ledger = Ledger(slot_count, ray_count)
   for slot in 0..slot_count {
+    invariant specks.size == slot and ledger.slots.size == slot_count
+    invariant every other in 0..slot_count { ledger.is_alive(other) == (other < slot) }
+
     bloom = blooms.get(slot % 7).map(open => Bloom { ..open, age: rng.below(steps_to_open) })
     age = seconds_to_appear + F32(rng.float()) * lifespan * 0.7
     if ledger.hatch(slot) {
@@ -93,8 +100,7 @@ pub fn Plankton.feed(edit self, mouths: [Mouth], water: Water, edit rng: Rng) ->
   nearby = mouths_by_tile(mouths, water)
   var hauls = List.filled(mouths.size, Haul {})
   for slot in 0..@specks.size {
-    if not @ledger.is_alive(slot) { continue }
-    edit speck = @specks[slot]
+    edit speck = @specks[slot] else continue
     speck.step()
     for ray in nearby.at(speck.at) {
       fate = speck.meet(mouths[ray], ray, edit rng) else continue
@@ -102,6 +108,7 @@ pub fn Plankton.feed(edit self, mouths: [Mouth], water: Water, edit rng: Rng) ->
         hauls[ray].stirred += 1
       } else if @ledger.swallow(slot, ray) {
         hauls[ray].swallowed += 1
+        @specks[slot] = none
         break
       }
     }
@@ -124,27 +131,38 @@ fn mouths_by_tile(mouths: [Mouth], water: Water) -> Tiles<List<RayId>> {
 pub fn Plankton.drift(edit self, lanterns: Lanterns, water: Water) {
   current = water.current()
   for slot in water.steps % steps_between_lookups..@specks.size by steps_between_lookups {
-    edit speck = @specks[slot]
-    if speck.age >= lifespan { @ledger.wither(slot) }
+    edit speck = @specks[slot] else continue
     speck.at = water.inside(speck.at)
     speck.drift = current.at(speck.at) + lanterns.pull(speck)
+    if speck.age >= lifespan {
+      @ledger.wither(slot)
+      @specks[slot] = none
+    }
   }
 }
 
 pub fn Plankton.scatter(edit self, scare: Scare) {
-  for edit speck in @specks { speck.flee(scare) }
+  for edit slot in @specks {
+    if edit slot is some(speck) { speck.flee(scare) }
+  }
 }
 
 pub fn Plankton.stretch(edit self, scale: Vec2) {
   if edit @bloom is some(bloom) { bloom.at = bloom.at * scale }
-  for edit speck in @specks { speck.at = speck.at * scale }
+  for edit slot in @specks {
+    if edit slot is some(speck) { speck.at = speck.at * scale }
+  }
 }
 
 // Where the living specks are.
 pub fn Plankton.places(self) -> List<Vec2> {
+  claim result.size == @ledger.slots.count(number => number is not none)
+
   var places = List<Vec2>()
-  for slot, speck in @specks {
-    if @ledger.is_alive(slot) { places.push(speck.at) }
+  for slot in 0..@specks.size {
+    invariant places.size == @ledger.slots[..slot].count(number => number is not none)
+
+    if @specks[slot] is some(speck) { places.push(speck.at) }
   }
 
   places
@@ -152,9 +170,14 @@ pub fn Plankton.places(self) -> List<Vec2> {
 
 // Only the living specks are drawn.
 pub fn Plankton.packed(self) -> List<F32> {
+  claim result.size == @ledger.slots.count(number => number is not none) * spark.numbers_a_spark
+
   var numbers = List<F32>()
-  for slot, speck in @specks {
-    if @ledger.is_alive(slot) { spark.pack(speck, edit numbers) }
+  for slot in 0..@specks.size {
+    invariant numbers.size
+      == @ledger.slots[..slot].count(number => number is not none) * spark.numbers_a_spark
+
+    if @specks[slot] is some(speck) { spark.pack(speck, edit numbers) }
   }
 
   numbers

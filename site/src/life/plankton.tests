@@ -5,6 +5,16 @@ import ./water { step_seconds }
 
 const pond = Water { size: vec2(120, 40) }
 
+// Feeds the first few slots' specks to the first ray.
+fn eat(edit plankton: Plankton, count: Size) {
+  var specks = copy plankton.specks, ledger = copy plankton.ledger
+  for slot in 0..count {
+    if ledger.swallow(slot, 0) { specks[slot] = none }
+  }
+
+  plankton = Plankton { ..plankton, specks, ledger }
+}
+
 // Rays swim in a straight line from left to right, this many seconds apart.
 fn catches_in_line(ray_count: Size, seconds_apart: F32) -> List<Int> {
   var rng = random.new(1)
@@ -59,18 +69,19 @@ test "a bloom opens away from the rays once enough has been eaten" {
   plankton.breed([vec2(30, 50)], lake, edit rng)
   expect plankton.bloom is none
 
-  for slot in 0..1000 { _ = plankton.ledger.swallow(slot, 0) }
+  eat(edit plankton, 1000)
   plankton.breed([vec2(30, 50)], lake, edit rng)
   heart = plankton.bloom?.at else panic("no bloom opened")
   for steps in 0..steps_to_open { plankton.breed([], Water { ..lake, steps }, edit rng) }
   expect heart.x > 120 and plankton.ledger.living() == 5000
-  expect plankton.specks[..1000].count(speck => (speck.at - heart).length() < 28) > 700
+  expect plankton.places()[..1000].count(at => (at - heart).length() < 28) > 700
 }
 
 test "a swallowed speck's slot hatches a new one" {
   var rng = random.new(1)
   var plankton = Plankton(1, 1, [], pond, edit rng)
-  expect plankton.ledger.swallow(0, 0)
+  eat(edit plankton, 1)
+  expect plankton.ledger.swallowed() == 1
   for steps in 0..steps_between_hatchings { plankton.breed([], Water { ..pond, steps }, edit rng) }
   expect plankton.ledger.is_alive(0) and plankton.ledger.hatched == 2
 }
