@@ -40,6 +40,7 @@ export fn splash_at(edit engine: Engine, place: Vec2) { engine.bay.splash(place)
 
 export fn advance(edit engine: Engine, steps: Size, aspect: F32) -> Snapshot {
   claim engine.bay.water.steps == old engine.bay.water.steps + steps
+  claim engine.bay.plankton.ledger.continues(old engine.bay.plankton.ledger)
   claim if steps == 0 {
     identical(engine.bay.school.chains, old engine.bay.school.chains)
   }

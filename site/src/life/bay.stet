@@ -29,6 +29,9 @@ pub unique type Bay {
 }
   // Only a step changes the chains. A resize, a lantern or a splash leaves them just as they were.
   claim every method except [step] { identical(@school.chains, old @school.chains) }
+  // The same goes for the ledger, and a step only adds to its record.
+  claim every method except [step] { identical(@plankton.ledger, old @plankton.ledger) }
+  claim every method { @plankton.ledger.continues(old @plankton.ledger) }
 
 // `aspect` is the window's width over its height.
 pub fn Bay.new(seed: Int, aspect: F32, plan: Plan = Plan {}) -> Bay {

@@ -35,6 +35,27 @@ pub type Plankton {
   // swallowed speck, to draw or to bring back.
   claim @specks.size == @ledger.slots.size
   claim every slot, speck in @specks { (speck is none) == (@ledger.slots[slot] is none) }
+  claim every method {
+    @ledger.continues(old @ledger) and keeps_specks(old self, self)
+  }
+  // Specks only come by hatching, and only go by a mouth or by old age.
+  claim every method except [breed, rise_to, hatch_every] { @ledger.hatched == old @ledger.hatched }
+  claim every method except [feed] { @ledger.catches == old @ledger.catches }
+  claim every method except [drift] { @ledger.withered == old @ledger.withered }
+
+// A speck that has kept its number still looks the same, and one with a new number is newborn.
+spec fn keeps_specks(before: Plankton, after: Plankton) -> Bool {
+  after.specks.size == before.specks.size and every slot, now in after.specks {
+    if now is some(speck) {
+      if after.ledger.slots[slot] == before.ledger.slots[slot] {
+        before.specks[slot] is some(was)
+          and identical((speck.looks, speck.tint), (was.looks, was.tint))
+      } else {
+        speck.age == 0
+      }
+    }
+  }
+}
 
 // Each of the blooms begins fully open, with a seventh of the specks.
 pub fn Plankton.new(
@@ -97,6 +118,14 @@ pub data Haul { swallowed: Int = 0, stirred: Int = 0 }
 // Moves each speck on by a step, and has it meet any mouths that reach it. `mouths` has one for
 // each ray, and so does the result.
 pub fn Plankton.feed(edit self, mouths: [Mouth], water: Water, edit rng: Rng) -> List<Haul> {
+  // What a ray is told that it caught is what the ledger gave it.
+  claim result.size == mouths.size
+  claim if mouths.size == @ledger.catches.size {
+    every ray, haul in result {
+      haul.swallowed == @ledger.catches[ray] - (old @ledger.catches)[ray]
+    }
+  }
+
   nearby = mouths_by_tile(mouths, water)
   var hauls = List.filled(mouths.size, Haul {})
   for slot in 0..@specks.size {

@@ -35,6 +35,18 @@ pub type Ledger {
     if slot is some(number) { number < @hatched }
   }
   claim every number in @eaten { number < @hatched }
+  claim every method { @continues(old self) }
+
+// This is `before` at some later time: no meal is forgotten, and no number is given out again.
+pub spec fn Ledger.continues(self, before: Ledger) -> Bool {
+  @eaten.size >= before.eaten.size
+    and @eaten[..before.eaten.size] == before.eaten
+    and @hatched >= before.hatched
+    and @slots.size == before.slots.size
+    and every slot, speck in @slots {
+      if speck is some(number) { speck == before.slots[slot] or number >= before.hatched }
+    }
+}
 
 pub fn Ledger.new(slot_count: Size, ray_count: Size) -> Ledger {
   claim result.slots.size == slot_count and result.catches.size == ray_count
