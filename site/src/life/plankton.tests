@@ -1,4 +1,5 @@
-import shading { vec2 }
+import math { tau }
+import shading { direction, vec2 }
 import ./appetite { catch_alone }
 import ./ray { Ray, cruising_speed }
 import ./water { step_seconds }
@@ -60,6 +61,44 @@ test "two mouths in the same place never both get a speck" {
   }
 
   expect plankton.packed().is_empty()
+}
+
+// A mouth's place is in 16ths of a unit, from a little outside a puddle's corner, so that mouths
+// overlap each other, the tiles' edges and the shore. Its heading is in 256ths of a turn.
+data Pose { x: u8, y: u8, heading: u8 }
+type Poses = List<Pose> where it.size <= 4
+
+test "every speck in a mouth's way is met, and no other" (seed: u8, poses: Poses) {
+  var rng = random.new(seed)
+  puddle = Water { size: vec2(12, 12) }
+  mouths = poses.map(pose => Mouth {
+    at: vec2(F32(pose.x), F32(pose.y)) / 16 - vec2(2, 2),
+    forward: direction(F32(pose.heading) / 256 * tau),
+  })
+
+  var plankton = Plankton(2000, mouths.size, [], puddle, edit rng)
+  before =
+    List.filled_by(2000, _ => Speck { at: puddle.somewhere(edit rng, margin: -2), tired_for: 1 })
+  for slot, speck in before { plankton.specks[slot] = speck }
+  hauls = plankton.feed(mouths, puddle, edit rng)
+
+  // The plain way tries every mouth on every speck. They're all tired, so the first mouth wins.
+  var expected = List.filled(mouths.size, Haul {})
+  for slot, speck in before {
+    var is_swallowed = false, is_stirred = false
+    for ray, opening in mouths {
+      (offset, way) = (speck.at - opening.at, opening.forward)
+      (ahead, aside) = (offset.x * way.x + offset.y * way.y, offset.y * way.x - offset.x * way.y)
+      if is_swallowed or ahead > 0 or ahead <= -0.6 or aside.abs() >= 2 { continue }
+      (is_swallowed, is_stirred) = (aside.abs() < 0.7, true)
+      if is_swallowed { expected[ray].swallowed += 1 } else { expected[ray].stirred += 1 }
+    }
+
+    expect (plankton.specks[slot] is none) == is_swallowed
+    if plankton.specks[slot] is some(left) { expect (left.tired_for > 1) == is_stirred }
+  }
+
+  expect hauls == expected
 }
 
 test "a bloom opens away from the rays once enough has been eaten" {

@@ -57,6 +57,13 @@ pub fn Speck.flee(edit self, scare: Scare) {
 // Returns none unless the mouth has just reached this speck. A mouth takes several steps to pass,
 // and only gets one try.
 pub fn Speck.meet(edit self, mouth: Mouth, ray: RayId, edit rng: Rng) -> Fate? {
+  spec is_in_mouth = mouth.passes(old @at) is some(offset) and offset.abs() < gape
+  claim if is_in_mouth and old @is_tired() and old @last_met != ray { result == Fate.swallowed }
+  claim if result == Fate.swallowed { is_in_mouth }
+
+  // One that gets away is left tired, for the next mouth.
+  claim if result is some(met) and met != :swallowed { @is_tired() and @last_met == ray }
+
   aside = try mouth.passes(@at)
   if @last_met == ray { return none }
   @last_met = ray
