@@ -32,6 +32,42 @@ pub unique type Bay {
   // The same goes for the ledger, and a step only adds to its record.
   claim every method except [step] { identical(@plankton.ledger, old @plankton.ledger) }
   claim every method { @plankton.ledger.continues(old @plankton.ledger) }
+  // A calm ray only takes fright when a splash or the shark is upon it.
+  claim every method {
+    every id, member in @school.members {
+      member.fright is none
+        or (old @school.members)[id].fright is not none
+        or is_alarming(member.ray.at, @splashes, @visitor)
+    }
+  }
+  claim every method except [splash] { @splashes.size <= old @splashes.size }
+  // Only a step changes what a ray has caught lately, or what it expects.
+  claim every method except [step] {
+    every id, member in @school.members {
+      identical(member.appetite, (old @school.members)[id].appetite)
+    }
+  }
+
+// A place is alarming if it's inside the ring of a fresh splash, or within 11 units of the shark's
+// snout. The numbers are written out, so that a change to a scare can't change the rule with it.
+spec fn is_alarming(place: Vec2, splashes: [Splash], visitor: Shark?) -> Bool {
+  (visitor is some(prowler) and is_within(11, prowler.at, place))
+    or any ring in splashes { ring.age < 1.2 and is_within(ring.radius(), ring.at, place) }
+}
+
+// The rays are where they were, and those that were calm have taken fright just if they're in an
+// alarming place.
+spec fn are_alarmed(before: School, after: School, splashes: [Splash], visitor: Shark?) -> Bool {
+  after.members.size == before.members.size and every id, was in before.members {
+    identical(after.members[id].ray, was.ray)
+      and (after.members[id].fright is not none)
+        == (was.fright is not none or is_alarming(was.ray.at, splashes, visitor))
+  }
+}
+
+spec fn is_within(distance: F32, center: Vec2, place: Vec2) -> Bool {
+  (place - center).length_squared() < distance * distance
+}
 
 // `aspect` is the window's width over its height.
 pub fn Bay.new(seed: Int, aspect: F32, plan: Plan = Plan {}) -> Bay {
@@ -65,6 +101,11 @@ pub fn Bay.step(edit self) {
   claim only_leavers_go(old @school, @school.chains)
   claim keeps_content_rays(old @school, @school.chains)
 
+  // Every ray that a splash or the shark is upon is startled.
+  claim every member in @school.members {
+    member.fright is not none or not is_alarming(member.ray.at, @splashes, @visitor)
+  }
+
   @water.steps += 1
   @school.regroup()
   @school.swim(@survey, @water)
@@ -85,20 +126,28 @@ fn Bay.resurvey(edit self) {
 }
 
 fn Bay.spread_alarm(edit self) {
+  claim are_alarmed(old @school, @school, @splashes, none)
+
   splash.spread(edit @splashes)
-  for scare in @splashes.filter_map(ring => ring.scare()) {
+  for done, ring in @splashes {
+    invariant are_alarmed(old @school, @school, @splashes[..done], none)
+
+    scare = ring.scare() else continue
     @school.startle(scare)
     @plankton.scatter(scare)
   }
 }
 
 fn Bay.prowl(edit self) {
+  claim are_alarmed(old @school, @school, [], @visitor)
+
   if shark.is_due(@water) and @rng.choice(@school.mouths()) is some(target) {
     @visitor = Shark(target.at, @water, edit @rng)
   }
 
+  // It moves first, so that it scares from where it's drawn.
+  @visitor = @visitor?.cruise(@water)
   prowler = @visitor else return
   @school.startle(prowler.menace())
   @plankton.scatter(prowler.bow_wave())
-  @visitor = prowler.cruise(@water)
 }

@@ -95,6 +95,25 @@ test "a shark comes from out of sight, startles rays on its way, and leaves" {
   expect has_startled and bay.visitor is none
 }
 
+test "the shark only startles the rays that are near it, and they calm down in two seconds" {
+  var bay = Bay(1, 1.6, plan: cove)
+  place = bay.school.members[0].ray.at
+  distances = bay.school.members.map(member => (member.ray.at - place).length())
+  expect distances.any(distance => 12 < distance < 20)
+  bay.visitor = Shark { at: place, forward: vec2(1, 0) }
+  bay.step()
+  for id, member in bay.school.members {
+    if distances[id] < 10 { expect member.is_startled() }
+    if distances[id] > 12 { expect not member.is_startled() }
+  }
+
+  bay.visitor = none
+  run_for(edit bay, 1)
+  expect bay.school.members[0].is_startled()
+  run_for(edit bay, 1)
+  expect bay.school.members.all(member => not member.is_startled())
+}
+
 // Every ray is in sight, and none has two rays on its tail.
 fn is_orderly(bay: Bay) -> Bool {
   followed = bay.school.chains.links.filter_map(link => link.ahead)

@@ -19,6 +19,15 @@ const first_chain_length = 8
 pub type School { pub readonly members: List<Member>, pub readonly chains: Chains }
   claim @members.size == @chains.links.size
   claim every method except [regroup] { identical(@chains, old @chains) }
+  // Only a scare startles a ray, and only its feeding changes how hungry it is.
+  claim every method except [startle] {
+    every id, member in @members {
+      member.fright is none or (old @members)[id].fright is not none
+    }
+  }
+  claim every method except [digest] {
+    every id, member in @members { identical(member.appetite, (old @members)[id].appetite) }
+  }
 
 // A ray is content if it's calm, and is catching no less than it expects alone.
 spec fn is_content(member: Member) -> Bool {
@@ -101,6 +110,11 @@ pub fn School.digest(edit self, hauls: [Haul], survey: Survey) {
 }
 
 pub fn School.startle(edit self, scare: Scare) {
+  claim every id, was in old @members {
+    identical(@members[id].ray, was.ray)
+      and (@members[id].fright is not none) == (was.fright is not none or scare.reaches(was.ray.at))
+  }
+
   for edit member in @members { member.take_fright(scare) }
 }
 
