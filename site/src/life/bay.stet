@@ -87,6 +87,7 @@ pub fn Bay.reshape(edit self, aspect: F32) {
   @school.stretch(size / @water.size)
   @lanterns.stretch(size / @water.size)
   @water.size = size
+  @resurvey()
 }
 
 pub fn Bay.carry_lantern(edit self, hand: Hand) { @lanterns.carry(hand) }

@@ -32,6 +32,51 @@ fn specks_near(bay: Bay, place: Vec2, radius: F32) -> Int {
   bay.plankton.places().count(at => (at - place).length() < radius)
 }
 
+// The specks to the square unit, counted in a square that's 20 units wide, as far as it's in the
+// bay.
+fn thickness_around(place: Vec2, places: [Vec2], water: Water) -> F32 {
+  (low, high) = (water.inside(place - vec2(10, 10)), water.inside(place + vec2(10, 10)))
+  count = places.count(at => low.x <= at.x < high.x and low.y <= at.y < high.y)
+  F32(count) / ((high.x - low.x) * (high.y - low.y))
+}
+
+test "each ray's catch and expectation follow its own meals and the water around it" {
+  set_time_limit(2m)
+  var bay = Bay(1, 1.6, plan: cove)
+  var catches = List.filled(cove.ray_count, F32(0)), hopes = List.filled(cove.ray_count, F32(0))
+  var have_differed = false
+  for _ in 0..20 * steps_a_second {
+    before = copy bay.plankton.ledger.catches
+    bay.step()
+    places = bay.plankton.places()
+    for id, member in bay.school.members {
+      // A ray forgets a 75th of the past in each step, and there are 1,800 steps in a minute.
+      catches[id] += (F32(bay.plankton.ledger.catches[id] - before[id]) * 1800 - catches[id]) / 75
+      expect member.appetite.recent_catch.is_near(catches[id], 0.1)
+
+      here = thickness_around(member.ray.at, places, bay.water)
+      hopes[id] += (50.2 * (F32(places.size) / cove.area * 0.8 + here * 0.2) - hopes[id]) / 75
+
+      // The rays go by a survey that's coarser than this count, and a little older.
+      expect member.appetite.expected_alone.is_near(hopes[id], 3)
+    }
+
+    have_differed = have_differed or hopes.any(high => hopes.any(low => high - low > 7))
+  }
+
+  // Going by the bay's average alone would give every ray the same expectation.
+  expect have_differed
+}
+
+test "after a resize, the rays judge the water by its new shape" {
+  var bay = Bay(1, 1.6, plan: cove)
+  bay.reshape(0.5)
+  fresh = Survey(bay.plankton.places(), bay.water.size)
+  for member in bay.school.members {
+    expect bay.survey.thickness_at(member.ray.at) == fresh.thickness_at(member.ray.at)
+  }
+}
+
 test "a lantern gathers plankton into a patch, and a chain comes to wheel around it" {
   set_time_limit(2m)
   var bay = Bay(2, 1.6, plan: cove)

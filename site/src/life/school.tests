@@ -23,11 +23,11 @@ fn chain_of(appetites: [Appetite]) -> School {
 
 // Time passes and the rays choose, but their appetites stay as they are.
 fn mull(edit school: School, seconds: Int) {
+  appetites = school.members.map(member => member.appetite)
+  (hauls, survey) = (List.filled(appetites.size, Haul {}), Survey([], lake.size))
   for _ in 0..seconds * steps_a_second {
-    for id in 0..school.members.size {
-      school.members[id].pass_time(school.chains.is_tail(id) and not school.chains.is_leader(id))
-    }
-
+    school.digest(hauls, survey)
+    for id, appetite in appetites { school.members[id].appetite = appetite }
     school.regroup()
   }
 }
@@ -46,6 +46,20 @@ test "an overgrazed tail peels away from the back, and stops at a ray that's fed
   expect school.chains.length(0) == 3 and school.chains.is_leader(3)
   mull(edit school, 2)
   expect school.chains.length(0) == 2 and school.chains.links[1].ahead == 0
+}
+
+test "a hungry ray stays if it leads or has a follower" {
+  var school = chain_of([starved, starved, fed])
+  mull(edit school, 10)
+  expect school.chains.length(0) == 3
+}
+
+test "a ray that has just joined goes hungry for seven seconds before it gives up" {
+  var school = row_of([fed, starved])
+  mull(edit school, 7)
+  expect school.chains.links[1].ahead == 0
+  mull(edit school, 1)
+  expect school.chains.is_leader(1)
 }
 
 test "a chain keeps its order when rays bolt from its front and its middle at once" {
