@@ -47,7 +47,12 @@ export fn advance(edit engine: Engine, steps: Size, aspect: F32) -> Snapshot {
 
   edit bay = engine.bay
   bay.reshape(aspect)
-  for _ in 0..steps { bay.step() }
+  for done in 0..steps {
+    invariant bay.water.steps == old engine.bay.water.steps + done
+
+    bay.step()
+  }
+
   Snapshot {
     water: bay.water,
     specks: bay.plankton.packed(),

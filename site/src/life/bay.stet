@@ -27,6 +27,8 @@ pub unique type Bay {
   plan: Plan,
   rng: Rng,
 }
+  // No ray is ever lost beyond the shore.
+  claim every member in @school.members { @water.holds(member.ray.at) }
   // Only a step changes the chains. A resize, a lantern or a splash leaves them just as they were.
   claim every method except [step] { identical(@school.chains, old @school.chains) }
   // The same goes for the ledger, and a step only adds to its record.
@@ -83,10 +85,11 @@ pub fn Bay.new(seed: Int, aspect: F32, plan: Plan = Plan {}) -> Bay {
 pub fn Bay.reshape(edit self, aspect: F32) {
   size = size_of(@plan.area, aspect)
   if size == @water.size { return }
-  @plankton.stretch(size / @water.size)
-  @school.stretch(size / @water.size)
-  @lanterns.stretch(size / @water.size)
+  scale = size / @water.size
   @water.size = size
+  @plankton.stretch(scale, @water)
+  @school.stretch(scale, @water)
+  @lanterns.stretch(scale)
   @resurvey()
 }
 

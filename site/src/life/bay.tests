@@ -159,13 +159,16 @@ test "the shark only startles the rays that are near it, and they calm down in t
   expect bay.school.members.all(member => not member.is_startled())
 }
 
-// Every ray is in sight, and none has two rays on its tail.
+// Unlike `Water.holds`, this refuses a NaN.
+fn is_near_bay(at: Vec2, water: Water, distance: F32) -> Bool {
+  -distance <= at.x <= water.size.x + distance and -distance <= at.y <= water.size.y + distance
+}
+
+// Every ray is within 4 units of the bay, and none has two rays on its tail.
 fn is_orderly(bay: Bay) -> Bool {
   followed = bay.school.chains.links.filter_map(link => link.ahead)
   Set.of(followed).size == followed.size
-    and bay.school.members.all(
-      member => (bay.water.inside(member.ray.at) - member.ray.at).length() < 6
-    )
+    and bay.school.members.all(member => is_near_bay(member.ray.at, bay.water, 4))
 }
 
 test "left alone for minutes, the bay keeps its plankton, its chains and its wheels" {
@@ -205,6 +208,36 @@ test "nothing that a viewer does can lose a ray or a speck" (seed: u8, meddlings
 
     run_for(edit bay, 2)
     expect is_orderly(bay)
-    expect bay.plankton.places().all(at => (bay.water.inside(at) - at).length() < 6)
+    expect bay.plankton.places().all(at => is_near_bay(at, bay.water, 4))
+  }
+}
+
+// Runs like these once took followers more than 50 units beyond the shore.
+test "the whole school weathers 120 splashes, and sharp resizes, and strays soon swim back" {
+  set_time_limit(4m)
+  (seed, is_resized) = each((1, false), (2, true), (4, true))
+  var bay = Bay(seed, 16.0 / 9.0, plan: Plan { speck_count: 3000 }), rng = random.new(seed)
+  var steps_astray = List.filled(bay.school.members.size, 0)
+  for steps in 0..240 * steps_a_second {
+    if steps % 60 == 0 { bay.splash(bay.water.somewhere(edit rng)) }
+    if is_resized and steps % 60 == 20 {
+      bay.reshape(if rng.chance(0.5) { 0.2 } else { 6 })
+    }
+
+    bay.step()
+    expect is_orderly(bay)
+    if steps % 10 == 0 {
+      expect bay.plankton.places().all(at => is_near_bay(at, bay.water, 4))
+    }
+
+    for id, member in bay.school.members {
+      steps_astray[id] = if is_near_bay(member.ray.at, bay.water, 0) {
+        0
+      } else {
+        steps_astray[id] + 1
+      }
+
+      expect steps_astray[id] < 8 * steps_a_second
+    }
   }
 }

@@ -82,8 +82,9 @@ pub fn Member.pass_time(edit self, is_last_follower: Bool) {
   @hungry_for = if is_hungry { @hungry_for + step_seconds } else { 0 }
 }
 
-pub fn Member.swim(edit self, course: Course) {
+pub fn Member.swim(edit self, course: Course, water: Water) {
   @ray.swim(course)
+  @ray.at = water.in_bounds(@ray.at)
   @track.record(@ray)
 }
 
@@ -97,8 +98,8 @@ pub fn Member.can_reach(self, tail: Member) -> Bool {
     and @ray.forward().dot(tail.ray.forward()) > -0.2
 }
 
-pub fn Member.stretch(edit self, scale: Vec2) {
-  @ray.at = @ray.at * scale
+pub fn Member.stretch(edit self, scale: Vec2, water: Water) {
+  @ray.at = water.in_bounds(@ray.at * scale)
   (@goal, @track) = (@goal * scale, Track(@ray))
   if edit @wheel is some(wheel) { wheel.center = wheel.center * scale }
 }

@@ -176,10 +176,11 @@ pub fn Plankton.scatter(edit self, scare: Scare) {
   }
 }
 
-pub fn Plankton.stretch(edit self, scale: Vec2) {
+// `water` has its new size.
+pub fn Plankton.stretch(edit self, scale: Vec2, water: Water) {
   if edit @bloom is some(bloom) { bloom.at = bloom.at * scale }
   for edit slot in @specks {
-    if edit slot is some(speck) { speck.at = speck.at * scale }
+    if edit slot is some(speck) { speck.at = water.inside(speck.at * scale) }
   }
 }
 

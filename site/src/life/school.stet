@@ -93,6 +93,7 @@ pub fn School.new(ray_count: Size, patches: [Vec2], water: Water, edit rng: Rng)
       (ray.at, ray.bend) = (patch + ray.forward().perpendicular() * 19, -1.0 / 19.0)
     }
 
+    ray.at = water.in_bounds(ray.at)
     members.push(Member(ray))
   }
 
@@ -102,6 +103,8 @@ pub fn School.new(ray_count: Size, patches: [Vec2], water: Water, edit rng: Rng)
 pub fn School.mouths(self) -> List<Mouth> { @members.map(member => Mouth.of(member.ray)) }
 
 pub fn School.digest(edit self, hauls: [Haul], survey: Survey) {
+  claim every id, was in old @members { identical(@members[id].ray, was.ray) }
+
   for id, haul in hauls {
     edit member = @members[id]
     member.appetite.digest(haul, survey.thickness_at(member.ray.at), survey.average)
@@ -167,19 +170,24 @@ fn School.others(self, id: RayId) -> List<RayId> {
 }
 
 pub fn School.swim(edit self, survey: Survey, water: Water) {
+  claim every member in @members { water.holds(member.ray.at) }
+
   for id in 0..@members.size {
     course = match @chains.links[id].ahead {
-      some(ahead) => @follow(id, ahead)
+      some(ahead) => @follow(id, ahead, water)
       none => @members[id].escape(water) else @lead(id, survey, water)
     }
 
-    @members[id].swim(course)
+    @members[id].swim(course, water)
   }
 }
 
-fn School.follow(edit self, id: RayId, ahead: RayId) -> Course {
+fn School.follow(edit self, id: RayId, ahead: RayId, water: Water) -> Course {
   @members[id].goal = @members[ahead].goal
-  @members[ahead].track.follow(@members[ahead].ray, @members[id].ray)
+  course = @members[ahead].track.follow(@members[ahead].ray, @members[id].ray)
+
+  // A ray that's out of place swims alongside the one ahead, which could take it out to sea.
+  Course { ..course, toward: water.inside(course.toward, margin: 4) }
 }
 
 fn School.lead(edit self, id: RayId, survey: Survey, water: Water) -> Course {
@@ -237,6 +245,7 @@ pub fn School.haunts(self) -> List<Vec2> {
   @members.flat_map(member => [member.ray.at, member.goal])
 }
 
-pub fn School.stretch(edit self, scale: Vec2) {
-  for edit member in @members { member.stretch(scale) }
+// `water` has its new size.
+pub fn School.stretch(edit self, scale: Vec2, water: Water) {
+  for edit member in @members { member.stretch(scale, water) }
 }

@@ -72,6 +72,13 @@ test "a chain keeps its order when rays bolt from its front and its middle at on
   expect school.chains.links.map(link => link.ahead) == [none, none, none, none, some(1), some(4)]
 }
 
+test "a follower that's beyond the shore turns back, although its leader is heading that way" {
+  var school = chain_of([fed, fed])
+  school.members[0] = Member(Ray { at: vec2(380, 100), heading: 0 })
+  school.members[1] = Member(Ray { at: vec2(403, 110), heading: 0 })
+  expect school.follow(1, 0, lake).toward.x < lake.size.x
+}
+
 test "followers settle nose to tail behind a meandering leader" {
   var school = chain_of([fed, fed, fed, fed, fed])
   survey = Survey([vec2(380, 30)], lake.size)

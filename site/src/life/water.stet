@@ -7,6 +7,9 @@ import shading { Vec2, cos, sin, vec2 }
 pub const steps_a_second = 30
 pub const step_seconds: F32 = 1.0 / 30.0
 
+// How far beyond the shore a ray can be. That's about where it slips out of sight.
+const farthest_out: F32 = 4
+
 // `steps` counts the steps since the bay began. A float would grow coarse on a screen that's left
 // on for weeks.
 pub data Water { size: Vec2, steps: Int = 0 }
@@ -33,6 +36,25 @@ pub fn Water.somewhere(self, edit rng: Rng, margin: F32 = 0) -> Vec2 {
 // The nearest place that's at least `margin` from the shore.
 pub fn Water.inside(self, at: Vec2, margin: F32 = 0) -> Vec2 {
   at.max(vec2(margin, margin)).min(@size - vec2(margin, margin))
+}
+
+// The nearest place where a ray can be.
+pub fn Water.in_bounds(self, at: Vec2) -> Vec2 {
+  claim @holds(result)
+
+  vec2(bounded(at.x, @size.x), bounded(at.y, @size.y))
+}
+
+fn bounded(along: F32, length: F32) -> F32 {
+  if along < -farthest_out { return -farthest_out }
+  if along > length + farthest_out { length + farthest_out } else { along }
+}
+
+// Whether a place is no more than 4 units beyond any side of the bay. A number that's NaN passes.
+pub spec fn Water.holds(self, at: Vec2) -> Bool {
+  @size.x < 0
+    or @size.y < 0
+    or not (at.x < -4 or at.y < -4 or at.x > @size.x + 4 or at.y > @size.y + 4)
 }
 
 pub fn Water.distance_to_shore(self, at: Vec2) -> F32 {

@@ -10,3 +10,8 @@ test "the clock is as fine after a year as it was at the start" {
   young = Water { size: vec2(9, 9), steps: 1 }
   expect Water { ..young, steps: a_year + 1 }.cycle(60) == young.cycle(60) > 0
 }
+
+test "a window of any shape, even one with no width, has a bay of the same area" {
+  size = size_of(19_000, each(0, 0.01, 0.2, 1, 6, 5000))
+  expect size.x > 55 and size.y > 55 and (size.x * size.y).is_near(19_000, 1)
+}
