@@ -96,6 +96,8 @@ pub fn Bay.reshape(edit self, aspect: F32) {
 pub fn Bay.carry_lantern(edit self, hand: Hand) { @lanterns.carry(hand) }
 
 pub fn Bay.splash(edit self, at: Vec2) {
+  claim identical(@splashes, old @splashes + [Splash { at, age: 0 }])
+
   @splashes.push(Splash { at })
   @lanterns.douse(at)
 }

@@ -68,6 +68,41 @@ test "each ray's catch and expectation follow its own meals and the water around
   expect have_differed
 }
 
+test "a speck only vanishes at the lips of the ray that's credited with it" {
+  set_time_limit(2m)
+  var bay = Bay(1, 1.6, plan: cove)
+  for _ in 0..5 * steps_a_second {
+    (specks, catches) = (copy bay.plankton.specks, copy bay.plankton.ledger.catches)
+    bay.step()
+    var vanished = List<Vec2>()
+    for slot, was in specks {
+      if was is some(speck) and bay.plankton.specks[slot] is none { vanished.push(speck.at) }
+    }
+
+    expect vanished.size == bay.plankton.ledger.swallowed() - catches.sum()
+    for id, member in bay.school.members {
+      lips = member.ray.at + member.ray.forward() * 2
+      meals = bay.plankton.ledger.catches[id] - catches[id]
+      expect meals <= vanished.count(at => (at - lips).length() < 1.5)
+    }
+  }
+
+  expect bay.plankton.ledger.catches.all(total => total > 0)
+}
+
+test "a resize carries each ray and speck to the same part of the new bay" {
+  var bay = Bay(1, 1.6, plan: cove)
+  before = shares_of(bay)
+  bay.reshape(0.5)
+  for k, share in shares_of(bay) { expect (share - before[k]).length() < 0.0001 }
+}
+
+// Where the rays and specks are, from (0, 0) to (1, 1).
+fn shares_of(bay: Bay) -> List<Vec2> {
+  places = bay.school.members.map(member => member.ray.at) + bay.plankton.places()
+  places.map(at => at / bay.water.size)
+}
+
 test "after a resize, the rays judge the water by its new shape" {
   var bay = Bay(1, 1.6, plan: cove)
   bay.reshape(0.5)
