@@ -7,6 +7,7 @@ import ./life/lanterns { Hand, Lantern }
 import ./life/portrait { Portrait }
 import ./life/ray { Ray }
 import ./life/shark { Shark }
+import ./life/spark { numbers_a_spark }
 import ./life/splash { Splash }
 import ./life/water { Water, steps_a_second }
 import ./rules/chains { RayId }
@@ -44,6 +45,11 @@ export fn advance(edit engine: Engine, steps: Size, aspect: F32) -> Snapshot {
   claim if steps == 0 {
     identical(engine.bay.school.chains, old engine.bay.school.chains)
   }
+
+  // The page is given every ray, in order, and as many specks as are alive.
+  claim identical(result.rays, engine.bay.school.members.map(member => member.ray))
+  claim result.specks.size
+    == engine.bay.plankton.ledger.slots.count(number => number is not none) * numbers_a_spark
 
   edit bay = engine.bay
   bay.reshape(aspect)

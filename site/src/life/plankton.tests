@@ -101,6 +101,15 @@ test "every speck in a mouth's way is met, and no other" (seed: u8, poses: Poses
   expect hauls == expected
 }
 
+test "each living speck is drawn and counted where it is, and no swallowed one is" {
+  var rng = random.new(1)
+  var plankton = Plankton(5, 1, [], pond, edit rng)
+  places = plankton.places()
+  eat(edit plankton, 2)
+  expect plankton.places() == places[2..]
+  expect List.filled_by(3, k => spark.unpack(plankton.packed(), k).at) == places[2..]
+}
+
 test "a bloom opens away from the rays once enough has been eaten" {
   var rng = random.new(1)
   lake = Water { size: vec2(200, 100) }

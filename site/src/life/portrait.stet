@@ -15,6 +15,13 @@ pub data Portrait {
 }
 
 pub fn Portrait.of(bay: Bay, id: RayId) -> Portrait {
+  // The card shows this ray's own figures, which are the ones that decide whether it may leave.
+  spec own = bay.school.members[id]
+  claim result.recent_catch == own.appetite.recent_catch.to_int_clamped()
+  claim result.expected_alone == own.appetite.expected_alone.to_int_clamped()
+  claim result.is_startled == (own.fright is not none)
+  claim result.swallowed == bay.plankton.ledger.catches[id]
+
   (members, chains) = (bay.school.members, bay.school.chains)
   appetite = members[id].appetite
   leader = chains.links.find_where(link => link.place == 0 and link.chain == chains.links[id].chain)
