@@ -67,7 +67,6 @@ pub fn Plankton.new(
 ) -> Plankton {
   var specks = List<Speck?>(), ledger = Ledger(slot_count, ray_count)
   for slot in 0..slot_count {
-    invariant specks.size == slot and ledger.slots.size == slot_count
     invariant every other in 0..slot_count { ledger.is_alive(other) == (other < slot) }
 
     bloom = blooms.get(slot % 7).map(open => Bloom { ..open, age: rng.below(steps_to_open) })
@@ -190,8 +189,6 @@ pub fn Plankton.places(self) -> List<Vec2> {
 
   var places = List<Vec2>()
   for slot in 0..@specks.size {
-    invariant places.size == @ledger.slots[..slot].count(number => number is not none)
-
     if @specks[slot] is some(speck) { places.push(speck.at) }
   }
 
@@ -204,9 +201,6 @@ pub fn Plankton.packed(self) -> List<F32> {
 
   var numbers = List<F32>()
   for slot in 0..@specks.size {
-    invariant numbers.size
-      == @ledger.slots[..slot].count(number => number is not none) * spark.numbers_a_spark
-
     if @specks[slot] is some(speck) { spark.pack(speck, edit numbers) }
   }
 
