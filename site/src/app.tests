@@ -216,6 +216,23 @@ test "the picture comes back after the GPU is lost" {
   expect [100.0, 300.0, 500.0].any(x => tab.color_at(css("canvas"), x, 225.0).b > 60)
 }
 
+test "losing the GPU breaks no chain, and brings back no swallowed speck" {
+  set_time_limit(10m)
+  tab = open_page()
+  wait(2s)
+  tab.click("Pause")
+  wait(1s)
+  counts = tab.texts(css(".census span"))
+  tab.lose_gpu(missing_for: 3s)
+  wait(8s)
+  expect tab.texts(css(".census span")) == counts
+
+  // The bay hasn't moved, so this is the same moment, drawn by the new GPU.
+  tab.set_gpu_drawing(true)
+  wait(600ms)
+  expect [100.0, 300.0, 500.0].any(x => tab.color_at(css("canvas"), x, 225.0).b > 60)
+}
+
 test "someone who asks for less motion starts with the bay paused" {
   set_time_limit(10m)
   tab = open_blank_tab()
