@@ -1,6 +1,7 @@
 import math { tau }
+import random
 import shading { Vec2, direction, vec2 }
-import test_tabs { TestColor, becomes_true, css, open_blank_tab, wait }
+import test_tabs { BrowserTab, TestColor, becomes_true, css, open_blank_tab, wait }
 import ./engine
 import ./life/ray { Ray }
 import ./life/spark { Spark }
@@ -231,6 +232,59 @@ test "losing the GPU breaks no chain, and brings back no swallowed speck" {
   tab.set_gpu_drawing(true)
   wait(600ms)
   expect [100.0, 300.0, 500.0].any(x => tab.color_at(css("canvas"), x, 225.0).b > 60)
+}
+
+// What can happen to a page, apart from being played or reloaded.
+type Upset = resize | lose_gpu | sleep | lose_gpu_asleep | ride | about | full_screen | tap | splash
+
+fn suffer(tab: BrowserTab, upset: Upset, width: Int) {
+  match upset {
+    :resize => tab.resize(width, 450)
+    :lose_gpu => tab.lose_gpu(missing_for: 3s)
+    :sleep | :lose_gpu_asleep => {
+      tab.hide()
+      if upset == :lose_gpu_asleep { tab.lose_gpu(missing_for: 1s) }
+      wait(1m)
+      tab.show()
+    }
+    :ride => tab.press("r")
+    :about => {
+      tab.press("?")
+      tab.click("Back to the bay")
+    }
+    :full_screen => tab.click("Full screen")
+    :tap => tab.click(css("canvas"))
+    :splash => tab.right_click(css("canvas"))
+  }
+}
+
+test "a paused bay keeps its chains and its meals whatever happens, and then plays on" {
+  set_time_limit(10m)
+  tab = open_page()
+  wait(4s)
+  tab.click("Pause")
+  wait(1s)
+  counts = tab.texts(css(".census span"))
+  var rng = random.new(1), upsets = Upset.all.flat_map(upset => [upset, upset, upset])
+  rng.shuffle(edit upsets)
+  for upset in upsets {
+    suffer(tab, upset, 500 + rng.below(400))
+    wait(6s)
+    expect (upset, tab.texts(css(".census span"))) == (upset, counts)
+
+    // A frame that used a lost GPU's buffers would panic.
+    tab.set_gpu_drawing(upset is :lose_gpu | :lose_gpu_asleep)
+    wait(200ms)
+    tab.set_gpu_drawing(false)
+  }
+
+  tab.click("Play")
+  wait(1s)
+  expect meals_in(counts) < meals_in(tab.texts(css(".census span"))) < meals_in(counts) + 1000
+}
+
+fn meals_in(counts: [Text]) -> Int {
+  counts[3].cut(' ').0.replace(",", "").to_int() else panic("the last count begins with a number")
 }
 
 test "someone who asks for less motion starts with the bay paused" {
