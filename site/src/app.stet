@@ -24,6 +24,7 @@ const ms_between_readings = 300.0
 
 var screen: HTMLCanvasElement? = none
 var has_gpu: Bool? = none
+var gpus_found = 0
 var touches = Touches()
 var census: Census? = none
 var portrait: Portrait? = none
@@ -34,6 +35,7 @@ task find_gpu {
   loop {
     @has_gpu = await gpu.start()
     if @has_gpu == true {
+      @gpus_found += 1
       await gpu.lost()
       @has_gpu = none
     }
@@ -42,16 +44,25 @@ task find_gpu {
   }
 }
 
+// The bay lives in this task, so it starts with the first GPU and mustn't stop when that's lost.
 task play {
-  run while @has_gpu == true and @screen is some(canvas)
+  run while @gpus_found > 0 and @screen is some(canvas)
 
-  var stage = Stage(fit(canvas))
+  var stage = Stage(fit(canvas)), gpu_in_use = @gpus_found
   var last_frame = await Window.next_frame(), next_reading = 0.0
   wake()
   loop {
     now = await Window.next_frame()
     seconds = F32((now - last_frame) / 1000.0)
     last_frame = now
+    if @has_gpu != true { continue }
+
+    // A hidden tab gets no frames, so one GPU may have gone and another come since the last.
+    if gpu_in_use != @gpus_found {
+      stage.move_to_new_gpu()
+      gpu_in_use = @gpus_found
+    }
+
     stage.feel(edit @touches)
     stage.advance(if controls.is_paused { 0 } else { seconds }, fit(canvas))
     stage.ride(controls.ridden, seconds)

@@ -33,6 +33,9 @@ pub fn Stage.new(aspect: F32) -> Stage {
   Stage { engine: running, scene, aspect }
 }
 
+// The scene's buffers went with the old GPU, but the bay was never kept there.
+pub fn Stage.move_to_new_gpu(edit self) { @scene = Scene(@scene.bay) }
+
 pub fn Stage.feel(edit self, edit touches: Touches) {
   for touch in touches.collect() {
     hand = Hand { id: touch.id, at: @in_bay(touch.at), strength: touch.strength() }
