@@ -63,6 +63,22 @@ test "two mouths in the same place never both get a speck" {
   expect plankton.packed().is_empty()
 }
 
+test "a mouth gets no second try at a speck because another ray passes close by" {
+  var rng = random.new(1)
+  var plankton = Plankton(1000, 2, [], pond, edit rng)
+  for edit speck in plankton.specks { speck = Speck { at: vec2(20, 20) } }
+
+  // The specks are straight ahead of the first ray, and only in the wash of the second.
+  var rays = [vec2(17, 20), vec2(17, 21.9)].map(at => Ray { at, heading: 0 })
+  for _ in 0..steps_a_second {
+    for edit ray in rays { ray = ray.after(step_seconds) }
+    _ = plankton.feed(rays.map(ray => Mouth.of(ray)), pond, edit rng)
+  }
+
+  // It gets the 13% that are too slow to dodge, as it would alone.
+  expect 100 < plankton.ledger.catches[0] < 160
+}
+
 // A mouth's place is in 16ths of a unit, from a little outside a puddle's corner, so that mouths
 // overlap each other, the tiles' edges and the shore. Its heading is in 256ths of a turn.
 data Pose { x: u8, y: u8, heading: u8 }
