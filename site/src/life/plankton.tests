@@ -117,6 +117,46 @@ test "every speck in a mouth's way is met, and no other" (seed: u8, poses: Poses
   expect hauls == expected
 }
 
+// A straight swim past a speck. `aside` is in 64ths of a unit from the left of the wash, `heading`
+// is in 256ths of a turn, `haste` runs from the slowest ray to the fastest, and `lateness` is in
+// 256ths of a unit.
+data Pass { aside: u8, heading: u8, haste: u8, lateness: u8 }
+type Passes = List<Pass> where it.size <= 5
+
+test "however rays cross, each has one try at a speck as it passes" (seed: u8, passes: Passes) {
+  var rng = random.new(seed)
+  var plankton = Plankton(1, passes.size, [], pond, edit rng)
+  plankton.specks[0] = Speck { at: vec2(20, 20) }
+  var rays = passes.map(pass => {
+    heading = F32(pass.heading) / 256 * tau
+    start = vec2(-2.5 - F32(pass.lateness) / 256, F32(pass.aside) / 64 - 2)
+    speed = 2.5 + F32(pass.haste) / 30
+    Ray { at: vec2(20, 20) + start.rotate(direction(heading)), heading, speed }
+  })
+
+  var tries = List.filled(rays.size, 0)
+  for _ in 0..2 * steps_a_second {
+    for edit ray in rays { ray = ray.after(step_seconds) }
+    for ray, haul in plankton.feed(rays.map(ray => Mouth.of(ray)), pond, edit rng) {
+      tries[ray] += haul.swallowed + haul.stirred
+    }
+  }
+
+  expect tries.all(count => count <= 1)
+  expect tries.has(1) or passes.all(pass => pass.aside == 0)
+}
+
+test "a ray that comes around again can swallow a speck that another has kept tired" {
+  var rng = random.new(1)
+  var plankton = Plankton(1, 2, [], pond, edit rng)
+  plankton.specks[0] = Speck { at: vec2(20, 20) }
+  upon = Mouth { at: vec2(20.3, 20), forward: vec2(1, 0) }
+  (beside, away) = (Mouth { ..upon, at: vec2(20.3, 21.5) }, Mouth { ..upon, at: vec2(20.3, 29) })
+  expect plankton.feed([beside, away], pond, edit rng)[0].stirred == 1
+  expect plankton.feed([away, beside], pond, edit rng)[1].stirred == 1
+  expect plankton.feed([upon, away], pond, edit rng)[0].swallowed == 1
+}
+
 test "each living speck is drawn and counted where it is, and no swallowed one is" {
   var rng = random.new(1)
   var plankton = Plankton(5, 1, [], pond, edit rng)

@@ -33,6 +33,8 @@ pub data Speck {
 
 pub fn Speck.is_tired(self) -> Bool { @tired_for > 0 }
 
+spec fn Speck.was_tried_by(self, ray: RayId) -> Bool { @last_met == ray }
+
 // It fades in after it hatches, and out as it withers. This runs from 0 to 1.
 pub fn Speck.presence(self) -> F32 {
   saturate(min(@age / seconds_to_appear, (lifespan - @age) / seconds_to_fade))
@@ -63,6 +65,12 @@ pub fn Speck.meet(edit self, mouth: Mouth, ray: RayId, edit rng: Rng) -> Fate? {
 
   // One that gets away is left tired, for the next mouth.
   claim if result is some(met) and met != :swallowed { @is_tired() and @last_met == ray }
+
+  // A mouth that has had its try gets no other, whichever mouths have come between.
+  claim if old @was_tried_by(ray) { result is none }
+  claim every other: RayId {
+    @was_tried_by(other) == (old @was_tried_by(other) or (other == ray and result is not none))
+  }
 
   aside = try mouth.passes(@at)
   if @last_met == ray { return none }
