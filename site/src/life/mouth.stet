@@ -10,6 +10,10 @@ pub const wash: F32 = 2
 // How far behind the lips a speck can be met. No ray swims this far in a step.
 pub const depth: F32 = 0.6
 
+// A mouth that's this far from a speck has gone by. That's too far for a dart to bring them back
+// together, and less than the width of a ray's tightest circle.
+const gone_by: F32 = 5
+
 // How often a fresh speck is too slow to dodge.
 pub const slow_chance = 0.13
 
@@ -24,6 +28,8 @@ pub fn Mouth.passes(self, place: Vec2) -> F32? {
   (ahead, aside) = ((place - @at).dot(@forward), (place - @at).dot(@forward.perpendicular()))
   if -depth < ahead <= 0 and aside.abs() < wash { aside } else { none }
 }
+
+pub fn Mouth.is_near(self, place: Vec2) -> Bool { (place - @at).length() < gone_by }
 
 // A speck that `flinches` darts away although the mouth would have missed it. One that's `swept` is
 // too tired to move, and the wings draw it in toward the middle of the wake.

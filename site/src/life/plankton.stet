@@ -130,6 +130,7 @@ pub fn Plankton.feed(edit self, mouths: [Mouth], water: Water, edit rng: Rng) ->
   for slot in 0..@specks.size {
     edit speck = @specks[slot] else continue
     speck.step()
+    speck.forget_passed(mouths)
     for ray in nearby.at(speck.at) {
       fate = speck.meet(mouths[ray], ray, edit rng) else continue
       if fate != :swallowed {

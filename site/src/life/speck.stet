@@ -18,22 +18,21 @@ pub const lifespan: F32 = 360
 const drag: F32 = 4
 
 // `drift` is its slow motion, with the current or toward a lantern, and `dart` is its quick one.
-// `age` is in seconds. `looks` is a random number below 1, for its size, its twinkle and its
-// habits. `tint` runs from 0 to 1, and comes from the bloom that it hatched in.
+// `tried_by` has the rays whose mouths have met it, and are still going by. `age` is in seconds.
+// `looks` is a random number below 1, for its size, its twinkle and its habits. `tint` runs from 0
+// to 1, and comes from the bloom that it hatched in.
 pub data Speck {
   at: Vec2,
   drift: Vec2 = Vec2.zero(),
   dart: Vec2 = Vec2.zero(),
   tired_for: F32 = 0,
-  last_met: RayId? = none,
+  tried_by: List<RayId> = [],
   age: F32 = 0,
   looks: F32 = 0,
   tint: F32 = 0.5,
 }
 
 pub fn Speck.is_tired(self) -> Bool { @tired_for > 0 }
-
-spec fn Speck.was_tried_by(self, ray: RayId) -> Bool { @last_met == ray }
 
 // It fades in after it hatches, and out as it withers. This runs from 0 to 1.
 pub fn Speck.presence(self) -> F32 {
@@ -46,7 +45,14 @@ pub fn Speck.step(edit self) {
   if not @is_tired() { return }
   @dart = @dart * (1 - drag * step_seconds)
   @tired_for -= step_seconds
-  if not @is_tired() { (@dart, @last_met) = (Vec2.zero(), none) }
+  if not @is_tired() { (@dart, @tried_by) = (Vec2.zero(), []) }
+}
+
+// A ray that has gone by gets a new try if it comes around again, as it does in a wheel. `mouths`
+// has one for each ray.
+pub fn Speck.forget_passed(edit self, mouths: [Mouth]) {
+  at = @at
+  @tried_by.retain(ray => mouths[ray].is_near(at))
 }
 
 // A speck that has the strength darts away from a scare, and is then tired too.
@@ -60,21 +66,24 @@ pub fn Speck.flee(edit self, scare: Scare) {
 // and only gets one try.
 pub fn Speck.meet(edit self, mouth: Mouth, ray: RayId, edit rng: Rng) -> Fate? {
   spec is_in_mouth = mouth.passes(old @at) is some(offset) and offset.abs() < gape
-  claim if is_in_mouth and old @is_tired() and old @last_met != ray { result == Fate.swallowed }
+  claim if is_in_mouth and old @is_tired() and not old @tried_by.has(ray) {
+    result == Fate.swallowed
+  }
+
   claim if result == Fate.swallowed { is_in_mouth }
 
   // One that gets away is left tired, for the next mouth.
-  claim if result is some(met) and met != :swallowed { @is_tired() and @last_met == ray }
+  claim if result is some(met) and met != :swallowed { @is_tired() }
 
   // A mouth that has had its try gets no other, whichever mouths have come between.
-  claim if old @was_tried_by(ray) { result is none }
+  claim if old @tried_by.has(ray) { result is none }
   claim every other: RayId {
-    @was_tried_by(other) == (old @was_tried_by(other) or (other == ray and result is not none))
+    @tried_by.has(other) == (old @tried_by.has(other) or (other == ray and result is not none))
   }
 
   aside = try mouth.passes(@at)
-  if @last_met == ray { return none }
-  @last_met = ray
+  if @tried_by.has(ray) { return none }
+  @tried_by.push(ray)
   outcome = fate(aside.abs() < gape, @is_tired(), rng.chance(slow_chance))
   luck = F32(rng.float())
   new_aside = match outcome {
