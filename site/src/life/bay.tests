@@ -97,6 +97,16 @@ test "a resize carries each ray and speck to the same part of the new bay" {
   for k, share in shares_of(bay) { expect (share - before[k]).length() < 0.0001 }
 }
 
+test "a resize doesn't leave the shark or a splash behind" {
+  var bay = Bay(1, 1.6, plan: cove)
+  bay.visitor = Shark { at: bay.water.size * 0.8, forward: vec2(-1, 0) }
+  bay.splash(bay.school.members[0].ray.at)
+  bay.reshape(0.5)
+  for _ in 0..3 { bay.step() }
+  expect bay.visitor is some(prowler) and bay.water.distance_to_shore(prowler.at) > 0
+  expect (bay.splashes[0].at - bay.school.members[0].ray.at).length() < 1
+}
+
 // Where the rays and specks are, from (0, 0) to (1, 1).
 fn shares_of(bay: Bay) -> List<Vec2> {
   places = bay.school.members.map(member => member.ray.at) + bay.plankton.places()
