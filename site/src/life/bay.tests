@@ -90,11 +90,20 @@ test "a speck only vanishes at the lips of the ray that's credited with it" {
   expect bay.plankton.ledger.catches.all(total => total > 0)
 }
 
-test "a resize carries each ray and speck to the same part of the new bay" {
-  var bay = Bay(1, 1.6, plan: cove)
-  before = shares_of(bay)
-  bay.reshape(0.5)
-  for k, share in shares_of(bay) { expect (share - before[k]).length() < 0.0001 }
+test "a resize carries everything to the same part of the new bay" {
+  set_time_limit(2m)
+  var bay = Bay(1, each(0.5, 1.6), plan: Plan { ..cove, speck_count: 1000 }), rng = random.new(1)
+  while bay.plankton.bloom is none or bay.school.wheels().is_empty() { bay.step() }
+  for id in 0..30 {
+    bay.splash(bay.water.somewhere(edit rng))
+    bay.carry_lantern(Hand { id, at: bay.water.somewhere(edit rng), strength: 1 })
+    bay.visitor = Shark { at: bay.water.somewhere(edit rng), forward: vec2(1, 0) }
+    before = shares_of(bay)
+    bay.reshape(F32(rng.float()).powi(2) * 8)
+    after = shares_of(bay)
+    expect after.size == before.size
+    for k, share in before { expect (after[k] - share).length() < 0.0001 }
+  }
 }
 
 test "a resize doesn't leave the shark or a splash behind" {
@@ -107,10 +116,18 @@ test "a resize doesn't leave the shark or a splash behind" {
   expect (bay.splashes[0].at - bay.school.members[0].ray.at).length() < 1
 }
 
-// Where the rays and specks are, from (0, 0) to (1, 1).
+// Every place that the bay keeps, from (0, 0) to (1, 1). A stray counts as being on the shore,
+// since a resize may bring it in. The pattern names all of the fields, so that a new one can't be
+// left out.
 fn shares_of(bay: Bay) -> List<Vec2> {
-  places = bay.school.members.map(member => member.ray.at) + bay.plankton.places()
-  places.map(at => at / bay.water.size)
+  Bay { water, plankton, school, lanterns, splashes, visitor, survey: _, plan: _, rng: _ } = bay
+  places = school.members.flat_map(member => [member.ray.at, member.goal])
+    + school.wheels().map(wheel => wheel.center)
+    + plankton.places()
+    + lanterns.all().map(lantern => lantern.at)
+    + splashes.map(ring => ring.at)
+    + [plankton.bloom?.at, visitor?.at].filter_map(place => place)
+  places.map(at => water.inside(at) / water.size)
 }
 
 test "after a resize, the rays judge the water by its new shape" {
