@@ -90,6 +90,8 @@ pub fn Bay.reshape(edit self, aspect: F32) {
   @plankton.stretch(scale, @water)
   @school.stretch(scale, @water)
   @lanterns.stretch(scale)
+  for edit ring in @splashes { ring.at = ring.at * scale }
+  if edit @visitor is some(prowler) { prowler.at = prowler.at * scale }
   @resurvey()
 }
 
