@@ -22,3 +22,13 @@ test "a flurry of taps puts out the dimmest lanterns" {
 
   expect lanterns.lit.keys() == List.filled_by(most_lanterns, k => 30 - most_lanterns + k)
 }
+
+test "two whole hands on the screen light ten bright lanterns" {
+  var lanterns = Lanterns()
+  for _ in 0..60 {
+    for id in 0..10 { lanterns.carry(Hand { ..hand, id }) }
+    lanterns.step()
+  }
+
+  expect lanterns.all().count(lantern => lantern.glow > 0.9) == 10
+}
