@@ -32,3 +32,25 @@ test "two whole hands on the screen light ten bright lanterns" {
 
   expect lanterns.all().count(lantern => lantern.glow > 0.9) == 10
 }
+
+// Each toggle puts one of 16 fingers down or lifts it, and then some steps go by. A fast screen has
+// frames with no step, and a slow one has several.
+test "a finger that's down has a lantern, which never dims" (toggles: List<(u8, u8)>) {
+  var lanterns = Lanterns(), fingers = Map<u8, Hand>()
+  for id, (toggle, steps) in toggles {
+    finger = toggle % 16
+    if fingers.swap_remove(finger) is none {
+      fingers[finger] = Hand { id, at: vec2(F32(toggle), 50), strength: 1 }
+    }
+
+    before = copy lanterns.lit
+    for _, held in fingers { lanterns.carry(held) }
+    for _, held in fingers {
+      lantern = lanterns.lit.get(held.id) else panic("a finger has no lantern")
+      expect lantern.at == held.at and lantern.glow == (before.get(held.id)?.glow else 0)
+    }
+
+    expect lanterns.lit.size <= max(fingers.size, 8)
+    for _ in 0..steps % 7 { lanterns.step() }
+  }
+}
