@@ -35,7 +35,7 @@ export fn start(aspect: F32) -> Engine {
   Engine { bay }
 }
 
-export fn carry_lantern(edit engine: Engine, hand: Hand) { engine.bay.carry_lantern(hand) }
+export fn carry_lanterns(edit engine: Engine, hands: [Hand]) { engine.bay.carry_lanterns(hands) }
 
 export fn splash_at(edit engine: Engine, place: Vec2) { engine.bay.splash(place) }
 

@@ -37,11 +37,9 @@ pub fn Stage.new(aspect: F32) -> Stage {
 pub fn Stage.move_to_new_gpu(edit self) { @scene = Scene(@scene.bay) }
 
 pub fn Stage.feel(edit self, edit touches: Touches) {
-  for touch in touches.collect() {
-    hand = Hand { id: touch.id, at: @in_bay(touch.at), strength: touch.strength() }
-    engine.carry_lantern(edit @engine, hand)
-  }
-
+  hands = touches.collect()
+    .map(touch => Hand { id: touch.id, at: @in_bay(touch.at), strength: touch.strength() })
+  engine.carry_lanterns(edit @engine, hands)
   for at in touches.collect_splashes() {
     place = @in_bay(at)
     engine.splash_at(edit @engine, place)

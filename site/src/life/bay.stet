@@ -95,7 +95,7 @@ pub fn Bay.reshape(edit self, aspect: F32) {
   @resurvey()
 }
 
-pub fn Bay.carry_lantern(edit self, hand: Hand) { @lanterns.carry(hand) }
+pub fn Bay.carry_lanterns(edit self, hands: [Hand]) { @lanterns.carry(hands) }
 
 pub fn Bay.splash(edit self, at: Vec2) {
   claim identical(@splashes, old @splashes + [Splash { at, age: 0 }])

@@ -96,7 +96,7 @@ test "a resize carries everything to the same part of the new bay" {
   while bay.plankton.bloom is none or bay.school.wheels().is_empty() { bay.step() }
   for id in 0..30 {
     bay.splash(bay.water.somewhere(edit rng))
-    bay.carry_lantern(Hand { id, at: bay.water.somewhere(edit rng), strength: 1 })
+    bay.carry_lanterns([Hand { id, at: bay.water.somewhere(edit rng), strength: 1 }])
     bay.visitor = Shark { at: bay.water.somewhere(edit rng), forward: vec2(1, 0) }
     before = shares_of(bay)
     bay.reshape(F32(rng.float()).powi(2) * 8)
@@ -151,7 +151,7 @@ test "a lantern gathers plankton into a patch, and a chain comes to wheel around
   before = specks_near(bay, place, 18)
   var most = 0, has_wheeled = false
   for _ in 0..45 {
-    bay.carry_lantern(Hand { id: 1, at: place, strength: 1 })
+    bay.carry_lanterns([Hand { id: 1, at: place, strength: 1 }])
     run_for(edit bay, 1)
     most = max(most, specks_near(bay, place, 18))
     has_wheeled =
@@ -262,8 +262,9 @@ test "nothing that a viewer does can lose a ray or a speck" (seed: u8, meddlings
   var bay = Bay(seed, 1.6, plan: Plan { speck_count: 300, ray_count: 6 })
   for id, meddling in meddlings {
     match meddling {
-      :lantern(x, y) =>
-        bay.carry_lantern(Hand { id, at: vec2(F32(x), F32(y)) / 255 * bay.water.size, strength: 1 })
+      :lantern(x, y) => bay.carry_lanterns([
+        Hand { id, at: vec2(F32(x), F32(y)) / 255 * bay.water.size, strength: 1 },
+      ])
       :splash(x, y) => bay.splash(vec2(F32(x), F32(y)) / 255 * bay.water.size)
       :reshape(aspect) => bay.reshape(F32(aspect) / 32)
     }

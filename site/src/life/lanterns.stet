@@ -25,12 +25,21 @@ pub fn Lanterns.new() -> Lanterns { Lanterns {} }
 
 pub fn Lanterns.all(self) -> List<Lantern> { @lit.values() }
 
-pub fn Lanterns.carry(edit self, hand: Hand) {
-  edit lantern = @lit.get_or_insert(hand.id, Lantern { at: hand.at, fuel: 0 })
-  (lantern.at, lantern.fuel) = (hand.at, hand.strength)
-  if @lit.size <= most_lanterns { return }
-  dimmest = @lit.keys().min_by(id => @lit.get(id)?.fuel else 0)
-  @lit.retain((id, _) => id != dimmest)
+// `hands` has every hand that's on the bay. If there are too many lanterns, the dimmest of those
+// that were let go are put out.
+pub fn Lanterns.carry(edit self, hands: [Hand]) {
+  claim every hand in hands { @lit.has(hand.id) }
+
+  for hand in hands {
+    edit lantern = @lit.get_or_insert(hand.id, Lantern { at: hand.at, fuel: 0 })
+    (lantern.at, lantern.fuel) = (hand.at, hand.strength)
+  }
+
+  while @lit.size > most_lanterns {
+    let_go = @lit.keys().filter(id => hands.all(hand => hand.id != id))
+    dimmest = let_go.min_by(id => @lit.get(id)?.fuel else 0) else return
+    @lit.retain((id, _) => id != dimmest)
+  }
 }
 
 // A splash puts out the lanterns that it lands on, such as the one from its own first tap.

@@ -4,8 +4,8 @@ const hand = Hand { id: 1, at: vec2(50, 50), strength: 1 }
 
 test "a lantern follows its hand, and burns out after it's let go" {
   var lanterns = Lanterns()
-  lanterns.carry(hand)
-  lanterns.carry(Hand { ..hand, at: vec2(70, 50) })
+  lanterns.carry([hand])
+  lanterns.carry([Hand { ..hand, at: vec2(70, 50) }])
   for _ in 0..150 { lanterns.step() }
   expect lanterns.all().map(lantern => lantern.at) == [vec2(70, 50)]
   expect lanterns.all()[0].glow > 0.5
@@ -16,7 +16,7 @@ test "a lantern follows its hand, and burns out after it's let go" {
 test "a flurry of taps puts out the dimmest lanterns" {
   var lanterns = Lanterns()
   for id in 0..30 {
-    lanterns.carry(Hand { ..hand, id })
+    lanterns.carry([Hand { ..hand, id }])
     lanterns.step()
   }
 
@@ -26,7 +26,7 @@ test "a flurry of taps puts out the dimmest lanterns" {
 test "two whole hands on the screen light ten bright lanterns" {
   var lanterns = Lanterns()
   for _ in 0..60 {
-    for id in 0..10 { lanterns.carry(Hand { ..hand, id }) }
+    lanterns.carry(List.filled_by(10, id => Hand { ..hand, id }))
     lanterns.step()
   }
 
@@ -44,7 +44,7 @@ test "a finger that's down has a lantern, which never dims" (toggles: List<(u8, 
     }
 
     before = copy lanterns.lit
-    for _, held in fingers { lanterns.carry(held) }
+    lanterns.carry(fingers.values())
     for _, held in fingers {
       lantern = lanterns.lit.get(held.id) else panic("a finger has no lantern")
       expect lantern.at == held.at and lantern.glow == (before.get(held.id)?.glow else 0)
