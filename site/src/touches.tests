@@ -37,3 +37,11 @@ test "only a quick second press in the same place is a splash" {
   expect touches.collect_splashes() == [vec2(0.7, 0.5)]
   expect touches.collect_splashes().is_empty()
 }
+
+test "two fingers that land side by side light two lanterns, and don't splash" {
+  var touches = Touches()
+  touches.press(1, vec2(0.5, 0.5), 0.0)
+  touches.press(2, vec2(0.52, 0.5), 30.0)
+  expect touches.collect_splashes().is_empty()
+  expect touches.collect().count(touch => touch.is_pressed) == 2
+}
