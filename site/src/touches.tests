@@ -45,3 +45,30 @@ test "two fingers that land side by side light two lanterns, and don't splash" {
   expect touches.collect_splashes().is_empty()
   expect touches.collect().count(touch => touch.is_pressed) == 2
 }
+
+// Each turn has one of four fingers land on the same spot or lift off it, and then a pause, in
+// pairs of milliseconds. A frame goes by if the pause is odd.
+test "a splash takes a tap that has ended, and any other press has a lantern" (
+  turns: List<(u8, u8)>,
+) {
+  var touches = Touches(), down = Set<Int>(), now = 0.0
+  var first_tap: (Int, F64)? = none, has_ended = false
+  for (choice, pause) in turns {
+    finger = Int(choice % 4)
+    if down.has(finger) {
+      _ = down.swap_remove(finger)
+      touches.release(finger)
+      if first_tap is some((tapper, _)) and tapper == finger { has_ended = true }
+    } else {
+      _ = down.add(finger)
+      touches.press(finger, vec2(0.5, 0.5), now)
+      is_double = has_ended and first_tap is some((_, time)) and now - time < 350.0
+      expect touches.collect_splashes().size == if is_double { 1 } else { 0 }
+      expect touches.active.any(touch => touch.pointer == finger and not touch.is_over) != is_double
+      (first_tap, has_ended) = (if is_double { none } else { (finger, now) }, false)
+    }
+
+    now += F64(pause) * 2.0
+    if pause % 2 == 1 { _ = touches.collect() }
+  }
+}
