@@ -14,7 +14,7 @@ pub fn Touch.strength(self) -> F32 {
 }
 
 // `time` is in milliseconds.
-data Tap { at: Vec2, time: F64 }
+data Tap { pointer: Int, at: Vec2, time: F64 }
 
 pub type Touches {
   active: List<Touch> = [],
@@ -25,15 +25,23 @@ pub type Touches {
 
 pub fn Touches.new() -> Touches { Touches {} }
 
-// A second press that comes soon after the first, and close to it, is a splash.
+// A second press that comes soon after the first, and close to it, is a splash. But if the first is
+// still down, they're two fingers of one hand.
 pub fn Touches.press(edit self, pointer: Int, at: Vec2, time: F64) {
   @release(pointer)
-  if @last_tap.take() is some(tap) and time - tap.time < 350.0 and (tap.at - at).length() < 0.04 {
+  if @last_tap.take() is some(tap)
+      and time - tap.time < 350.0
+      and (tap.at - at).length() < 0.04
+      and not @is_down(tap.pointer) {
     @splash(at)
   } else {
-    @last_tap = Tap { at, time }
+    @last_tap = Tap { pointer, at, time }
     @begin(pointer, at, is_pressed: true)
   }
+}
+
+fn Touches.is_down(self, pointer: Int) -> Bool {
+  @active.any(touch => touch.pointer == pointer and touch.is_pressed and not touch.is_over)
 }
 
 pub fn Touches.splash(edit self, at: Vec2) { @splashes.push(at) }
