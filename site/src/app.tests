@@ -206,6 +206,14 @@ test "the words fade when nobody is there, and the help opens by its key" {
   expect not tab.is_visible("Why mantas queue")
 }
 
+test "a key that's held down acts once" {
+  set_time_limit(10m)
+  tab = open_page()
+  tab.key_down("p")
+  tab.key_repeat("p")
+  expect tab.is_visible("Play")
+}
+
 test "the picture comes back after the GPU is lost" {
   set_time_limit(10m)
   tab = open_page()
