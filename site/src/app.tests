@@ -214,6 +214,19 @@ test "a key that's held down acts once" {
   expect tab.is_visible("Play")
 }
 
+// This tries every letter, so that it covers one that's given a use later.
+test "no key's repeats change what the page shows" {
+  set_time_limit(10m)
+  tab = open_page()
+  for letter in "abcdefghijklmnopqrstuvwxyz?".chars {
+    tab.key_down("{letter}")
+    shown = tab.screen()
+    tab.key_repeat("{letter}")
+    expect tab.screen() == shown
+    tab.key_up("{letter}")
+  }
+}
+
 test "the picture comes back after the GPU is lost" {
   set_time_limit(10m)
   tab = open_page()
