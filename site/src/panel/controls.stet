@@ -27,8 +27,9 @@ live commands = [
   Command { id: Action.about, label: "About", keys: "?" },
 ].filter(command => command.id != :full_screen or @can_fill_screen)
 
+// A key that's held down acts once, or its setting would flicker.
 pub fn hear(key: KeyEvent) {
-  if @listener.press(key, @commands) is some(chosen) { perform(chosen) }
+  if @listener.press(key, @commands) is some(chosen) and not key.repeat { perform(chosen) }
 }
 
 pub fn ride_next_ray() { @ray_number += 1 }
