@@ -26,3 +26,14 @@ test "a bright lantern promises food near it, and nowhere else" {
   expect lit.thickness_at(vec2(54, 30)) == plain.thickness_at(vec2(54, 30))
   expect lit.average == plain.average
 }
+
+// Four specks to the square unit, evenly spread over a bay whose size is given in halves of a unit.
+fn even_survey(columns: Size, rows: Size) -> Survey {
+  places =
+    List.filled_by(columns * rows, k => vec2(F32(k % columns) + 0.5, F32(k / columns) + 0.5) / 2)
+  Survey(places, vec2(F32(columns), F32(rows)) / 2)
+}
+
+test "the far corner is as thick as the near one, in a bay that isn't a whole number of tiles" {
+  expect even_survey(349, 218).thickness_at(vec2(174, 108)).is_near(4, 0.001)
+}
