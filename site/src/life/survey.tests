@@ -37,3 +37,9 @@ fn even_survey(columns: Size, rows: Size) -> Survey {
 test "the far corner is as thick as the near one, in a bay that isn't a whole number of tiles" {
   expect even_survey(349, 218).thickness_at(vec2(174, 108)).is_near(4, 0.001)
 }
+
+test "even water is found to be even, everywhere in a bay of any size" (columns: u8, rows: u8) {
+  survey = even_survey(Int(columns) + 1, Int(rows) + 1)
+  expect survey.average.is_near(4, 0.001)
+  expect survey.thickness.values.all(thickness => thickness.is_near(4, 0.001))
+}
