@@ -15,7 +15,7 @@ pub fn Survey.new(places: [Vec2], bay_size: Vec2) -> Survey {
   var thickness = Tiles.filled(bay_size, F32(0))
   for tile in 0..counts.values.size {
     around = counts.around(counts.center_of(tile), blur)
-    area = F32(around.size) * tile_width * tile_width
+    area = around.sum(near => counts.area_of(near, bay_size))
     thickness.values[tile] = around.sum(near => counts.values[near]) / area
   }
 

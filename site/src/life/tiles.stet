@@ -20,6 +20,13 @@ pub fn Tiles.center_of<T>(self, tile: Size) -> Vec2 {
   vec2(F32(tile % @columns) + 0.5, F32(tile / @columns) + 0.5) * tile_width
 }
 
+// The last row and column may stick out past the shore, and that part doesn't count.
+pub fn Tiles.area_of<T>(self, tile: Size, bay_size: Vec2) -> F32 {
+  whole = vec2(tile_width, tile_width)
+  sides = whole.min(bay_size - (@center_of(tile) - whole / 2))
+  sides.x * sides.y
+}
+
 // The positions in `values` of the tiles that a square around this place touches.
 pub fn Tiles.around<T>(self, place: Vec2, radius: F32) -> List<Size> {
   (first, last) = (place - vec2(radius, radius), place + vec2(radius, radius))
