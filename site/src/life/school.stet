@@ -125,12 +125,27 @@ pub fn School.regroup(edit self) {
   claim only_leavers_go(old self, @chains)
   claim keeps_content_rays(old self, @chains)
 
+  // A startled ray ends up alone, even if it was leading.
+  claim every a, member in old @members {
+    member.fright is none
+      or every b in 0..@members.size { b == a or not @chains.are_together(a, b) }
+  }
+
   spec before = self
   for id in 0..@members.size {
     // The rays take turns, so only the leavers before `id` have gone.
     invariant @members.size == before.members.size
     invariant every a in id..@members.size { identical(@members[a], before.members[a]) }
     invariant every a in 0..id { not is_leaving(before.members[a]) or @chains.is_leader(a) }
+    invariant every a, member in @members {
+      (member.fright is none) == (before.members[a].fright is none)
+    }
+
+    invariant every a in 0..id {
+      before.members[a].fright is none
+        or every b in 0..@members.size { b == a or not @chains.are_together(a, b) }
+    }
+
     invariant every a, first in before.members {
       every b, second in before.members {
         (a < id and is_leaving(first))

@@ -41,6 +41,7 @@ pub fn Water.inside(self, at: Vec2, margin: F32 = 0) -> Vec2 {
 // The nearest place where a ray can be.
 pub fn Water.in_bounds(self, at: Vec2) -> Vec2 {
   claim @holds(result)
+  claim if @size.x >= 0 and @size.y >= 0 and @holds(at) { identical(result, at) }
 
   vec2(bounded(at.x, @size.x), bounded(at.y, @size.y))
 }
