@@ -227,6 +227,15 @@ test "no key's repeats change what the page shows" {
   }
 }
 
+test "the full screen button fills the screen, and its key gives it back" {
+  set_time_limit(10m)
+  tab = open_page()
+  tab.click("Full screen")
+  expect becomes_true(2s, () => tab.count(css("html:fullscreen")) == 1)
+  tab.press("f")
+  expect becomes_true(2s, () => tab.count(css("html:fullscreen")) == 0)
+}
+
 test "the picture comes back after the GPU is lost" {
   set_time_limit(10m)
   tab = open_page()
