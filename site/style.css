@@ -29,7 +29,7 @@ canvas { position: fixed; inset: 0; width: 100%; height: 100%; touch-action: non
 .census span { display: inline-block; white-space: pre; }
 .census span + span::before { content: " · "; }
 
-/* On a wall screen, all but the bay fades away once nobody is touching it. */
+/* On a wall screen, the caption and buttons fade away once nobody is touching it. */
 .idle canvas { cursor: none; }
 .idle .overlay:not(:has(:focus-visible, dialog)) { opacity: 0; transition-duration: 2.5s; }
 
