@@ -1,0 +1,119 @@
+// What a mouse and fingers do on the page itself. Places are pixels, in a window of 800 by 450.
+import test_tabs { BrowserTab, css, wait }
+import ./visit { open_page }
+
+with test_tabs
+
+type Pixel = (F64, F64)
+
+const left: Pixel = (200.0, 150.0)
+const middle: Pixel = (400.0, 150.0)
+const right: Pixel = (600.0, 150.0)
+
+type Pointer = mouse | finger(Int)
+
+fn put_down(tab: BrowserTab, pointer: Pointer, at: Pixel) {
+  match pointer {
+    :mouse => {
+      slide(tab, :mouse, at)
+      tab.pointer_down()
+    }
+    :finger(number) => tab.finger_down(css("canvas"), at.0, at.1, finger: number)
+  }
+}
+
+fn slide(tab: BrowserTab, pointer: Pointer, to: Pixel) {
+  match pointer {
+    :mouse => tab.point_at(css("canvas"), to.0, to.1)
+    :finger(number) => tab.finger_move(css("canvas"), to.0, to.1, finger: number)
+  }
+}
+
+fn lift(tab: BrowserTab, pointer: Pointer) {
+  match pointer {
+    :mouse => tab.pointer_up()
+    :finger(number) => tab.finger_up(finger: number)
+  }
+}
+
+fn center_of(tab: BrowserTab, target: Str) -> Pixel {
+  box = tab.bounding_box(target)
+  (box.x + box.width / 2.0, box.y + box.height / 2.0)
+}
+
+type Flame = out | faint | bright
+
+// A bright flame is pure white and a faint one is cream. A speck or a ray's shoulder can be either,
+// but not all the way across.
+fn flame_at(tab: BrowserTab, at: Pixel) -> Flame {
+  colors = [(-1.0, -1.0), (-2.0, 1.0), (1.0, -2.0)].map(
+    ((x, y)) => tab.color_at(css("canvas"), at.0 + x, at.1 + y)
+  )
+  if colors.all(color => color.r > 250 and color.b > 250) { return :bright }
+  if colors.all(color => color.g > 150 and color.r >= color.b) { :faint } else { :out }
+}
+
+// Drawing is slow, so this draws just one frame.
+fn glance(tab: BrowserTab, places: [Pixel]) -> List<Flame> {
+  tab.set_gpu_drawing(true)
+  wait(200ms)
+  tab.set_gpu_drawing(false)
+  places.map(at => flame_at(tab, at))
+}
+
+// A ray may be swimming over a flame, so this also looks a little before the time is up.
+fn flames_after(time: Duration, tab: BrowserTab, places: [Pixel]) -> List<Flame> {
+  wait(time - 600ms)
+  early = glance(tab, places)
+  wait(200ms)
+  late = glance(tab, places)
+  List.filled_by(places.size, k => if Int(early[k]) > Int(late[k]) { early[k] } else { late[k] })
+}
+
+test "a drag carries its lantern, which stays bright while it's held" {
+  set_time_limit(10m)
+  pointer = each(Pointer.mouse, Pointer.finger(1))
+  tab = open_page()
+  put_down(tab, pointer, left)
+  wait(2s)
+  for k in 1..=5 {
+    wait(600ms)
+    slide(tab, pointer, (200.0 + 80.0 * F64(k), 150.0))
+  }
+
+  expect flames_after(20s, tab, [left, right]) == [:out, :bright]
+}
+
+test "a click's lantern burns out, although the mouse stays on it" {
+  set_time_limit(10m)
+  tab = open_page()
+  put_down(tab, :mouse, middle)
+  lift(tab, :mouse)
+  expect flames_after(5s, tab, [middle]) == [:bright]
+  expect flames_after(15s, tab, [middle]) == [:out]
+}
+
+test "a mouse leaves its lantern where it let go, and moving it brings back the words" {
+  set_time_limit(10m)
+  tab = open_page()
+  put_down(tab, :mouse, left)
+  wait(2s)
+  lift(tab, :mouse)
+  slide(tab, :mouse, right)
+  expect flames_after(1s, tab, [left, right]) == [:bright, :faint]
+  expect flames_after(25s, tab, [left, right]) == [:out, :out]
+  expect tab.count(css(".idle")) == 1
+  slide(tab, :mouse, middle)
+  expect tab.count(css(".idle")) == 0
+}
+
+test "a drag that ends on the Pause button lets go, and doesn't pause" {
+  set_time_limit(10m)
+  tab = open_page()
+  button = center_of(tab, "Pause")
+  put_down(tab, :mouse, middle)
+  slide(tab, :mouse, button)
+  lift(tab, :mouse)
+  expect tab.is_visible("Pause")
+  expect flames_after(20s, tab, [middle, button]) == [:out, :out]
+}
