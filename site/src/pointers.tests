@@ -1,5 +1,5 @@
 // What a mouse and fingers do on the page itself. Places are pixels, in a window of 800 by 450.
-import test_tabs { BrowserTab, css, wait }
+import test_tabs { BrowserTab, css, role, wait }
 import ./visit { open_page }
 
 with test_tabs
@@ -116,4 +116,48 @@ test "a drag that ends on the Pause button lets go, and doesn't pause" {
   lift(tab, :mouse)
   expect tab.is_visible("Pause")
   expect flames_after(20s, tab, [middle, button]) == [:out, :out]
+}
+
+// Each kind of pointer is let go over the water, the words and a button, and outside the window.
+test "wherever a drag goes, its lantern follows, stays where it's let go, and burns out" {
+  set_time_limit(10m)
+  pointer = each(Pointer.mouse, Pointer.finger(1))
+  tab = open_page()
+  start = (60.0, 60.0)
+  edge = (740.0, 60.0)
+  ends: List<Pixel> = [(300.0, 40.0), center_of(tab, css("h1")), center_of(tab, "About"), edge]
+  for end in ends {
+    put_down(tab, pointer, start)
+    wait(400ms)
+    slide(tab, pointer, end)
+
+    // A test's pointer can't leave the window, so the window leaves the pointer.
+    if end == edge { tab.resize(700, 450) }
+    lift(tab, pointer)
+    tab.resize(800, 450)
+  }
+
+  // If the mouse still had a lantern, this would fetch it.
+  slide(tab, :mouse, start)
+  expect flames_after(1s, tab, ends + [start]) == [:bright, :bright, :bright, :bright, :faint]
+  expect flames_after(15s, tab, ends + [start]) == [:out, :out, :out, :out, :out]
+}
+
+test "moving or pressing a pointer anywhere brings back the words" {
+  set_time_limit(10m)
+  tab = open_page()
+  tab.press("r")
+  wait(600ms)
+  for target in [css("canvas"), css("aside"), role(:button, "About")] {
+    for is_press in [false, true] {
+      // Time passes more cheaply in a hidden tab.
+      tab.hide()
+      wait(13s)
+      tab.show()
+      expect tab.count(css(".idle")) == 1
+      if is_press { tab.finger_down(target, 15.0, 15.0) } else { tab.hover(target) }
+      expect tab.count(css(".idle")) == 0
+      if is_press { tab.cancel_touch() }
+    }
+  }
 }
