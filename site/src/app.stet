@@ -103,12 +103,19 @@ action wake() {
   @is_idle = true
 }
 
+// This listens on the window, because an element that handles both of these events captures the
+// pointer. If <main> did, the canvas wouldn't hear a drag or its end.
+task wake_for_pointers {
+  loop {
+    await Window.wait_for(["pointerdown", "pointermove"])
+    wake()
+  }
+}
+
 view Page() {
   <main
     class="dark"
     class.idle={@is_idle and not controls.is_paused}
-    on.pointerdown={wake()}
-    on.pointermove={wake()}
     on.keydown={
       wake()
       controls.hear(event)

@@ -275,6 +275,18 @@ test "nothing that a viewer does can lose a ray or a speck" (seed: u8, meddlings
   }
 }
 
+test "a lantern that's carried out of the window draws no ray or speck out after it" {
+  set_time_limit(2m)
+  var bay = Bay(1, 1.6, plan: Plan { ..cove, speck_count: 1000 })
+  at = bay.water.size * each(vec2(-0.1, 0.5), vec2(1.1, 1.1), vec2(9, -9))
+  for _ in 0..20 {
+    bay.carry_lanterns([Hand { id: 1, at, strength: 1 }])
+    run_for(edit bay, 1)
+    expect is_orderly(bay)
+    expect bay.plankton.places().all(place => is_near_bay(place, bay.water, 4))
+  }
+}
+
 // Runs like these once took followers more than 50 units beyond the shore.
 test "the whole school weathers 120 splashes, and sharp resizes, and strays soon swim back" {
   set_time_limit(4m)
