@@ -161,3 +161,19 @@ test "moving or pressing a pointer anywhere brings back the words" {
     }
   }
 }
+
+test "each finger has its own lantern" {
+  set_time_limit(10m)
+  tab = open_page()
+  put_down(tab, :finger(1), left)
+  put_down(tab, :finger(2), right)
+  expect flames_after(20s, tab, [left, right]) == [:bright, :bright]
+}
+
+test "a mouse that only moves has a faint lantern, which it drops when it lies still" {
+  set_time_limit(10m)
+  tab = open_page()
+  slide(tab, :mouse, middle)
+  expect flames_after(1s, tab, [middle]) == [:faint]
+  expect flames_after(14s, tab, [middle]) == [:out]
+}
