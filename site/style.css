@@ -33,7 +33,7 @@ canvas { position: fixed; inset: 0; width: 100%; height: 100%; touch-action: non
 .idle canvas { cursor: none; }
 .idle .overlay:not(:has(:focus-visible, dialog)) { opacity: 0; transition-duration: 2.5s; }
 
-.notice { position: fixed; inset: 40% 1rem auto; text-align: center; }
+.notice { position: fixed; inset: 40% 1rem auto; text-align: center; pointer-events: none; }
 dialog { background: rgb(6 18 42 / 0.94); }
 dialog p { color: inherit; }
 

@@ -30,6 +30,14 @@ var census: Census? = none
 var portrait: Portrait? = none
 var is_idle = false
 
+live is_playing = @has_gpu == true and not controls.is_paused
+
+task pause_touches {
+  restart on @is_playing
+
+  if @is_playing { @touches.resume() } else { @touches.pause() }
+}
+
 // A browser may take its GPU away, as after a long sleep, and then have none for a while.
 task find_gpu {
   loop {
@@ -135,7 +143,9 @@ view Page() {
     if @has_gpu == false {
       <p class="notice">"This page needs WebGPU."</p>
     } else {
-      <div class="overlay"><Caption census={@census}/><Controls/></div>
+      <div class="overlay">
+        <Caption census={@census} is_paused={controls.is_paused}/><Controls/>
+      </div>
       if @portrait is some(shown) {
         <Card portrait={shown} on.next={controls.ride_next_ray()}/>
       }

@@ -325,6 +325,7 @@ test "someone who asks for less motion starts with the bay paused" {
   tab.resize(320, 200)
   tab.visit("/")
   expect tab.is_visible("Play") and not tab.is_visible("Pause")
+  expect tab.is_visible("Paused. Press Play to gather plankton or splash.")
 }
 
 test "a browser with no GPU is told so" {

@@ -177,3 +177,84 @@ test "a mouse that only moves has a faint lantern, which it drops when it lies s
   expect flames_after(1s, tab, [middle]) == [:faint]
   expect flames_after(14s, tab, [middle]) == [:out]
 }
+
+fn tap(tab: BrowserTab, pointer: Pointer, at: Pixel) {
+  put_down(tab, pointer, at)
+  lift(tab, pointer)
+}
+
+// Forty double-taps across the bay, a right-click and a drag.
+fn meddle(tab: BrowserTab) {
+  for k in 0..40 {
+    pointer: Pointer = if k % 2 == 0 { :mouse } else { :finger(1) }
+    for _ in 0..2 {
+      tap(tab, pointer, (F64(k % 10) * 75.0 + 60.0, F64(k / 10) * 90.0 + 50.0))
+    }
+  }
+
+  tab.right_click(css("canvas"))
+  put_down(tab, :mouse, left)
+  slide(tab, :mouse, right)
+  lift(tab, :mouse)
+}
+
+type Stop = pause | lost_gpu
+
+// The caption's counts, five seconds after a stop. Any lantern or splash would change them.
+fn counts_after(stop: Stop, meanwhile: fn(BrowserTab)) -> List<Text> {
+  tab = open_page()
+  wait(1s)
+  match stop {
+    :pause => {
+      tab.click("Pause")
+      expect tab.is_visible("Paused. Press Play to gather plankton or splash.")
+      meanwhile(tab)
+      wait(1s)
+      tab.click("Play")
+    }
+    :lost_gpu => {
+      tab.lose_gpu(missing_for: 3s)
+      meanwhile(tab)
+      wait(4s)
+    }
+  }
+
+  wait(5s)
+  expect tab.is_visible("Press and hold to gather plankton. Double-tap to splash.")
+  counts = tab.texts(css(".census span"))
+  tab.close()
+  counts
+}
+
+test "a bay that's only touched while it's stopped goes on as if it hadn't been" {
+  set_time_limit(10m)
+  stop = each(Stop.pause, Stop.lost_gpu)
+  untouched = counts_after(stop, _ => {})
+  expect untouched.size == 4 and counts_after(stop, meddle) == untouched
+}
+
+test "a lantern waits out a pause, and a finger that's still down has one afterward" {
+  set_time_limit(10m)
+  tab = open_page()
+  below = (400.0, 300.0)
+  put_down(tab, :finger(1), left)
+  wait(2s)
+  tab.press("p")
+  slide(tab, :finger(1), right)
+  lift(tab, :finger(1))
+  put_down(tab, :finger(2), below)
+  wait(20s)
+  tab.press("p")
+  expect flames_after(1s, tab, [left, below, right]) == [:bright, :bright, :out]
+  expect flames_after(19s, tab, [left, below, right]) == [:out, :bright, :out]
+}
+
+test "a finger that lands on the notice of a lost GPU has a lantern once there's another" {
+  set_time_limit(10m)
+  tab = open_page()
+  tab.lose_gpu(missing_for: 3s)
+  wait(3s)
+  at = (60.0, center_of(tab, css(".notice")).1)
+  put_down(tab, :finger(1), at)
+  expect flames_after(3s, tab, [at]) == [:bright]
+}

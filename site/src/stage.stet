@@ -37,6 +37,10 @@ pub fn Stage.new(aspect: F32) -> Stage {
 pub fn Stage.move_to_new_gpu(edit self) { @scene = Scene(@scene.bay) }
 
 pub fn Stage.feel(edit self, edit touches: Touches) {
+  claim if old touches.is_quiet() { identical(self, old self) }
+
+  // If the bay were told that there are no hands, it could put out lanterns that are still held.
+  if touches.is_quiet() { return }
   hands = touches.collect()
     .map(touch => Hand { id: touch.id, at: @in_bay(touch.at), strength: touch.strength() })
   engine.carry_lanterns(edit @engine, hands)

@@ -7,7 +7,7 @@ const hover_strength: F32 = 0.3
 
 // `pointer` is the browser's number for a finger or a mouse. `id` is new at each press and release,
 // so that a lantern stays where it was let go.
-pub data Touch { pointer: Int, id: Int, at: Vec2, is_pressed: Bool, is_over: Bool = false }
+pub data Touch { pointer: Int, id: Int, at: Vec2, is_pressed: Bool }
 
 pub fn Touch.strength(self) -> F32 {
   if @is_pressed { 1 } else { hover_strength }
@@ -16,20 +16,52 @@ pub fn Touch.strength(self) -> F32 {
 // `time` is in milliseconds.
 data Tap { pointer: Int, at: Vec2, time: F64 }
 
+// `active` follows the pointers, even while the bay is paused. `parting` has the touches that the
+// bay is given just once more, so that even the briefest tap lights a lantern.
 pub type Touches {
   active: List<Touch> = [],
+  parting: List<Touch> = [],
   splashes: List<Vec2> = [],
   last_tap: Tap? = none,
   next_id: Int = 0,
+  is_paused: Bool = false,
 }
+  // Nothing is saved up during a pause, except where the pointers that are down have got to.
+  claim every method except [collect, collect_splashes] {
+    if old @is_paused {
+      identical(@parting, old @parting) and identical(@splashes, old @splashes)
+    }
+  }
+  claim if @is_paused {
+    @last_tap is none and every touch in @active { touch.is_pressed }
+  }
+  claim every method except [pause, resume] { @is_paused == old @is_paused }
 
 pub fn Touches.new() -> Touches { Touches {} }
+
+pub fn Touches.pause(edit self) {
+  claim @is_paused
+
+  if @is_paused { return }
+  @parting.extend(@active)
+  @forget_hovering()
+  (@last_tap, @is_paused) = (none, true)
+}
+
+pub fn Touches.resume(edit self) { @is_paused = false }
+
+// Whether the bay is paused, and has been given all that came before that.
+pub fn Touches.is_quiet(self) -> Bool {
+  @is_paused and @parting.is_empty() and @splashes.is_empty()
+}
 
 // A second press that comes soon after the first, and close to it, is a splash. But if the first is
 // still down, they're two fingers of one hand.
 pub fn Touches.press(edit self, pointer: Int, at: Vec2, time: F64) {
   @release(pointer)
-  if @last_tap.take() is some(tap)
+  if @is_paused {
+    @begin(pointer, at, is_pressed: true)
+  } else if @last_tap.take() is some(tap)
       and time - tap.time < 350.0
       and (tap.at - at).length() < 0.04
       and not @is_down(tap.pointer) {
@@ -41,37 +73,50 @@ pub fn Touches.press(edit self, pointer: Int, at: Vec2, time: F64) {
 }
 
 fn Touches.is_down(self, pointer: Int) -> Bool {
-  @active.any(touch => touch.pointer == pointer and touch.is_pressed and not touch.is_over)
+  @active.any(touch => touch.pointer == pointer and touch.is_pressed)
 }
 
-pub fn Touches.splash(edit self, at: Vec2) { @splashes.push(at) }
+pub fn Touches.splash(edit self, at: Vec2) {
+  if not @is_paused { @splashes.push(at) }
+}
 
 pub fn Touches.collect_splashes(edit self) -> List<Vec2> { replace(edit @splashes, []) }
 
 pub fn Touches.move(edit self, pointer: Int, at: Vec2) {
-  match @active.find_where(touch => touch.pointer == pointer and not touch.is_over) {
+  match @active.find_where(touch => touch.pointer == pointer) {
+    // A paused lantern can't be moved, so a pointer that slides off it will need a new one.
+    some(found) if @is_paused and @active[found].at != at => {
+      @release(pointer)
+      @begin(pointer, at, is_pressed: true)
+    }
     some(found) => @active[found].at = at
-    none => @begin(pointer, at, is_pressed: false)
+    none => if not @is_paused { @begin(pointer, at, is_pressed: false) }
   }
 }
 
 pub fn Touches.release(edit self, pointer: Int) {
-  for edit touch in @active {
-    if touch.pointer == pointer { touch.is_over = true }
+  if not @is_paused {
+    @parting.extend(@active.filter(touch => touch.pointer == pointer))
   }
+
+  @active.retain(touch => touch.pointer != pointer)
 }
 
 // A mouse that's been left lying on the screen stops gathering plankton.
 pub fn Touches.forget_hovering(edit self) { @active.retain(touch => touch.is_pressed) }
 
-// A touch that's over is given once more, so that even the briefest tap lights a lantern.
+// The touches that carry a lantern in this frame.
 pub fn Touches.collect(edit self) -> List<Touch> {
-  seen = copy @active
-  @active.retain(touch => not touch.is_over)
+  claim if @is_paused { identical(result, old @parting) }
+
+  var seen = replace(edit @parting, [])
+  if not @is_paused { seen.extend(@active) }
   seen
 }
 
 fn Touches.begin(edit self, pointer: Int, at: Vec2, is_pressed: Bool = false) {
+  proved require is_pressed or not @is_paused
+
   @active.push(Touch { pointer, id: @next_id, at, is_pressed })
   @next_id += 1
 }

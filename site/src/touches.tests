@@ -64,11 +64,81 @@ test "a splash takes a tap that has ended, and any other press has a lantern" (
       touches.press(finger, vec2(0.5, 0.5), now)
       is_double = has_ended and first_tap is some((_, time)) and now - time < 350.0
       expect touches.collect_splashes().size == if is_double { 1 } else { 0 }
-      expect touches.active.any(touch => touch.pointer == finger and not touch.is_over) != is_double
+      expect touches.active.any(touch => touch.pointer == finger) != is_double
       (first_tap, has_ended) = (if is_double { none } else { (finger, now) }, false)
     }
 
     now += F64(pause) * 2.0
     if pause % 2 == 1 { _ = touches.collect() }
   }
+}
+
+// One of three pointers acts, at one of three places.
+type Gesture = press(u8, u8) | move(u8, u8) | release(u8) | right_click(u8) | lie_still
+
+fn spot(choice: u8) -> Vec2 { vec2(F32(choice % 3) / 2, 0.5) }
+
+// `down` is kept as a plain record of where each pointer that's down is.
+fn act(edit touches: Touches, edit down: Map<Int, Vec2>, gesture: Gesture) {
+  match gesture {
+    :press(pointer, place) => {
+      touches.press(pointer % 3, spot(place), 0.0)
+      down[pointer % 3] = spot(place)
+    }
+    :move(pointer, place) => {
+      touches.move(pointer % 3, spot(place))
+      if down.has(pointer % 3) { down[pointer % 3] = spot(place) }
+    }
+    :release(pointer) => {
+      touches.release(pointer % 3)
+      _ = down.swap_remove(pointer % 3)
+    }
+    :right_click(place) => touches.splash(spot(place))
+    :lie_still => touches.forget_hovering()
+  }
+}
+
+test "all that's left of a pause is a lantern for each pointer that's still down" (
+  gestures: List<Gesture>,
+) {
+  var touches = Touches(), down = Map<Int, Vec2>()
+  touches.pause()
+  for gesture in gestures {
+    act(edit touches, edit down, gesture)
+    expect touches.is_quiet()
+  }
+
+  touches.resume()
+  seen = touches.collect()
+  expect seen.size == down.size and seen.all(touch => touch.is_pressed)
+  expect Map.of(seen, touch => (touch.pointer, touch.at)) == down
+  touches.press(9, spot(0), 0.0)
+  expect touches.collect_splashes().is_empty()
+}
+
+test "a pointer that's held through a pause keeps its lantern, unless it has slid off it" {
+  var touches = Touches()
+  touches.press(1, spot(0), 0.0)
+  touches.press(2, spot(1), 0.0)
+  before = touches.collect()
+  touches.pause()
+  touches.move(1, spot(0))
+  touches.move(2, spot(2))
+  expect touches.collect() == before
+  touches.resume()
+  [still, slid] = touches.collect() else panic("there should be two")
+  expect still == before[0]
+  expect slid.at == spot(2) and before.all(touch => touch.id != slid.id)
+}
+
+test "a tap and a splash just before a pause still count" {
+  var touches = Touches()
+  touches.press(1, spot(0), 0.0)
+  touches.release(1)
+  touches.splash(spot(1))
+  touches.pause()
+  expect not touches.is_quiet()
+  expect touches.collect().map(touch => touch.at) == [spot(0)]
+  expect touches.collect_splashes() == [spot(1)]
+  expect touches.is_quiet()
 }
