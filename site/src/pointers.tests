@@ -258,3 +258,16 @@ test "a finger that lands on the notice of a lost GPU has a lantern once there's
   put_down(tab, :finger(1), at)
   expect flames_after(3s, tab, [at]) == [:bright]
 }
+
+test "a double-tap leaves no lantern, unless its second press is held" {
+  set_time_limit(10m)
+  tab = open_page()
+  for (pointer, at) in [(Pointer.finger(1), left), (Pointer.mouse, right)] {
+    tap(tab, pointer, at)
+    put_down(tab, pointer, at)
+  }
+
+  wait(200ms)
+  lift(tab, :finger(1))
+  expect flames_after(2s, tab, [left, right]) == [:out, :bright]
+}
