@@ -271,3 +271,19 @@ test "a double-tap leaves no lantern, unless its second press is held" {
   lift(tab, :finger(1))
   expect flames_after(2s, tab, [left, right]) == [:out, :bright]
 }
+
+test "a pointer that's held has a lantern, whatever taps and splashes came with it" {
+  set_time_limit(10m)
+  tab = open_page()
+  places = List.filled_by(5, k => (100.0 + 150.0 * F64(k), 30.0))
+  for taps, at in places {
+    finger = Pointer.finger(taps + 1)
+    for _ in 0..taps { tap(tab, finger, at) }
+    put_down(tab, finger, at)
+    wait(200ms)
+    slide(tab, :mouse, at)
+    tab.right_click(css("canvas"))
+  }
+
+  expect flames_after(3s, tab, places) == List.filled(5, Flame.bright)
+}
