@@ -71,6 +71,7 @@ task play {
       gpu_in_use = @gpus_found
     }
 
+    @touches.relight(now)
     stage.feel(edit @touches)
     stage.advance(if controls.is_paused { 0 } else { seconds }, fit(canvas))
     stage.ride(controls.ridden, seconds)
@@ -96,7 +97,7 @@ fn press(event: PointerEvent) {
   if event.button == 0 {
     @touches.press(event.id, place_of(event), event.time_stamp)
   } else {
-    @touches.splash(place_of(event))
+    @touches.splash(event.id, place_of(event), event.time_stamp)
   }
 }
 

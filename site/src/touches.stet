@@ -5,13 +5,18 @@ import shading { Vec2 }
 // A mouse that's only moving carries a fainter lantern than one that's pressed.
 const hover_strength: F32 = 0.3
 
+// A tap is over within this long, and a double-tap's second press has come.
+const tap_ms = 350.0
+
 // `pointer` is the browser's number for a finger or a mouse. `id` is new at each press and release,
-// so that a lantern stays where it was let go.
-pub data Touch { pointer: Int, id: Int, at: Vec2, is_pressed: Bool }
+// so that a lantern stays where it was let go. It carries none while it has a `dark_until`.
+pub data Touch { pointer: Int, id: Int, at: Vec2, is_pressed: Bool, dark_until: F64? }
 
 pub fn Touch.strength(self) -> F32 {
   if @is_pressed { 1 } else { hover_strength }
 }
+
+fn is_lit(touch: Touch) -> Bool { touch.dark_until is none }
 
 // `time` is in milliseconds.
 data Tap { pointer: Int, at: Vec2, time: F64 }
@@ -59,15 +64,13 @@ pub fn Touches.is_quiet(self) -> Bool {
 // still down, they're two fingers of one hand.
 pub fn Touches.press(edit self, pointer: Int, at: Vec2, time: F64) {
   @release(pointer)
-  if @is_paused {
-    @begin(pointer, at, is_pressed: true)
-  } else if @last_tap.take() is some(tap)
-      and time - tap.time < 350.0
+  if @last_tap.take() is some(tap)
+      and time - tap.time < tap_ms
       and (tap.at - at).length() < 0.04
       and not @is_down(tap.pointer) {
-    @splash(at)
+    @splash(pointer, at, time)
   } else {
-    @last_tap = Tap { pointer, at, time }
+    if not @is_paused { @last_tap = Tap { pointer, at, time } }
     @begin(pointer, at, is_pressed: true)
   }
 }
@@ -76,8 +79,18 @@ fn Touches.is_down(self, pointer: Int) -> Bool {
   @active.any(touch => touch.pointer == pointer and touch.is_pressed)
 }
 
-pub fn Touches.splash(edit self, at: Vec2) {
+// A press that splashes has no lantern at first, so that a double-tap doesn't leave one behind.
+pub fn Touches.splash(edit self, pointer: Int, at: Vec2, time: F64) {
+  @release(pointer)
   if not @is_paused { @splashes.push(at) }
+  @begin(pointer, at, is_pressed: true, dark_until: if @is_paused { none } else { time + tap_ms })
+}
+
+// Lights a lantern for each press that splashed, and has since been held for too long to be a tap.
+pub fn Touches.relight(edit self, now: F64) {
+  for edit touch in @active {
+    if touch.dark_until is some(time) and time <= now { touch.dark_until = none }
+  }
 }
 
 pub fn Touches.collect_splashes(edit self) -> List<Vec2> { replace(edit @splashes, []) }
@@ -107,16 +120,22 @@ pub fn Touches.forget_hovering(edit self) { @active.retain(touch => touch.is_pre
 
 // The touches that carry a lantern in this frame.
 pub fn Touches.collect(edit self) -> List<Touch> {
-  claim if @is_paused { identical(result, old @parting) }
+  claim if @is_paused { identical(result, (old @parting).filter(is_lit)) }
 
   var seen = replace(edit @parting, [])
   if not @is_paused { seen.extend(@active) }
-  seen
+  seen.filter(is_lit)
 }
 
-fn Touches.begin(edit self, pointer: Int, at: Vec2, is_pressed: Bool = false) {
+fn Touches.begin(
+  edit self,
+  pointer: Int,
+  at: Vec2,
+  is_pressed: Bool = false,
+  dark_until: F64? = none,
+) {
   proved require is_pressed or not @is_paused
 
-  @active.push(Touch { pointer, id: @next_id, at, is_pressed })
+  @active.push(Touch { pointer, id: @next_id, at, is_pressed, dark_until })
   @next_id += 1
 }

@@ -64,7 +64,7 @@ test "a splash takes a tap that has ended, and any other press has a lantern" (
       touches.press(finger, vec2(0.5, 0.5), now)
       is_double = has_ended and first_tap is some((_, time)) and now - time < 350.0
       expect touches.collect_splashes().size == if is_double { 1 } else { 0 }
-      expect touches.active.any(touch => touch.pointer == finger) != is_double
+      expect touches.active.any(touch => touch.pointer == finger and is_lit(touch)) != is_double
       (first_tap, has_ended) = (if is_double { none } else { (finger, now) }, false)
     }
 
@@ -74,7 +74,7 @@ test "a splash takes a tap that has ended, and any other press has a lantern" (
 }
 
 // One of three pointers acts, at one of three places.
-type Gesture = press(u8, u8) | move(u8, u8) | release(u8) | right_click(u8) | lie_still
+type Gesture = press(u8, u8) | move(u8, u8) | release(u8) | right_press(u8, u8) | lie_still
 
 fn spot(choice: u8) -> Vec2 { vec2(F32(choice % 3) / 2, 0.5) }
 
@@ -93,9 +93,29 @@ fn act(edit touches: Touches, edit down: Map<Int, Vec2>, gesture: Gesture) {
       touches.release(pointer % 3)
       _ = down.swap_remove(pointer % 3)
     }
-    :right_click(place) => touches.splash(spot(place))
+    :right_press(pointer, place) => {
+      touches.splash(pointer % 3, spot(place), 0.0)
+      down[pointer % 3] = spot(place)
+    }
     :lie_still => touches.forget_hovering()
   }
+}
+
+test "half a second after any gestures, just the pointers that are down carry bright lanterns" (
+  turns: List<(Bool, Gesture)>,
+) {
+  var touches = Touches(), down = Map<Int, Vec2>()
+  for (is_paused, gesture) in turns {
+    if is_paused { touches.pause() } else { touches.resume() }
+    act(edit touches, edit down, gesture)
+  }
+
+  touches.resume()
+  _ = touches.collect()
+  touches.relight(500.0)
+  held = touches.collect().filter(touch => touch.strength() == 1)
+  expect held.size == down.size and Set.of(held.map(touch => touch.id)).size == down.size
+  expect Map.of(held, touch => (touch.pointer, touch.at)) == down
 }
 
 test "all that's left of a pause is a lantern for each pointer that's still down" (
@@ -135,7 +155,7 @@ test "a tap and a splash just before a pause still count" {
   var touches = Touches()
   touches.press(1, spot(0), 0.0)
   touches.release(1)
-  touches.splash(spot(1))
+  touches.splash(2, spot(1), 0.0)
   touches.pause()
   expect not touches.is_quiet()
   expect touches.collect().map(touch => touch.at) == [spot(0)]
