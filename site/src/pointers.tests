@@ -287,3 +287,17 @@ test "a pointer that's held has a lantern, whatever taps and splashes came with 
 
   expect flames_after(3s, tab, places) == List.filled(5, Flame.bright)
 }
+
+test "a still mouse drops its faint lantern while a finger is busy" {
+  set_time_limit(10m)
+  tab = open_page()
+  corner = (60.0, 40.0)
+  slide(tab, :mouse, corner)
+  put_down(tab, :finger(1), right)
+  for k in 0..5 {
+    wait(2s)
+    slide(tab, :finger(1), (610.0 + F64(k), 150.0))
+  }
+
+  expect flames_after(1s, tab, [corner]) == [:out]
+}
