@@ -288,16 +288,22 @@ test "a pointer that's held has a lantern, whatever taps and splashes came with 
   expect flames_after(3s, tab, places) == List.filled(5, Flame.bright)
 }
 
-test "a still mouse drops its faint lantern while a finger is busy" {
+// Each other kind of input comes every two seconds, so any one could keep the lantern alight.
+test "a still mouse drops its faint lantern, whatever fingers and keys are doing" {
   set_time_limit(10m)
   tab = open_page()
   corner = (60.0, 40.0)
   slide(tab, :mouse, corner)
-  put_down(tab, :finger(1), right)
-  for k in 0..5 {
+
+  // If it had been dropped at once, it would be too dim to see by now.
+  expect flames_after(2800ms, tab, [corner]) == [:faint]
+  for _ in 0..3 {
+    put_down(tab, :finger(1), right)
+    slide(tab, :finger(1), middle)
+    lift(tab, :finger(1))
+    tab.press("x")
     wait(2s)
-    slide(tab, :finger(1), (610.0 + F64(k), 150.0))
   }
 
-  expect flames_after(1s, tab, [corner]) == [:out]
+  expect flames_after(600ms, tab, [corner]) == [:out]
 }
