@@ -101,14 +101,25 @@ fn press(event: PointerEvent) {
   }
 }
 
+fn move(event: PointerEvent) {
+  @touches.move(event.id, place_of(event))
+  if not @touches.is_down(event.id) { drop_when_still() }
+}
+
+// Drops a mouse's faint lantern, unless it moves again.
+action drop_when_still() {
+  restart if running
+
+  await sleep(3s)
+  @touches.forget_hovering()
+}
+
 // Shows the words and buttons, until the viewer has been still for a while.
 action wake() {
   restart if running
 
   @is_idle = false
-  await sleep(3s)
-  @touches.forget_hovering()
-  await sleep(9s)
+  await sleep(12s)
   @is_idle = true
 }
 
@@ -135,7 +146,7 @@ view Page() {
       aria-label="Manta rays feed in chains and wheels, in a bay of glowing plankton at night."
       on.mount={@screen = element}
       on.pointerdown={press(event)}
-      on.pointermove={@touches.move(event.id, place_of(event))}
+      on.pointermove={move(event)}
       on.pointerup={@touches.release(event.id)}
       on.pointercancel={@touches.release(event.id)}
       on.pointerleave={@touches.release(event.id)}

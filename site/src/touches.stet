@@ -75,7 +75,7 @@ pub fn Touches.press(edit self, pointer: Int, at: Vec2, time: F64) {
   }
 }
 
-fn Touches.is_down(self, pointer: Int) -> Bool {
+pub fn Touches.is_down(self, pointer: Int) -> Bool {
   @active.any(touch => touch.pointer == pointer and touch.is_pressed)
 }
 
