@@ -37,6 +37,8 @@ pub fn Stage.new(aspect: F32) -> Stage {
 pub fn Stage.move_to_new_gpu(edit self) { @scene = Scene(@scene.bay) }
 
 pub fn Stage.feel(edit self, edit touches: Touches) {
+  // A pause's first frame passes on what came before it, and the rest leave the bay as it is.
+  claim if old touches.is_paused { touches.is_quiet() }
   claim if old touches.is_quiet() { identical(self, old self) }
 
   // If the bay were told that there are no hands, it could put out lanterns that are still held.

@@ -29,7 +29,7 @@ pub type Touches {
   splashes: List<Vec2> = [],
   last_tap: Tap? = none,
   next_id: Int = 0,
-  is_paused: Bool = false,
+  pub readonly is_paused: Bool = false,
 }
   // Nothing is saved up during a pause, except where the pointers that are down have got to.
   claim every method except [collect, collect_splashes] {
@@ -41,6 +41,9 @@ pub type Touches {
     @last_tap is none and every touch in @active { touch.is_pressed }
   }
   claim every method except [pause, resume] { @is_paused == old @is_paused }
+  claim every method except [resume] {
+    if old @is_quiet() { @is_quiet() }
+  }
 
 pub fn Touches.new() -> Touches { Touches {} }
 
