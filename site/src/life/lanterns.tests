@@ -2,14 +2,14 @@ import shading { vec2 }
 
 const hand = Hand { id: 1, at: vec2(50, 50), strength: 1 }
 
-test "a lantern follows its hand, and burns out after it's let go" {
+test "a lantern follows its hand, and is out 16 seconds after it's let go" {
   var lanterns = Lanterns()
   lanterns.carry([hand])
   lanterns.carry([Hand { ..hand, at: vec2(70, 50) }])
   for _ in 0..150 { lanterns.step() }
   expect lanterns.all().map(lantern => lantern.at) == [vec2(70, 50)]
   expect lanterns.all()[0].glow > 0.5
-  for _ in 0..400 { lanterns.step() }
+  for _ in 150..16 * 30 { lanterns.step() }
   expect lanterns.all().is_empty()
 }
 
