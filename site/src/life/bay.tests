@@ -316,3 +316,25 @@ test "the whole school weathers 120 splashes, and sharp resizes, and strays soon
     }
   }
 }
+
+// This is the page's own bay, in a window of 800 by 450, after its head start.
+test "a lantern that's held for minutes draws ribbons, and not a heap" {
+  set_time_limit(10m)
+  var bay = Bay(1, 800.0 / 450.0)
+  run_for(edit bay, 22)
+  at = each(vec2(400, 225), vec2(200, 150), vec2(600, 300)) / vec2(800, 450) * bay.water.size
+  var heaped = 0, gathered = 0
+  for second in 0..180 {
+    for _ in 0..steps_a_second {
+      bay.carry_lanterns([Hand { id: 1, at, strength: 1 }])
+      bay.step()
+    }
+
+    if second < 60 { continue }
+    places = bay.school.members.map(member => member.ray.at)
+    heaped += places.count(place => places.count(other => (other - place).length() <= 3) > 1)
+    gathered += places.count(place => (place - at).length() <= 35)
+  }
+
+  expect heaped <= 7 * 120 and gathered >= 20 * 120
+}

@@ -1,5 +1,5 @@
-// Where a ray goes when it has nobody to follow.
-import shading { Vec2, direction, sin, smoothstep }
+// Where a ray goes when it has nobody to follow, and how it keeps out of others' way.
+import shading { Vec2, clamp, direction, sign, sin, smoothstep }
 import ./ray { Course, Ray }
 import ./survey { Survey }
 import ./water { Water }
@@ -12,6 +12,9 @@ const sight: F32 = 70
 
 // Rays that are this near to a place, or heading for it, will eat its plankton first.
 const elbow_room: F32 = 26
+
+// Two rays that swim abreast are clear of each other at about this distance.
+const wing_room: F32 = 6.5
 
 // A ray prefers a patch that's thick, near, ahead of it and not yet taken. `rivals` has the place
 // that each ray outside its chain is bound for.
@@ -57,4 +60,20 @@ pub fn give_way(ray: Ray, course: Course, strangers: [Ray]) -> Course {
   })
 
   if is_blocked { Course { ..course, speed: course.speed * 0.62 } } else { course }
+}
+
+// A ray edges away from any that are beside it and going its way, so two ribbons in one lane come
+// apart. It ignores one that's only crossing, since a swerve would kink its own ribbon.
+pub fn sidestep(ray: Ray, course: Course, passers_by: [Ray], water: Water) -> Course {
+  right = ray.forward().perpendicular()
+  var push: F32 = 0
+  for other in passers_by {
+    offset = ray.at - other.at
+    if offset.length() >= wing_room { continue }
+    push += sign(offset.dot(right)) * smoothstep(wing_room, 2, offset.length())
+      * smoothstep(0.3, 0.8, other.forward().dot(ray.forward()))
+  }
+
+  swerve = clamp(push, -1, 1) * min((course.toward - ray.at).length(), 12) * 0.45
+  Course { ..course, toward: water.inside(course.toward + right * swerve, margin: 4) }
 }

@@ -35,3 +35,12 @@ test "of two rays in one lane, only the one behind gives way" {
   expect give_way(back, course, [front]).speed < course.speed
   expect give_way(front, course, [back]) == course
 }
+
+test "rays that swim abreast edge apart, but not from one that's crossing or clear" {
+  (ray, course) = (Ray { at: vec2(100, 50), heading: 0 }, Course { toward: vec2(110, 50) })
+  beside = Ray { at: vec2(100, 52), heading: 0 }
+  expect sidestep(ray, course, [beside], lake).toward.y < 47
+  expect sidestep(beside, Course { toward: vec2(110, 52) }, [ray], lake).toward.y > 55
+  expect sidestep(ray, course, [Ray { ..beside, heading: 1.5 }], lake) == course
+  expect sidestep(ray, course, [Ray { ..beside, at: vec2(100, 57) }], lake) == course
+}

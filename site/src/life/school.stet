@@ -193,8 +193,21 @@ pub fn School.swim(edit self, survey: Survey, water: Water) {
       none => @members[id].escape(water) else @lead(id, survey, water)
     }
 
-    @members[id].swim(course, water)
+    @members[id].swim(roaming.sidestep(@members[id].ray, course, @passers_by(id), water), water)
   }
+}
+
+// All the rays but this one and its neighbors in line. A long chain can come around beside itself.
+fn School.passers_by(self, id: RayId) -> List<Ray> {
+  own = @chains.links[id]
+  var rays = List<Ray>()
+  for other, link in @chains.links {
+    if link.chain != own.chain or (link.place - own.place).abs() > 1 {
+      rays.push(@members[other].ray)
+    }
+  }
+
+  rays
 }
 
 fn School.follow(edit self, id: RayId, ahead: RayId, water: Water) -> Course {
@@ -208,7 +221,7 @@ fn School.follow(edit self, id: RayId, ahead: RayId, water: Water) -> Course {
 fn School.lead(edit self, id: RayId, survey: Survey, water: Water) -> Course {
   // The leaders take turns to think, so that no step is slow.
   if (water.steps + id) % (steps_a_second / 2) == 0 { @rethink(id, survey, water) }
-  (length, wheels) = (@length_of_chain(id), @wheels())
+  (length, wheels) = (@length_of_chain(id), @lanes())
   strangers = @others(id).map(other => @members[other].ray)
   edit leader = @members[id]
   course = if edit leader.wheel is some(wheel) {
@@ -244,6 +257,16 @@ fn School.rethink(edit self, id: RayId, survey: Survey, water: Water) {
 }
 
 pub fn School.wheels(self) -> List<Wheel> { @members.filter_map(member => member.wheel) }
+
+// The wheels that others make room for. If every stray had a lane, the chains would be left none.
+fn School.lanes(self) -> List<Wheel> {
+  var lanes = List<Wheel>()
+  for id, member in @members {
+    if member.wheel is some(wheel) and @chains.length(id) > 2 { lanes.push(wheel) }
+  }
+
+  lanes
+}
 
 // In the bay's units, from the leader's nose to the last ray's tail.
 fn School.length_of_chain(self, id: RayId) -> F32 {

@@ -16,6 +16,9 @@ const very_rich: F32 = 4
 const widest: F32 = 22
 const narrowest_start: F32 = 15
 
+// A wheel that's short of room can swell to this radius, which is just outside a lantern's patch.
+const outermost_lane: F32 = 28
+
 // A wheel's center keeps this far from the shore, and its rim keeps `rim_room` away.
 const least_room: F32 = 17
 const rim_room: F32 = 5
@@ -50,12 +53,12 @@ pub fn Wheel.begin(
 fn Wheel.is_around(self, place: Vec2) -> Bool { (@center - place).length() < widest }
 
 // The radius at which it stops winding inward, because it has closed or has met a smaller wheel.
-// A very long chain laps itself, as it would otherwise circle outside the patch. `chain_length` is
-// in the bay's units.
+// A very long chain has to circle where the patch is thin, so its tail peels away before it can
+// pile up. `chain_length` is in the bay's units.
 pub fn Wheel.least_radius(self, chain_length: F32, wheels: [Wheel]) -> F32 {
   inner = wheels.filter(other => other.radius < @radius and other.is_around(@center))
   room = inner.map(other => other.radius + pitch).max() else tightest_turn * 1.3
-  min(max(min(chain_length / tau, narrowest_start), room), widest)
+  min(max(chain_length / tau, room), outermost_lane)
 }
 
 pub fn Wheel.turn(edit self, speed: F32, least_radius: F32, water: Water) {

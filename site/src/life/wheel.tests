@@ -53,3 +53,8 @@ test "a wheel by the shore is small enough to stay in sight" {
   wheel.turn(5, 8, lake)
   expect wheel.center.x - wheel.radius > 4
 }
+
+test "a long chain's wheel is wide enough that it doesn't lap itself" {
+  wheel = Wheel { center: middle, radius: 20 }
+  expect wheel.least_radius(25 * tau, [wheel]).is_near(25, 0.01)
+}
