@@ -25,9 +25,14 @@ canvas { position: fixed; inset: 0; width: 100%; height: 100%; touch-action: non
 .overlay header p { margin: 0.15rem 0 0; }
 .overlay h1 { margin: 0; font-size: 1.9rem; font-weight: 400; letter-spacing: 0.02em; }
 .overlay nav { --gap: 0.25rem; }
-.census { font-size: 0.85rem; font-variant-numeric: tabular-nums; }
-.census span { display: inline-block; white-space: pre; }
-.census span + span::before { content: " · "; }
+.census { display: flex; flex-wrap: wrap; gap: 0 1em; font-size: 0.85rem; font-variant-numeric: tabular-nums; }
+.census span { white-space: pre; }
+
+/* The counts only have dots between them where they're sure to fit on one line. */
+@media (min-width: 36rem) {
+  .census { flex-wrap: nowrap; gap: 0; }
+  .census span + span::before { content: " · "; }
+}
 
 /* On a wall screen, the caption and buttons fade away once nobody is touching it. */
 .idle canvas { cursor: none; }

@@ -144,6 +144,27 @@ test "the caption counts the bay, which stands still while it's paused" {
   expect tab.texts(css(".census span"))[3] != counts[3]
 }
 
+// A dot is drawn by the style sheet, so it only shows here as a count that's wider than its words.
+test "the counts have no dots in a window where they wrap" {
+  set_time_limit(10m)
+  tab = open_page()
+  tab.click("Pause")
+  wait(1s)
+  dotted = tab.bounding_boxes(css(".census span"))
+  var has_wrapped = false
+  for width in [280, 320, 360, 414, 575, 576, 640] {
+    tab.resize(width, 640)
+    boxes = tab.bounding_boxes(css(".census span"))
+    expect boxes.all(box => box.x + box.width < F64(width))
+    if boxes.any(box => box.y != boxes[0].y) {
+      has_wrapped = true
+      for k in 1..4 { expect boxes[k].width < dotted[k].width - 5.0 }
+    }
+  }
+
+  expect has_wrapped
+}
+
 test "resizing the window keeps the chains and the count of specks" {
   set_time_limit(10m)
   tab = open_page()
