@@ -4,6 +4,7 @@ import gpu
 import graphics
 import shading { Vec2, vec2 }
 import site
+import ./address
 import ./engine
 import ./life/bay { Bay }
 import ./life/census { Census }
@@ -56,7 +57,7 @@ task find_gpu {
 task play {
   run while @gpus_found > 0 and @screen is some(canvas)
 
-  var stage = Stage(fit(canvas)), gpu_in_use = @gpus_found
+  var stage = Stage(fit(canvas), address.chosen), gpu_in_use = @gpus_found
   var last_frame = await Window.next_frame(), next_reading = 0.0
   wake()
   loop {
@@ -73,9 +74,9 @@ task play {
 
     @touches.relight(now)
     stage.feel(edit @touches)
-    stage.advance(if controls.is_paused { 0 } else { seconds }, fit(canvas))
+    stage.advance(if controls.is_paused { 0 } else { seconds }, fit(canvas), address.chosen)
     stage.ride(controls.ridden, seconds)
-    stage.draw(canvas)
+    stage.draw(canvas, address.chosen)
     if now >= next_reading {
       (@census, @portrait) = (stage.census(), stage.portrait())
       next_reading = now + ms_between_readings

@@ -1,7 +1,7 @@
 // The page's way into the bay. These functions run as Wasm, which moves tens of thousands of specks
 // several times faster than JavaScript does, and the bay stays there between calls.
 import shading { Vec2 }
-import ./life/bay { Bay }
+import ./life/bay { Bay, Plan }
 import ./life/census { Census }
 import ./life/lanterns { Hand, Lantern }
 import ./life/portrait { Portrait }
@@ -11,6 +11,7 @@ import ./life/spark { numbers_a_spark }
 import ./life/splash { Splash }
 import ./life/water { Water, steps_a_second }
 import ./rules/chains { RayId }
+import ./settings { Settings }
 
 // The bay runs unseen for a while, so that the first picture already has wheels and dark lanes.
 const head_start = 22 * steps_a_second
@@ -29,8 +30,8 @@ pub data Snapshot {
 }
 
 // `aspect` is the window's width over its height.
-export fn start(aspect: F32) -> Engine {
-  var bay = Bay(1, aspect)
+export fn start(aspect: F32, chosen: Settings) -> Engine {
+  var bay = Bay(chosen.bay, aspect, plan: Plan { ray_count: chosen.rays })
   for _ in 0..head_start { bay.step() }
   Engine { bay }
 }
@@ -39,7 +40,7 @@ export fn carry_lanterns(edit engine: Engine, hands: [Hand]) { engine.bay.carry_
 
 export fn splash_at(edit engine: Engine, place: Vec2) { engine.bay.splash(place) }
 
-export fn advance(edit engine: Engine, steps: Size, aspect: F32) -> Snapshot {
+export fn advance(edit engine: Engine, steps: Size, aspect: F32, chosen: Settings) -> Snapshot {
   claim engine.bay.water.steps == old engine.bay.water.steps + steps
   claim engine.bay.plankton.ledger.continues(old engine.bay.plankton.ledger)
   claim if steps == 0 {
@@ -56,7 +57,7 @@ export fn advance(edit engine: Engine, steps: Size, aspect: F32) -> Snapshot {
   for done in 0..steps {
     invariant bay.water.steps == old engine.bay.water.steps + done
 
-    bay.step()
+    bay.step(allows_shark: chosen.has_shark)
   }
 
   Snapshot {

@@ -93,6 +93,14 @@ test "a click's lantern burns out, although the mouse stays on it" {
   expect flames_after(15s, tab, [middle]) == [:out]
 }
 
+test "at half pace a click's lantern burns twice as long" {
+  set_time_limit(10m)
+  tab = open_page(address: "/?pace=50")
+  tap(tab, :finger(1), middle)
+  expect flames_after(16s, tab, [middle]) != [:out]
+  expect flames_after(17s, tab, [middle]) == [:out]
+}
+
 test "a mouse leaves its lantern where it let go, and moving it brings back the words" {
   set_time_limit(10m)
   tab = open_page()

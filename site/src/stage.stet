@@ -9,6 +9,7 @@ import ./life/water { step_seconds }
 import ./picture/lens { Lens }
 import ./picture/scene { Scene }
 import ./rules/chains { RayId }
+import ./settings { Settings }
 import ./touches { Touches }
 
 // A hidden tab gets no frames, and the bay doesn't hurry to catch up afterward.
@@ -27,9 +28,9 @@ pub type Stage {
   claim every method { engine.start never called }
 
 // `aspect` is the window's width over its height.
-pub fn Stage.new(aspect: F32) -> Stage {
-  var running = engine.start(aspect)
-  scene = Scene(engine.advance(edit running, 0, aspect))
+pub fn Stage.new(aspect: F32, chosen: Settings) -> Stage {
+  var running = engine.start(aspect, chosen)
+  scene = Scene(engine.advance(edit running, 0, aspect, chosen))
   Stage { engine: running, scene, aspect }
 }
 
@@ -57,12 +58,13 @@ fn Stage.in_bay(self, at: Vec2) -> Vec2 { @camera().top_left + at * @camera().si
 
 fn Stage.camera(self) -> Camera2d { @lens.camera(@scene.bay.water.size) }
 
-pub fn Stage.advance(edit self, seconds: F32, aspect: F32) {
-  @lag -= min(seconds, longest_frame)
+// `seconds` is in real time, and `lag` is in the bay's.
+pub fn Stage.advance(edit self, seconds: F32, aspect: F32, chosen: Settings) {
+  @lag -= min(seconds, longest_frame) * (F32(chosen.pace) / 100)
   steps = (-@lag / step_seconds).ceil().to_int_clamped(0, 100)
   if steps == 0 and aspect == @aspect { return }
   @lag += F32(steps) * step_seconds
-  (@scene, @aspect) = (Scene(engine.advance(edit @engine, steps, aspect)), aspect)
+  (@scene, @aspect) = (Scene(engine.advance(edit @engine, steps, aspect, chosen)), aspect)
 }
 
 // `choice` counts through the rays, and starts again after the last.
@@ -72,7 +74,9 @@ pub fn Stage.ride(edit self, choice: Size?, seconds: F32) {
   @lens.glide(@ridden.map(id => rays[id].after(-@lag).at), @scene.bay.water.size, seconds)
 }
 
-pub fn Stage.draw(self, canvas: HTMLCanvasElement) { @scene.draw(canvas, @camera(), @lag, @ridden) }
+pub fn Stage.draw(self, canvas: HTMLCanvasElement, chosen: Settings) {
+  @scene.draw(canvas, @camera(), @lag, @ridden, F32(chosen.light) / 100)
+}
 
 pub fn Stage.census(self) -> Census { engine.census(@engine) }
 

@@ -5,10 +5,11 @@ import ./engine { Engine, Snapshot }
 import ./life/spark { Spark, numbers_a_spark, unpack }
 import ./life/water { steps_a_second }
 import ./picture/lens { Lens }
+import ./settings { Settings }
 
 const width = 800
 const height = 450
-const aspect: F32 = 800.0 / 450.0
+pub const aspect: F32 = 800.0 / 450.0
 
 // `twin` is the same bay as the page's, run here, so that a test knows where to look.
 pub type Visit {
@@ -18,27 +19,53 @@ pub type Visit {
   pub lens: Lens = Lens {},
 }
 
-pub fn open_page() -> BrowserTab {
+pub fn open_page(address: Str = "/") -> BrowserTab {
   tab = open_blank_tab()
   tab.add_gpu()
   tab.resize(width, height)
   tab.set_frame_rate(5)
-  tab.visit("/")
+  tab.visit(address)
   tab.set_gpu_drawing(false)
   tab
 }
 
+// The caption's rays, chains, longest chain and specks swallowed.
+pub fn counts_on(tab: BrowserTab) -> List<Text> { tab.texts(css(".census span")) }
+
+// What the caption should say of this bay.
+pub fn counts_of(twin: Engine) -> List<Text> {
+  counted = engine.census(twin)
+  [
+    "{counted.rays} rays",
+    counted.chains.with_noun("chain", "chains"),
+    "longest {counted.longest}",
+    "{counted.swallowed.with_commas()} specks swallowed",
+  ]
+}
+
+// The picture's red, green and blue, each summed over a grid of 60 pixels.
+pub fn total_color(tab: BrowserTab) -> List<Int> {
+  tab.set_gpu_drawing(true)
+  wait(200ms)
+  tab.set_gpu_drawing(false)
+  colors = List.filled_by(
+    60,
+    k => tab.color_at(css("canvas"), F64(k % 10 * 80 + 40), F64(k / 10 * 75 + 37)),
+  )
+  [colors.sum(color => color.r), colors.sum(color => color.g), colors.sum(color => color.b)]
+}
+
 pub fn Visit.new() -> Visit {
   tab = open_page()
-  var twin = engine.start(aspect)
-  seen = engine.advance(edit twin, 0, aspect)
+  var twin = engine.start(aspect, Settings {})
+  seen = engine.advance(edit twin, 0, aspect, Settings {})
   Visit { tab, twin, seen }
 }
 
 pub fn Visit.watch_for(edit self, time: Duration) {
   wait(time - 400ms)
   @develop()
-  @seen = engine.advance(edit @twin, time.ms() * steps_a_second / 1000, aspect)
+  @seen = engine.advance(edit @twin, time.ms() * steps_a_second / 1000, aspect, Settings {})
 }
 
 // The GPU is drawn in software, so it's only asked for the two frames before a look.

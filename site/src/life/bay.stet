@@ -104,7 +104,7 @@ pub fn Bay.splash(edit self, at: Vec2) {
   @lanterns.douse(at)
 }
 
-pub fn Bay.step(edit self) {
+pub fn Bay.step(edit self, allows_shark: Bool = true) {
   // A ray only leaves its chain when it's hungry or startled.
   claim only_leavers_go(old @school, @school.chains)
   claim keeps_content_rays(old @school, @school.chains)
@@ -124,7 +124,7 @@ pub fn Bay.step(edit self) {
   @school.digest(hauls, @survey)
   @lanterns.step()
   @spread_alarm()
-  @prowl()
+  @prowl(allows_shark)
   if @water.steps % steps_between_surveys == 0 { @resurvey() }
 }
 
@@ -146,10 +146,11 @@ fn Bay.spread_alarm(edit self) {
   }
 }
 
-fn Bay.prowl(edit self) {
+// A shark that has already come swims on, whether or not another is allowed.
+fn Bay.prowl(edit self, allows_shark: Bool) {
   claim are_alarmed(old @school, @school, [], @visitor)
 
-  if shark.is_due(@water) and @rng.choice(@school.mouths()) is some(target) {
+  if allows_shark and shark.is_due(@water) and @rng.choice(@school.mouths()) is some(target) {
     @visitor = Shark(target.at, @water, edit @rng)
   }
 

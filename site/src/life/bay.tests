@@ -202,6 +202,24 @@ test "a shark comes from out of sight, startles rays on its way, and leaves" {
   expect has_startled and bay.visitor is none
 }
 
+test "a shark that isn't allowed doesn't come, one that has come finishes, and the next is on time" {
+  set_time_limit(2m)
+  var bay = Bay(1, 1.6, plan: Plan { ..cove, speck_count: 100 })
+  var arrivals = List<Int>(), steps_in_sight = 0
+  for _ in 0..500 * steps_a_second {
+    (second, was_away) = (bay.water.steps / steps_a_second, bay.visitor is none)
+    bay.step(allows_shark: second is 71..=272 | 400..=500)
+    if was_away and bay.visitor is not none { arrivals.push(bay.water.steps / steps_a_second) }
+    if second < 269 {
+      expect bay.school.members.all(member => not member.is_startled())
+    }
+
+    if 272 < second < 400 and bay.visitor is not none { steps_in_sight += 1 }
+  }
+
+  expect arrivals == [270, 470] and 5 * steps_a_second < steps_in_sight < 30 * steps_a_second
+}
+
 test "the shark only startles the rays that are near it, and they calm down in two seconds" {
   var bay = Bay(1, 1.6, plan: cove)
   place = bay.school.members[0].ray.at

@@ -36,7 +36,8 @@ fn smear(
   )
 }
 
-pub fn develop(take frame: Frame, scene: Texture) {
+// `brightness` runs up to 1.
+pub fn develop(take frame: Frame, scene: Texture, brightness: F32) {
   near_glow = blur(edit frame, scene, 0.012)
   far_glow = blur(edit frame, near_glow, 0.07)
   frame.render_to_screen(black, (edit pass) => pass.fill(pixel => {
@@ -46,7 +47,8 @@ pub fn develop(take frame: Frame, scene: Texture) {
 
     // A little grain hides the steps between the darkest shades.
     grain = 0.98 + random(pixel.column() +% pixel.row() *% 4099) * 0.04
-    ((scene.sample(pixel.uv).rgb() + glow) * (vignette * grain)).map(film_curve)
+    color = ((scene.sample(pixel.uv).rgb() + glow) * (vignette * grain)).map(film_curve)
+    (color.to_srgb() * brightness).map(light_of)
   }))
 }
 
@@ -58,3 +60,8 @@ fn highlights(color: Rgb) -> Rgb {
 
 // Deepens the shadows, and lets bright colors fade gently to white.
 fn film_curve(light: F32) -> F32 { max(1 - exp(-light * 2), 0.000001).pow(1.35) }
+
+// The light that an sRGB value stands for. Brightness scales those values, which go by the eye.
+fn light_of(value: F32) -> F32 {
+  if value <= 0.04045 { value / 12.92 } else { ((value + 0.055) / 1.055).pow(2.4) }
+}

@@ -24,7 +24,14 @@ pub fn Scene.new(take bay: Snapshot) -> Scene {
   Scene { bay, sparks, marks }
 }
 
-pub fn Scene.draw(self, canvas: HTMLCanvasElement, camera: Camera2d, lag: F32, ridden: RayId?) {
+pub fn Scene.draw(
+  self,
+  canvas: HTMLCanvasElement,
+  camera: Camera2d,
+  lag: F32,
+  ridden: RayId?,
+  brightness: F32,
+) {
   var frame = Frame.new(canvas)
   pixel_width = camera.size.y / F32(frame.height)
   view = View {
@@ -51,5 +58,5 @@ pub fn Scene.draw(self, canvas: HTMLCanvasElement, camera: Camera2d, lag: F32, r
     ripples.draw(edit pass, @bay.splashes, view)
   })
 
-  film.develop(frame, light)
+  film.develop(frame, light, brightness)
 }

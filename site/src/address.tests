@@ -1,0 +1,50 @@
+// What the settings in the address do to a page that's opened there.
+import test_tabs { wait }
+import ./engine
+import ./visit { aspect, counts_of, counts_on, open_page, total_color }
+
+with test_tabs
+
+// The page is paused first, so that the caption has caught up with the bay.
+fn counts_after(time: Duration, address: Str) -> List<Text> {
+  tab = open_page(address: address)
+  wait(time)
+  tab.press("p")
+  wait(600ms)
+  counts = counts_on(tab)
+  tab.close()
+  counts
+}
+
+test "an address gives the same show each time, and another bay gives another" {
+  set_time_limit(10m)
+  expect counts_after(0s, "/?rays=20&bay=7")[0] == "20 rays"
+  counts = counts_after(10s, "/?rays=20&bay=7")
+  expect counts[0] == "20 rays" and counts_after(10s, "/?rays=20&bay=7") == counts
+  expect counts_after(10s, "/?rays=20&bay=8") != counts
+}
+
+test "bad values give the usual show" {
+  set_time_limit(10m)
+  expect counts_after(2s, "/?rays=61&pace=abc&light=50.5&shark=no&bay=0") == counts_after(2s, "/")
+}
+
+test "another pace reaches the same moment of the same show, to within a step" {
+  set_time_limit(10m)
+  (address, time, steps) = each(("/", 10s, 300), ("/?pace=50", 20s, 300), ("/?pace=150", 10s, 450))
+  var twin = engine.start(aspect, Settings {})
+  _ = engine.advance(edit twin, steps - 1, aspect, Settings {})
+  var moments = List<List<Text>>()
+  for _ in 0..3 {
+    moments.push(counts_of(twin))
+    _ = engine.advance(edit twin, 1, aspect, Settings {})
+  }
+
+  expect moments.has(counts_after(time, address))
+}
+
+test "the dimmest picture has a fifth of the usual one's colors" {
+  set_time_limit(10m)
+  totals = ["/", "/?light=20"].map(address => total_color(open_page(address: address)))
+  for k, usual in totals[0] { expect usual * 18 < totals[1][k] * 100 < usual * 22 }
+}

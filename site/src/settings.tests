@@ -1,0 +1,17 @@
+const usual = Settings { rays: 44, pace: 100, light: 100, has_shark: true, bay: 1 }
+
+test "an address gives each setting, up to the ends of its range" {
+  expect Settings.of("/") == usual
+  expect Settings.of("/?rays=8&pace=25&light=20&shark=off&bay=9999#top")
+    == Settings { rays: 8, pace: 25, light: 20, has_shark: false, bay: 9999 }
+  expect Settings.of("/wall/?shark=on&pace=150&rays=60")
+    == Settings { ..usual, rays: 60, pace: 150 }
+}
+
+test "a bad value in the address means the usual one, and spoils no other" {
+  expect Settings.of("/?rays=61&pace=abc&light=50.5&shark=no&bay=0") == usual
+  expect Settings.of("/?rays=7&pace=24&light=19&shark=0&bay=10000") == usual
+  expect Settings.of("/?rays=-20&pace=151&light=101&shark&bay=99999999999999999999") == usual
+  expect Settings.of("/?rays=&pace=1e2&light=%zz&bay=7") == Settings { ..usual, bay: 7 }
+  expect Settings.of("/#?rays=20") == usual
+}
