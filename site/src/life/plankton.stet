@@ -40,7 +40,8 @@ pub type Plankton {
   }
   // Specks only come by hatching, and only go by a mouth or by old age.
   claim every method except [breed, rise_to, hatch_every] { @ledger.hatched == old @ledger.hatched }
-  claim every method except [feed] { @ledger.catches == old @ledger.catches }
+  claim every method except [feed, add_ray, keep_rays] { @ledger.catches == old @ledger.catches }
+  claim every method except [feed] { @ledger.swallowed() == old @ledger.swallowed() }
   claim every method except [drift] { @ledger.withered == old @ledger.withered }
 
 // A speck that has kept its number still looks the same, and one with a new number is newborn.
@@ -173,6 +174,24 @@ pub fn Plankton.drift(edit self, lanterns: Lanterns, water: Water) {
 pub fn Plankton.scatter(edit self, scare: Scare) {
   for edit slot in @specks {
     if edit slot is some(speck) { speck.flee(scare) }
+  }
+}
+
+pub fn Plankton.add_ray(edit self) {
+  claim @ledger.catches == old @ledger.catches + [0]
+
+  @ledger.add_ray()
+}
+
+// Keeps just these rays, in this order. A speck still knows which of them have had their try.
+pub fn Plankton.keep_rays(edit self, stayers: [RayId]) {
+  require every was in stayers { was < @ledger.catches.size }
+  claim @ledger.catches.size == stayers.size
+  claim every now, was in stayers { @ledger.catches[now] == (old @ledger.catches)[was] }
+
+  @ledger.keep_rays(stayers)
+  for edit slot in @specks {
+    if edit slot is some(speck) { speck.renumber(stayers) }
   }
 }
 

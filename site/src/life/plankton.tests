@@ -157,6 +157,18 @@ test "a ray that comes around again can swallow a speck that another has kept ti
   expect plankton.feed([upon, away], pond, edit rng)[0].swallowed == 1
 }
 
+test "when a ray dives, no other gains or loses its try at a speck" {
+  var rng = random.new(1)
+  var plankton = Plankton(1, 3, [], pond, edit rng)
+  plankton.specks[0] = Speck { at: vec2(20, 20) }
+  upon = Mouth { at: vec2(20.3, 20), forward: vec2(1, 0) }
+  (beside, away) = (Mouth { ..upon, at: vec2(20.3, 21.5) }, Mouth { ..upon, at: vec2(20.3, 29) })
+  expect plankton.feed([beside, beside, away], pond, edit rng).map(haul => haul.stirred)
+    == [1, 1, 0]
+  plankton.keep_rays([1, 2])
+  expect plankton.feed([upon, upon], pond, edit rng) == [Haul {}, Haul { swallowed: 1 }]
+}
+
 test "each living speck is drawn and counted where it is, and no swallowed one is" {
   var rng = random.new(1)
   var plankton = Plankton(5, 1, [], pond, edit rng)

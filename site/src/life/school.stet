@@ -168,20 +168,13 @@ fn School.tempting_tail(self, id: RayId) -> RayId? {
   member = @members[id]
   if not @chains.is_leader(id) or not member.is_settled() or member.is_startled() { return none }
   followers = @chains.length(id) - 1
-  tails = @others(id).filter(other => {
+  tails = @chains.others(id).filter(other => {
     member.can_reach(@members[other])
       and @chains.is_tail(other)
       and member.appetite.is_tempted_by(@members[other].appetite, followers)
   })
 
   tails.min_by(tail => (@members[tail].ray.at - member.ray.at).length())
-}
-
-// The rays that aren't in this one's chain.
-fn School.others(self, id: RayId) -> List<RayId> {
-  List
-    .filled_by(@members.size, other => RayId(other))
-    .filter(other => not @chains.are_together(id, other))
 }
 
 pub fn School.swim(edit self, survey: Survey, water: Water) {
@@ -222,7 +215,7 @@ fn School.lead(edit self, id: RayId, survey: Survey, water: Water) -> Course {
   // The leaders take turns to think, so that no step is slow.
   if (water.steps + id) % (steps_a_second / 2) == 0 { @rethink(id, survey, water) }
   (length, wheels) = (@length_of_chain(id), @lanes())
-  strangers = @others(id).map(other => @members[other].ray)
+  strangers = @chains.others(id).map(other => @members[other].ray)
   edit leader = @members[id]
   course = if edit leader.wheel is some(wheel) {
     wheel.turn(leader.ray.speed, wheel.least_radius(length, wheels), water)
@@ -235,7 +228,7 @@ fn School.lead(edit self, id: RayId, survey: Survey, water: Water) -> Course {
 }
 
 fn School.rethink(edit self, id: RayId, survey: Survey, water: Water) {
-  rivals = @others(id).map(other => @members[other].goal)
+  rivals = @chains.others(id).map(other => @members[other].goal)
   wheels = @wheels()
   edit leader = @members[id]
   goal = roaming.choose_goal(leader.ray, rivals, survey, water)

@@ -55,6 +55,11 @@ pub fn Speck.forget_passed(edit self, mouths: [Mouth]) {
   @tried_by.retain(ray => mouths[ray].is_near(at))
 }
 
+// `stayers` has the id that each of the remaining rays had before some dived.
+pub fn Speck.renumber(edit self, stayers: [RayId]) {
+  @tried_by = @tried_by.filter_map(was => stayers.find(was))
+}
+
 // A speck that has the strength darts away from a scare, and is then tired too.
 pub fn Speck.flee(edit self, scare: Scare) {
   if @is_tired() or not scare.reaches(@at) { return }

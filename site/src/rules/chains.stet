@@ -1,7 +1,7 @@
-// Who follows whom. Other modules can only change the chains by `join` and `leave`, so the rules
-// here hold however the rays make up their minds.
+// Who follows whom. Other modules can only change the chains by the methods here, so the rules hold
+// however the rays make up their minds.
 
-// A ray's position in the school's list.
+// A ray's position in the school's list. It changes when an earlier ray dives.
 pub type RayId = Size
 
 // Rays that have the same `chain` swim in one line, and `place` counts back from its leader, who is
@@ -65,6 +65,74 @@ pub fn Chains.is_tail(self, ray: RayId) -> Bool {
 pub fn Chains.length(self, ray: RayId) -> Size {
   chain = @links[ray].chain
   @links.count(link => link.chain == chain)
+}
+
+// The rays that aren't in this one's chain, in order.
+pub fn Chains.others(self, ray: RayId) -> List<RayId> {
+  require ray < @links.size
+  claim result.size == @links.size - @length(ray)
+  claim every other in result { other < @links.size and not @are_together(ray, other) }
+  claim every other in 0..@links.size { @are_together(ray, other) or result.has(other) }
+  claim every later in 0..result.size {
+    every earlier in 0..later { result[earlier] < result[later] }
+  }
+
+  chain = @links[ray].chain
+  var others = List<RayId>()
+  for other, link in @links {
+    if link.chain != chain { others.push(other) }
+  }
+
+  others
+}
+
+// One of the rays in the longest chain that has no more than `room`.
+pub fn Chains.longest_within(self, room: Int) -> RayId? {
+  claim if result is some(ray) { ray < @links.size and @length(ray) <= room }
+  claim every other in 0..@links.size {
+    @length(other) > room or (result is some(ray) and @length(other) <= @length(ray))
+  }
+
+  var best: RayId? = none, longest = 0
+  for ray in 0..@links.size {
+    length = @length(ray)
+    if longest < length <= room { (best, longest) = (ray, length) }
+  }
+
+  best
+}
+
+// Adds a ray at the end of the list, alone.
+pub fn Chains.add_ray(edit self) {
+  claim @links.size == old @links.size + 1
+  claim every ray, was in old @links {
+    @links[ray] == was and @links[old @links.size].chain != was.chain
+  }
+
+  @links.push(Link { chain: @next_chain, place: 0, ahead: none })
+  @next_chain += 1
+}
+
+// Removes this ray's whole chain. Returns the ids that the remaining rays had before, in order.
+pub fn Chains.remove_chain(edit self, ray: RayId) -> List<RayId> {
+  require ray < @links.size
+  claim result == (old self).others(ray) and @links.size == result.size
+
+  // Each of them keeps its chain and its place in it, and follows the ray that it did before.
+  claim every now, was in result {
+    @links[now].chain == (old @links)[was].chain
+      and @links[now].place == (old @links)[was].place
+      and @links[now].ahead.map(ahead => result[ahead]) == (old @links)[was].ahead
+  }
+
+  stayers = @others(ray)
+  @links = stayers.map(was => @links[was].renumbered(stayers))
+  stayers
+}
+
+fn Link.renumbered(self, stayers: [RayId]) -> Link {
+  was = @ahead else return self
+  Link { ..self, ahead: stayers.find(was) else panic("a chain stays or goes whole") }
 }
 
 // Puts a leader behind another chain's tail, and its followers come with it. Returns false, and

@@ -37,6 +37,22 @@ test "a ray can't cut in, or follow its own tail" {
   expect not chains.join(2, 2)
 }
 
+test "the other chains are renumbered, and otherwise untouched, when one is removed" {
+  var chains = Chains(6)
+  expect chains.join(0, 3) and chains.join(2, 5) and chains.join(4, 2)
+  expect chains.remove_chain(0) == [1, 2, 4, 5]
+  chains.add_ray()
+  expect chains.links.map(link => link.ahead) == [none, some(3), some(1), none, none]
+  expect List.filled_by(5, ray => chains.length(ray)) == [1, 3, 3, 3, 1]
+}
+
+test "the longest chain that fits is found, if there is one" {
+  var chains = Chains(5)
+  expect chains.join(1, 0) and chains.join(3, 2) and chains.join(4, 3)
+  lengths = [0, 1, 2, 3, 9].map(room => chains.longest_within(room).map(ray => chains.length(ray)))
+  expect lengths == [none, none, some(2), some(3), some(3)]
+}
+
 type Few = Int where 0 <= it < 5
 type Move = join(Few, Few) | leave(Few, Bool)
 

@@ -7,11 +7,13 @@ pub type Slot = Size
 // Specks are numbered in the order that they hatch.
 pub type SpeckNumber = Int
 
-// `catches` has each ray's total, and `withered` counts deaths of old age. `eaten` has the number
-// of every speck that was ever swallowed, and is only kept in proofs.
+// `catches` has each ray's total, `carried_off` has that of all the rays that have dived, and
+// `withered` counts deaths of old age. `eaten` has the number of every speck that was ever
+// swallowed, and is only kept in proofs.
 pub type Ledger {
   pub readonly slots: List<SpeckNumber?>,
   pub readonly catches: List<Int>,
+  pub readonly carried_off: Int = 0,
   pub readonly hatched: Int = 0,
   pub readonly withered: Int = 0,
   eaten: ProofOnly<List<SpeckNumber>> = proof_only([]),
@@ -25,8 +27,9 @@ pub type Ledger {
   }
   // Each swallowed speck counts for one ray, and each that has hatched is alive, swallowed or
   // withered.
-  claim @catches.sum() == @eaten.size
-  claim @hatched == @slots.count(slot => slot is not none) + @catches.sum() + @withered
+  claim @catches.sum() + @carried_off == @eaten.size
+  claim @hatched
+    == @slots.count(slot => slot is not none) + @catches.sum() + @carried_off + @withered
   // No two specks share a number.
   claim every a in 0..@slots.size {
     every b in 0..@slots.size { a == b or @slots[a] is none or @slots[a] != @slots[b] }
@@ -56,7 +59,11 @@ pub fn Ledger.new(slot_count: Size, ray_count: Size) -> Ledger {
 
 pub fn Ledger.is_alive(self, slot: Slot) -> Bool { @slots[slot] is not none }
 
-pub fn Ledger.swallowed(self) -> Int { @catches.sum() }
+pub fn Ledger.swallowed(self) -> Int {
+  claim result == @eaten.size
+
+  @catches.sum() + @carried_off
+}
 
 pub fn Ledger.living(self) -> Int {
   claim result == @slots.count(slot => slot is not none)
@@ -105,4 +112,24 @@ pub fn Ledger.wither(edit self, slot: Slot) {
   claim @catches == old @catches and @eaten == old @eaten
 
   if @slots[slot].take() is not none { @withered += 1 }
+}
+
+// Adds a ray at the end of the list.
+pub fn Ledger.add_ray(edit self) {
+  claim identical(self, Ledger { ..old self, catches: @catches })
+  claim @catches == old @catches + [0]
+
+  @catches.push(0)
+}
+
+// Keeps just these rays, in this order. The others' meals still count, but for no ray.
+pub fn Ledger.keep_rays(edit self, stayers: [RayId]) {
+  require every was in stayers { was < @catches.size }
+  claim identical(self, Ledger { ..old self, catches: @catches, carried_off: @carried_off })
+  claim @catches.size == stayers.size
+  claim every now, was in stayers { @catches[now] == (old @catches)[was] }
+
+  total = @swallowed()
+  @catches = stayers.map(was => @catches[was])
+  @carried_off = total - @catches.sum()
 }

@@ -23,3 +23,12 @@ test "a withered speck can't be swallowed" {
   expect not ledger.swallow(0, 0)
   expect (ledger.living(), ledger.withered, ledger.swallowed()) == (0, 1, 0)
 }
+
+test "a ray's meals still count after it has gone, but not for another ray" {
+  var ledger = Ledger(6, 3)
+  for slot, ray in [0, 1, 1, 2, 2, 2] { expect ledger.hatch(slot) and ledger.swallow(slot, ray) }
+  ledger.keep_rays([0, 2])
+  ledger.add_ray()
+  expect ledger.catches == [1, 3, 0]
+  expect (ledger.swallowed(), ledger.living()) == (6, 0)
+}
