@@ -2,13 +2,15 @@
 import random { Rng }
 import shading { Vec2 }
 import ./bloom
+import ./dive { Dive }
 import ./lanterns { Hand, Lanterns }
+import ./names { names }
 import ./plankton { Plankton }
 import ./school { School, keeps_content_rays, only_leavers_go }
 import ./shark { Shark }
 import ./splash { Splash }
 import ./survey { Survey }
-import ./water { Water, size_of }
+import ./water { Water, size_of, steps_a_second }
 
 const steps_between_surveys = 20
 
@@ -23,19 +25,26 @@ pub unique type Bay {
   pub readonly lanterns: Lanterns = Lanterns(),
   pub readonly splashes: List<Splash> = [],
   pub readonly visitor: Shark? = none,
+  pub readonly dives: List<Dive> = [],
   survey: Survey,
   plan: Plan,
   rng: Rng,
 }
   // No ray is ever lost beyond the shore.
   claim every member in @school.members { @water.holds(member.ray.at) }
+  // The ledger has a total for each ray.
+  claim @plankton.ledger.catches.size == @school.members.size
   // Only a step changes the chains. A resize, a lantern or a splash leaves them just as they were.
-  claim every method except [step] { identical(@school.chains, old @school.chains) }
+  // Here and below, `come_and_go` is left out because it renumbers the rays. Its own claims say
+  // that it does nothing else to those that stay.
+  claim every method except [step, come_and_go] { identical(@school.chains, old @school.chains) }
   // The same goes for the ledger, and a step only adds to its record.
-  claim every method except [step] { identical(@plankton.ledger, old @plankton.ledger) }
+  claim every method except [step, come_and_go] {
+    identical(@plankton.ledger, old @plankton.ledger)
+  }
   claim every method { @plankton.ledger.continues(old @plankton.ledger) }
   // A calm ray only takes fright when a splash or the shark is upon it.
-  claim every method {
+  claim every method except [come_and_go] {
     every id, member in @school.members {
       member.fright is none
         or (old @school.members)[id].fright is not none
@@ -44,7 +53,7 @@ pub unique type Bay {
   }
   claim every method except [splash] { @splashes.size <= old @splashes.size }
   // Only a step changes what a ray has caught lately, or what it expects.
-  claim every method except [step] {
+  claim every method except [step, come_and_go] {
     every id, member in @school.members {
       identical(member.appetite, (old @school.members)[id].appetite)
     }
@@ -89,6 +98,7 @@ pub fn Bay.reshape(edit self, aspect: F32) {
   @water.size = size
   @plankton.stretch(scale, @water)
   @school.stretch(scale, @water)
+  for edit sinking in @dives { sinking.stretch(scale, @water) }
   @lanterns.stretch(scale)
   for edit ring in @splashes { ring.at = ring.at * scale }
   if edit @visitor is some(prowler) { prowler.at = prowler.at * scale }
@@ -104,6 +114,23 @@ pub fn Bay.splash(edit self, at: Vec2) {
   @lanterns.douse(at)
 }
 
+// Once a second, a newcomer rises if there are too few rays. If there are too many, the longest
+// chain that fits within the surplus dives.
+pub fn Bay.come_and_go(edit self, wanted: Size) {
+  require wanted <= names.size
+
+  if @water.steps % steps_a_second != 0 { return }
+  surplus = @school.members.size - wanted
+  if surplus < 0 {
+    @school.admit(@water, edit @rng)
+    @plankton.add_ray()
+  } else if @school.chains.longest_within(surplus) is some(id) {
+    @dives.push(Dive(@school.line_of(id)))
+    stayers = @school.dismiss(id)
+    @plankton.keep_rays(stayers)
+  }
+}
+
 pub fn Bay.step(edit self, allows_shark: Bool = true) {
   // A ray only leaves its chain when it's hungry or startled.
   claim only_leavers_go(old @school, @school.chains)
@@ -117,6 +144,8 @@ pub fn Bay.step(edit self, allows_shark: Bool = true) {
   @water.steps += 1
   @school.regroup()
   @school.swim(@survey, @water)
+  for edit sinking in @dives { sinking.swim(@water) }
+  @dives.retain(sinking => not sinking.is_over())
   @plankton.breed(@school.haunts(), @water, edit @rng)
   @plankton.rise_to(@lanterns.all(), @water, edit @rng)
   @plankton.drift(@lanterns, @water)

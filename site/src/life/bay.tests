@@ -98,6 +98,7 @@ test "a resize carries everything to the same part of the new bay" {
     bay.splash(bay.water.somewhere(edit rng))
     bay.carry_lanterns([Hand { id, at: bay.water.somewhere(edit rng), strength: 1 }])
     bay.visitor = Shark { at: bay.water.somewhere(edit rng), forward: vec2(1, 0) }
+    bay.dives = [Dive(bay.school.line_of(0))]
     before = shares_of(bay)
     bay.reshape(F32(rng.float()).powi(2) * 8)
     after = shares_of(bay)
@@ -120,9 +121,11 @@ test "a resize doesn't leave the shark or a splash behind" {
 // since a resize may bring it in. The pattern names all of the fields, so that a new one can't be
 // left out.
 fn shares_of(bay: Bay) -> List<Vec2> {
-  Bay { water, plankton, school, lanterns, splashes, visitor, survey: _, plan: _, rng: _ } = bay
+  Bay { water, plankton, school, lanterns, splashes, visitor, dives, survey: _, plan: _, rng: _ } =
+    bay
   places = school.members.flat_map(member => [member.ray.at, member.goal])
     + school.wheels().map(wheel => wheel.center)
+    + dives.flat_map(sinking => sinking.line.map(diver => diver.ray.at))
     + plankton.places()
     + lanterns.all().map(lantern => lantern.at)
     + splashes.map(ring => ring.at)
@@ -245,7 +248,7 @@ fn is_near_bay(at: Vec2, water: Water, distance: F32) -> Bool {
 }
 
 // Every ray is within 4 units of the bay, and none has two rays on its tail.
-fn is_orderly(bay: Bay) -> Bool {
+pub fn is_orderly(bay: Bay) -> Bool {
   followed = bay.school.chains.links.filter_map(link => link.ahead)
   Set.of(followed).size == followed.size
     and bay.school.members.all(member => is_near_bay(member.ray.at, bay.water, 4))
@@ -355,4 +358,40 @@ test "a lantern that's held for minutes draws ribbons, and not a heap" {
   }
 
   expect heaped <= 7 * 120 and gathered >= 20 * 120
+}
+
+fn live_for(edit bay: Bay, steps: Int, wanted: Size) {
+  for _ in 0..steps {
+    bay.come_and_go(wanted)
+    bay.step()
+  }
+}
+
+test "a newcomer a second rises alone, for four seconds, and feeds on its way up" {
+  var bay = Bay(1, 1.6, plan: cove)
+  bay.come_and_go(17)
+  expect bay.school.members.size == 15 and bay.school.chains.length(14) == 1
+  expect bay.school.members[14].ray.depth == 1 and bay.plankton.ledger.catches[14] == 0
+  bay.step()
+  for steps in 2..=150 {
+    live_for(edit bay, 1, 17)
+    expect bay.school.members.size == min(14 + steps.ceil_div(30), 17)
+    expect bay.school.members[14].ray.depth.is_near(max(1 - F32(steps) / 120, 0), 0.001)
+    if steps == 110 { expect bay.plankton.ledger.catches[14] > 0 }
+  }
+
+  // The picture looks back by part of a step, and mustn't find it still rising.
+  expect bay.school.members[14].ray.after(-0.03).depth == 0
+}
+
+test "divers are gone in four seconds, and meanwhile neither feed nor take fright" {
+  var bay = Bay(1, 1.6, plan: cove)
+  live_for(edit bay, 1, 6)
+  expect bay.school.members.size == 6 and bay.dives[0].line.size == 8
+  bay.splash(bay.dives[0].line[3].ray.at)
+  live_for(edit bay, 118, 6)
+  expect bay.dives[0].line.all(diver => not diver.is_startled())
+  expect bay.plankton.ledger.carried_off == 0
+  live_for(edit bay, 1, 6)
+  expect bay.dives.is_empty()
 }

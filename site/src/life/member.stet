@@ -2,6 +2,7 @@
 import shading { Vec2, direction }
 import ../rules/chains { Mood }
 import ./appetite { Appetite }
+import ./names { Tag }
 import ./ray { Course, Ray }
 import ./roaming { shore_margin }
 import ./splash { Scare }
@@ -24,6 +25,7 @@ pub data Fright { away: Vec2, seconds_left: F32 }
 // `goal` is where its chain is bound, and only a leader has a `wheel`. `on_trial_for` counts down,
 // and `hungry_for` counts up.
 pub data Member {
+  tag: Tag,
   ray: Ray,
   track: Track,
   goal: Vec2,
@@ -34,8 +36,8 @@ pub data Member {
   fright: Fright? = none,
 }
 
-pub fn Member.new(ray: Ray) -> Member {
-  Member { ray, track: Track(ray), goal: ray.at + ray.forward() * 30 }
+pub fn Member.new(ray: Ray, tag: Tag = 0) -> Member {
+  Member { tag, ray, track: Track(ray), goal: ray.at + ray.forward() * 30 }
 }
 
 pub fn Member.mood(self) -> Mood {

@@ -1,10 +1,11 @@
 // One ray's story at this moment, for a viewer who is riding along with it.
 import ../rules/chains { RayId }
 import ./bay { Bay }
+import ./names { name_of }
 
 // `place` counts from 1, for the leader. Catches are in specks a minute.
 pub data Portrait {
-  id: RayId,
+  name: Text,
   place: Int,
   chain_length: Int,
   is_wheeling: Bool = false,
@@ -17,6 +18,7 @@ pub data Portrait {
 pub fn Portrait.of(bay: Bay, id: RayId) -> Portrait {
   // The card shows this ray's own figures, which are the ones that decide whether it may leave.
   spec own = bay.school.members[id]
+  claim result.name == name_of(own.tag)
   claim result.recent_catch == own.appetite.recent_catch.to_int_clamped()
   claim result.expected_alone == own.appetite.expected_alone.to_int_clamped()
   claim result.is_startled == (own.fright is not none)
@@ -27,7 +29,7 @@ pub fn Portrait.of(bay: Bay, id: RayId) -> Portrait {
   leader = chains.links.find_where(link => link.place == 0 and link.chain == chains.links[id].chain)
     else panic("every chain has a leader")
   Portrait {
-    id,
+    name: name_of(members[id].tag),
     place: chains.links[id].place + 1,
     chain_length: chains.length(id),
     is_wheeling: members[leader].wheel is not none,

@@ -2,7 +2,7 @@ import ./bay { Plan }
 
 test "a story says where a ray is, and what's on its mind" {
   second = Portrait {
-    id: 0,
+    name: "Ahi",
     place: 2,
     chain_length: 5,
     recent_catch: 90,

@@ -1,7 +1,7 @@
 // A ray's body, and how it swims.
 import math { tau }
 import random { Rng }
-import shading { Vec2, clamp, direction, mix, modulo }
+import shading { Vec2, clamp, direction, mix, modulo, saturate }
 import extra/space
 import ./water { step_seconds }
 
@@ -11,9 +11,13 @@ pub const top_speed: F32 = 8
 // No ray can turn in a circle of a smaller radius than this.
 pub const tightest_turn: F32 = 4.5
 
+// A ray takes this long to rise from the deep, or to sink out of sight.
+pub const seconds_to_the_deep = 4
+
 // `at` is the middle of its back, and `reach` is the distance from there to a wingtip. `bend` is
 // the curvature of its path, which is positive for a clockwise turn. `stroke` is the angle that its
-// wings have reached in their beat. `looks` is a random number below 1, for its markings.
+// wings have reached in their beat. `looks` is a random number below 1, for its markings. `depth`
+// runs from 0 at the surface to 1 out of sight, and grows by `sinking` in a second.
 pub data Ray {
   at: Vec2,
   heading: F32,
@@ -22,6 +26,8 @@ pub data Ray {
   stroke: F32 = 0,
   reach: F32 = 3.6,
   looks: F32 = 0,
+  depth: F32 = 0,
+  sinking: F32 = 0,
 }
 
 // Where a ray wants to go, and how fast.
@@ -50,6 +56,7 @@ pub fn Ray.swim(edit self, course: Course) {
   @bend = mix(@bend, wanted_bend, 6 * step_seconds)
   @speed = mix(@speed, course.speed, 2.5 * step_seconds)
   self = @after(step_seconds)
+  if @depth == 0 { @sinking = 0 }
 }
 
 // The ray as it will be if it holds its course. The time may be negative.
@@ -60,5 +67,6 @@ pub fn Ray.after(self, seconds: F32) -> Ray {
     at: @at + direction(@heading + turn / 2) * (@speed * seconds),
     heading: modulo(@heading + turn, tau),
     stroke: modulo(@stroke + @beat() * seconds, tau),
+    depth: saturate(@depth + @sinking * seconds),
   }
 }

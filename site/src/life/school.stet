@@ -5,8 +5,9 @@ import shading { Vec2 }
 import ../rules/chains { Chains, RayId }
 import ./member { Member }
 import ./mouth { Mouth }
+import ./names { Tag, names }
 import ./plankton { Haul }
-import ./ray { Course, Ray }
+import ./ray { Course, Ray, seconds_to_the_deep }
 import ./roaming
 import ./splash { Scare }
 import ./survey { Survey }
@@ -16,16 +17,30 @@ import ./wheel { Wheel }
 
 const first_chain_length = 8
 
-pub type School { pub readonly members: List<Member>, pub readonly chains: Chains }
+pub type School {
+  pub readonly members: List<Member>,
+  pub readonly chains: Chains,
+  pub readonly next_tag: Tag,
+}
   claim @members.size == @chains.links.size
-  claim every method except [regroup] { identical(@chains, old @chains) }
+  // No two rays share a name, and each keeps its own.
+  claim every a, first in @members {
+    every b, second in @members { a == b or first.tag % names.size != second.tag % names.size }
+  }
+  claim every member in @members { member.tag < @next_tag }
+  claim every method except [admit, dismiss] {
+    @members.size == old @members.size
+      and @next_tag == old @next_tag
+      and every id, member in @members { member.tag == (old @members)[id].tag }
+  }
+  claim every method except [regroup, admit, dismiss] { identical(@chains, old @chains) }
   // Only a scare startles a ray, and only its feeding changes how hungry it is.
-  claim every method except [startle] {
+  claim every method except [startle, admit, dismiss] {
     every id, member in @members {
       member.fright is none or (old @members)[id].fright is not none
     }
   }
-  claim every method except [digest] {
+  claim every method except [digest, admit, dismiss] {
     every id, member in @members { identical(member.appetite, (old @members)[id].appetite) }
   }
 
@@ -84,9 +99,12 @@ spec fn stays_ahead(a: RayId, b: RayId, before: Chains, after: Chains) -> Bool {
 // The rays begin in chains, and one is at the rim of each patch, so that there's something to watch
 // from the start.
 pub fn School.new(ray_count: Size, patches: [Vec2], water: Water, edit rng: Rng) -> School {
+  require ray_count <= names.size
+  claim result.members.size == ray_count
+
   var members = List<Member>(), chains = Chains(ray_count)
   for id in 0..ray_count {
-    var ray = Ray(water.somewhere(edit rng, margin: 25), F32(rng.float()) * tau, edit rng)
+    var ray = stray(water, edit rng)
     if id % first_chain_length != 0 and chains.join(id, id - 1) {
       ray = Ray { ..members[id - 1].ray.after(-1.3), reach: ray.reach, looks: ray.looks }
     } else if patches.get(id / first_chain_length) is some(patch) {
@@ -94,10 +112,47 @@ pub fn School.new(ray_count: Size, patches: [Vec2], water: Water, edit rng: Rng)
     }
 
     ray.at = water.in_bounds(ray.at)
-    members.push(Member(ray))
+    members.push(Member(ray, tag: id))
   }
 
-  School { members, chains }
+  School { members, chains, next_tag: ray_count }
+}
+
+fn stray(water: Water, edit rng: Rng) -> Ray {
+  Ray(water.somewhere(edit rng, margin: 25), F32(rng.float()) * tau, edit rng)
+}
+
+// A newcomer begins to rise from the deep. It takes the next name that's free.
+pub fn School.admit(edit self, water: Water, edit rng: Rng) {
+  require @members.size < names.size
+
+  var tag = @next_tag
+  while @members.any(member => member.tag % names.size == tag % names.size) { tag += 1 }
+  var ray = Ray { ..stray(water, edit rng), depth: 1, sinking: -1.0 / seconds_to_the_deep }
+  ray.at = water.in_bounds(ray.at)
+  var newcomer = Member(ray, tag: tag)
+  newcomer.start_afresh()
+  @chains.add_ray()
+  @members.push(newcomer)
+  @next_tag = tag + 1
+}
+
+// This ray's whole chain, from its leader to its tail.
+pub fn School.line_of(self, id: RayId) -> List<Member> {
+  List
+    .filled_by(@members.size, other => RayId(other))
+    .filter(other => @chains.are_together(id, other))
+    .sorted_by(other => @chains.links[other].place)
+    .map(other => @members[other])
+}
+
+// Removes this ray's whole chain. Returns the ids that the remaining rays had before, in order.
+pub fn School.dismiss(edit self, id: RayId) -> List<RayId> {
+  require id < @members.size
+
+  stayers = @chains.remove_chain(id)
+  @members = stayers.map(was => @members[was])
+  stayers
 }
 
 pub fn School.mouths(self) -> List<Mouth> { @members.map(member => Mouth.of(member.ray)) }

@@ -1,5 +1,6 @@
 import shading { vec2 }
 import ./appetite { Appetite }
+import ./names { name_of }
 
 const lake = Water { size: vec2(400, 200) }
 const fed = Appetite { recent_catch: 300, wake: 900, expected_alone: 100 }
@@ -8,11 +9,22 @@ const starved = Appetite { recent_catch: 20, wake: 30, expected_alone: 100 }
 // Lone rays in a row, all heading east, with the first in front.
 fn row_of(appetites: [Appetite]) -> School {
   members = List.filled_by(appetites.size, k => Member {
-    ..Member(Ray { at: vec2(200 - F32(k) * 8, 100), heading: 0 }),
+    ..Member(Ray { at: vec2(200 - F32(k) * 8, 100), heading: 0 }, tag: k),
     appetite: appetites[k],
   })
 
-  School { members, chains: Chains(appetites.size) }
+  School { members, chains: Chains(appetites.size), next_tag: appetites.size }
+}
+
+// Chains of these lengths, one after another.
+pub fn chains_of(lengths: [Size]) -> School {
+  var school = row_of(List.filled(lengths.sum(), fed)), leader = 0
+  for length in lengths {
+    for id in leader + 1..leader + length { _ = school.chains.join(id, id - 1) }
+    leader += length
+  }
+
+  school
 }
 
 fn chain_of(appetites: [Appetite]) -> School {
@@ -75,8 +87,25 @@ test "a chain keeps its order when rays bolt from its front and its middle at on
 test "a follower that's beyond the shore turns back, although its leader is heading that way" {
   var school = chain_of([fed, fed])
   school.members[0] = Member(Ray { at: vec2(380, 100), heading: 0 })
-  school.members[1] = Member(Ray { at: vec2(403, 110), heading: 0 })
+  school.members[1] = Member(Ray { at: vec2(403, 110), heading: 0 }, tag: 1)
   expect school.follow(1, 0, lake).toward.x < lake.size.x
+}
+
+test "a newcomer has a new tag and a free name, however many have come and gone" {
+  var school = row_of(List.filled(60, fed)), rng = random.new(1)
+  for _ in 0..300 {
+    last_tag = school.members[59].tag
+    _ = school.dismiss(rng.below(60))
+    school.admit(lake, edit rng)
+    expect school.members[59].tag > last_tag
+    expect Set.of(school.members.map(member => name_of(member.tag))).size == 60
+  }
+}
+
+test "a chain's line runs from its leader to its tail, whatever their ids" {
+  var school = row_of([fed, fed, fed, fed])
+  expect school.chains.join(0, 3) and school.chains.join(2, 0)
+  expect school.line_of(2).map(member => member.tag) == [3, 0, 2]
 }
 
 test "followers settle nose to tail behind a meandering leader" {

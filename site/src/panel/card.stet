@@ -1,19 +1,12 @@
 // The card that introduces the ray that the viewer is riding with.
 import ../life/portrait { Portrait }
 
-const names: List<Text> = [
-  "Ahi", "Alba", "Aru", "Bahari", "Brisa", "Calypso", "Coral", "Delmar", "Dory", "Eddy", "Estela",
-  "Faro", "Finn", "Galia", "Halley", "Hina", "Indigo", "Isla", "Juno", "Kai", "Koa", "Lani", "Lumi",
-  "Maris", "Moana", "Nalu", "Nerida", "Ola", "Ondine", "Pali", "Perla", "Quill", "Rua", "Sable",
-  "Selkie", "Tavi", "Thalia", "Umi", "Vela", "Wren", "Xola", "Yara", "Zale", "Zuri",
-]
-
 pub view Card(portrait: Portrait, on.next) {
   most = max(portrait.recent_catch, portrait.expected_alone)
 
   <aside class="card stack" aria-label="The ray that you're riding with">
     <hgroup>
-      <h2>{names[portrait.id % names.size]}</h2>
+      <h2>{portrait.name}</h2>
       <p>{portrait.story()}</p>
     </hgroup>
     <Rate label="Catching" rate={portrait.recent_catch} most={most} is_golden={true}/>

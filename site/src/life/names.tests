@@ -1,0 +1,1 @@
+expect Set.of(names).size == names.size
