@@ -43,7 +43,26 @@ dialog { background: rgb(6 18 42 / 0.94); }
 dialog p { color: inherit; }
 
 aside.card { position: fixed; top: 1rem; right: 1rem; width: 17rem; background: rgb(4 14 36 / 0.85); }
-aside h2 { font-family: var(--font-heading); font-size: 1.5rem; font-weight: 400; }
+aside h2, .setup h2 { font-family: var(--font-heading); font-size: 1.5rem; font-weight: 400; }
 .rate { display: grid; grid-template-columns: 1fr auto; row-gap: 0.2rem; }
 .rate .bar { grid-column: 1 / -1; height: 4px; border-radius: 2px; background: #3aa0e8; transition: width 0.3s linear; }
 .rate.golden .bar { background: #ffb454; }
+
+.setup {
+  --gap: 0.4rem;
+  position: fixed;
+  top: 0.75rem;
+  left: 0.75rem;
+  width: min(20rem, 100vw - 1.5rem);
+  max-height: calc(100dvh - 1.5rem);
+  overflow-y: auto;
+  padding: 0.6rem 0.9rem 0.8rem;
+  background: rgb(4 14 36 / 0.85);
+  outline: none;
+}
+.setting { display: grid; grid-template-columns: 5.2rem minmax(0, 1fr) 3.8rem 0.8rem; align-items: center; gap: 0.4rem; }
+.setting input[inputmode] { width: 100%; padding-inline: 0.4rem; text-align: end; }
+.setting small { line-height: 1.2; }
+
+/* A phone has no room for both, with the bay still in view. */
+@media (max-width: 39rem) { .setup ~ aside.card { display: none; } }

@@ -12,6 +12,7 @@ import ./life/portrait { Portrait }
 import ./panel/caption { Caption }
 import ./panel/card { Card }
 import ./panel/controls { Controls }
+import ./panel/setup { Setup }
 import ./stage { Stage }
 import ./touches { Touches }
 
@@ -159,6 +160,9 @@ view Page() {
       <div class="overlay">
         <Caption census={@census} is_paused={controls.is_paused}/><Controls/>
       </div>
+      if controls.shows_settings and not address.is_locked {
+        <Setup on.close={controls.close_settings()}/>
+      }
       if @portrait is some(shown) {
         <Card portrait={shown} on.next={controls.ride_next_ray()}/>
       }

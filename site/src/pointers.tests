@@ -93,6 +93,16 @@ test "a click's lantern burns out, although the mouse stays on it" {
   expect flames_after(15s, tab, [middle]) == [:out]
 }
 
+test "a locked page has no Settings button or key, and a press still lights a lantern" {
+  set_time_limit(10m)
+  tab = open_page(address: "/?rays=30&lock=on")
+  tab.press("s")
+  put_down(tab, :mouse, middle)
+  expect flames_after(2s, tab, [middle]) == [:bright]
+  expect tab.is_visible("30 rays") and tab.count(css("nav button")) == 4
+  expect not tab.screen().contains("Settings")
+}
+
 test "at half pace a click's lantern burns twice as long" {
   set_time_limit(10m)
   tab = open_page(address: "/?pace=50")

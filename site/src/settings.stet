@@ -1,5 +1,5 @@
 // What whoever runs the wall can set, and how that's written in the page's address.
-import url
+import url { Param }
 
 pub type RayCount = Int where 8 <= it <= 60
 pub type Pace = Int where 25 <= it <= 150
@@ -15,8 +15,14 @@ pub data Settings {
   bay: Seed = 1,
 }
 
-// Each has this name in the address.
-pub type Setting = rays | pace | light | shark | bay
+// A setting's name is the one in the address.
+pub table Setting | label: Str {
+  rays            | "Rays"
+  pace            | "Pace"
+  light           | "Brightness"
+  shark           | "Shark"
+  bay             | "Bay"
+}
 
 pub fn Settings.text_of(self, setting: Setting) -> Text {
   match setting {
@@ -50,5 +56,20 @@ pub fn Settings.of(address: Str) -> Settings {
 
   settings
 }
+
+// The same address with these settings, leaving out the usual ones. All else in it stays.
+pub fn Settings.written_in(self, address: Str) -> Text {
+  own = Setting.all
+    .filter(setting => @text_of(setting) != Settings {}.text_of(setting))
+    .map(setting => Param { name: setting.name, value: @text_of(setting) })
+  others = url.parse_query(query_of(address)).filter(other => Setting.from_name(other.name) is none)
+  (front, fragment) = address.cut('#')
+  var written: Text = front.cut('?').0
+  if own.size + others.size > 0 { written.add("?{url.build_query(own + others)}") }
+  if fragment is some(rest) { written.add("#{rest}") }
+  written
+}
+
+pub fn is_lock_in(address: Str) -> Bool { url.find_param(query_of(address), "lock") == "on" }
 
 fn query_of(address: Str) -> Str { address.cut('#').0.cut('?').1 else "" }

@@ -15,3 +15,31 @@ test "a bad value in the address means the usual one, and spoils no other" {
   expect Settings.of("/?rays=&pace=1e2&light=%zz&bay=7") == Settings { ..usual, bay: 7 }
   expect Settings.of("/#?rays=20") == usual
 }
+
+test "an address is rewritten with just the unusual settings, and keeps all else" {
+  chosen = Settings { ..usual, rays: 30, light: 50, bay: 7 }
+  expect chosen.written_in("/") == "/?rays=30&light=50&bay=7"
+  expect usual.written_in("/?rays=30&pace=abc&rays=9&shark=off") == "/"
+  expect Settings { has_shark: false }.written_in("/wall/?room=2&bay=7#a?b")
+    == "/wall/?shark=off&room=2#a?b"
+}
+
+test "any settings are read back from the address that they're written in" (
+  chosen: Settings,
+  before: Settings,
+  junk: Text,
+) {
+  expect Settings.of(chosen.written_in(before.written_in("/?{junk}"))) == chosen
+}
+
+test "a bad value leaves a setting as it was" {
+  before = Settings { rays: 30, pace: 50, light: 50, has_shark: false, bay: 7 }
+  var chosen = copy before
+  chosen.set(each(Setting.all), each("", "0", "-30", "30.5", "abc", "10000"))
+  expect chosen == before
+}
+
+test "only lock=on locks" {
+  expect is_lock_in("/?rays=30&lock=on")
+  expect not is_lock_in(each("/", "/?lock", "/?lock=off", "/?lock=yes", "/#?lock=on"))
+}

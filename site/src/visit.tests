@@ -29,6 +29,12 @@ pub fn open_page(address: Str = "/") -> BrowserTab {
   tab
 }
 
+// Types a value in the Settings panel, which has to be open.
+pub fn set(tab: BrowserTab, label: Str, value: Str) {
+  tab.type(label, value)
+  tab.press("enter")
+}
+
 // The caption's rays, chains, longest chain and specks swallowed.
 pub fn counts_on(tab: BrowserTab) -> List<Text> { tab.texts(css(".census span")) }
 

@@ -3,14 +3,16 @@ import browser
 import icons { Drawing, Icon }
 import widgets/shortcuts { Command }
 import widgets/tooltips { Tooltips }
+import ../address
 import ./about { About }
 
-pub type Action = ride | pause | full_screen | about
+pub type Action = ride | pause | full_screen | settings | about
 
 pub var is_paused = Window.matches_media("(prefers-reduced-motion: reduce)")
 var is_riding = false
 var ray_number: Size = 3
 var can_fill_screen = document.fullscreen_enabled
+pub var shows_settings = false
 var shows_about = false
 var listener = shortcuts.Listener()
 
@@ -24,13 +26,19 @@ live commands = [
   },
   Command { id: Action.pause, label: if @is_paused { "Play" } else { "Pause" }, keys: "p" },
   Command { id: Action.full_screen, label: "Full screen", keys: "f" },
+  Command { id: Action.settings, label: "Settings", keys: "s" },
   Command { id: Action.about, label: "About", keys: "?" },
-].filter(command => command.id != :full_screen or @can_fill_screen)
+]
+  .filter(command => command.id != :full_screen or @can_fill_screen)
+  .filter(command => command.id != :settings or not address.is_locked)
 
 // A key that's held down acts once, or its setting would flicker.
 pub fn hear(key: KeyEvent) {
+  if key.key == "Escape" { close_settings() }
   if @listener.press(key, @commands) is some(chosen) and not key.repeat { perform(chosen) }
 }
+
+pub fn close_settings() { @shows_settings = false }
 
 pub fn ride_next_ray() { @ray_number += 1 }
 
@@ -39,6 +47,7 @@ fn perform(chosen: Action) {
     :ride => @is_riding = not @is_riding
     :pause => @is_paused = not @is_paused
     :full_screen => toggle_full_screen()
+    :settings => @shows_settings = not @shows_settings
     :about => @shows_about = true
   }
 }
@@ -58,6 +67,7 @@ fn icon_of(chosen: Action, is_close: Bool, is_still: Bool) -> Drawing {
     :ride => if is_close { icons.zoom_out } else { icons.zoom_in }
     :pause => if is_still { icons.play } else { icons.pause }
     :full_screen => icons.maximize
+    :settings => icons.settings
     :about => icons.info
   }
 }

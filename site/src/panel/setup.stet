@@ -1,0 +1,80 @@
+// The Settings panel. It isn't modal, so the bay can be watched and touched while it's open.
+import icons { Icon }
+import ../address
+import ../settings { Setting }
+
+pub view Setup(on.close) {
+  var touches = 0
+
+  task close_when_untouched {
+    restart on @touches
+
+    await sleep(1m)
+    await on.close()
+  }
+
+  <section
+    class="card stack setup"
+    aria-label="Settings panel"
+    tabindex="-1"
+    autofocus
+    on.pointerdown={@touches += 1}
+    on.keydown={@touches += 1}
+    on.input={@touches += 1}
+    on.click={@touches += 1}
+  >
+    <div class="row">
+      <h2>"Settings"</h2>
+      <button class="small end" on.click={address.reset()}>"Reset"</button>
+      <button class="small ghost icon" aria-label="Close" on.click={on.close()}>
+        <Icon name={icons.x}/>
+      </button>
+    </div>
+    <Dial setting={:rays} least={8} most={60} unit=""/>
+    <Dial setting={:pace} least={25} most={150} unit="%"/>
+    <Dial setting={:light} least={20} most={100} unit="%"/>
+    <div class="setting">
+      <label for="shark">{Setting.shark.label}</label>
+      <input
+        id="shark"
+        type="checkbox"
+        role="switch"
+        checked={address.chosen.has_shark}
+        on.change={address.change(:shark, if checked { "on" } else { "off" })}
+      />
+    </div>
+    <div class="setting">
+      <label for="bay">{Setting.bay.label}</label>
+      <small class="muted">"Picks the seed for the next opening."</small>
+      <Number setting={:bay}/>
+    </div>
+  </section>
+}
+
+view Dial(setting: Setting, least: Int, most: Int, unit: Str) {
+  <div class="setting">
+    <label for={setting.name}>{setting.label}</label>
+    <input
+      type="range"
+      aria-label="{setting.label} slider"
+      min={least}
+      max={most}
+      value={address.chosen.text_of(setting)}
+      on.input={address.change(setting, value)}
+    />
+    <Number setting={setting}/>
+    <span class="muted">{unit}</span>
+  </div>
+}
+
+// It waits until the number is finished, or "100" would send rays diving on its way through "10".
+view Number(setting: Setting) {
+  <input
+    id={setting.name}
+    aria-label={setting.label}
+    inputmode="numeric"
+    autocomplete="off"
+    value={address.chosen.text_of(setting)}
+    on.change={address.change(setting, value.trim())}
+  />
+}

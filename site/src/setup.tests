@@ -1,0 +1,146 @@
+// What the Settings panel does to a page that's running.
+import test_tabs { BrowserTab, css, role, wait }
+import ./visit { counts_on, open_page, set, total_color }
+
+with test_tabs
+
+fn is_open(tab: BrowserTab) -> Bool { tab.is_visible("Picks the seed for the next opening.") }
+
+fn values_on(tab: BrowserTab) -> List<Text> {
+  ["Rays", "Pace", "Brightness", "Bay"].map(label => tab.value(label))
+    + [if tab.is_checked("Shark") { "on" } else { "off" }]
+}
+
+fn paused_counts(tab: BrowserTab) -> List<Text> {
+  wait(2s)
+  tab.click("Pause")
+  wait(600ms)
+  counts_on(tab)
+}
+
+test "a change rewrites the address, adds no history, and survives a reload until it's reset" {
+  set_time_limit(10m)
+  tab = open_page(address: "/?rays=30&light=50&bay=7")
+  expected = paused_counts(tab)
+  tab.visit("/")
+  tab.click("Settings")
+  set(tab, "Rays", "30")
+  set(tab, "Brightness", "50")
+  set(tab, "Bay", "7")
+  expect tab.address() == "/?rays=30&light=50&bay=7"
+
+  tab.reload()
+  expect paused_counts(tab) == expected
+  tab.click("Settings")
+  expect values_on(tab) == ["30", "100", "50", "7", "on"]
+  tab.type("Pace slider", "25")
+  tab.click("Shark")
+  expect tab.address() == "/?rays=30&pace=25&light=50&shark=off&bay=7"
+  tab.click("Reset")
+  expect tab.address() == "/" and values_on(tab) == ["44", "100", "100", "1", "on"]
+
+  // A step back skips all of those changes, and reaches the page that was opened first.
+  tab.back()
+  expect tab.address() == "/?rays=30&light=50&bay=7"
+  tab.forward()
+  expect tab.address() == "/"
+}
+
+test "no setting restarts the bay" {
+  set_time_limit(10m)
+  tab = open_page()
+  counts = paused_counts(tab)
+  tab.press("s")
+  for label in ["Rays", "Pace", "Brightness", "Bay"] { set(tab, label, "30") }
+  tab.click("Shark")
+  wait(1s)
+  expect counts_on(tab) == counts
+  tab.click("Reset")
+  wait(1s)
+  expect counts_on(tab) == counts
+}
+
+test "a bad value in the panel changes nothing, even as it's being typed" {
+  set_time_limit(10m)
+  tab = open_page(address: "/?rays=30&pace=abc&light=50")
+  tab.press("s")
+  for (label, bad) in [
+    ("Rays", "100"), ("Rays", ""), ("Pace", "pass"), ("Brightness", "60.5"), ("Bay", "0"),
+  ] {
+    set(tab, label, bad)
+    expect values_on(tab) == ["30", "100", "50", "1", "on"]
+    expect tab.address() == "/?rays=30&pace=abc&light=50"
+  }
+}
+
+test "brightness scales a paused picture at once" {
+  set_time_limit(10m)
+  tab = open_page()
+  tab.click("Pause")
+  before = total_color(tab)
+  tab.press("s")
+  set(tab, "Brightness", "50")
+  for k, total in total_color(tab) { expect before[k] * 45 < total * 100 < before[k] * 55 }
+}
+
+// Time passes more cheaply in a hidden tab.
+fn wait_hidden(tab: BrowserTab, time: Duration) {
+  tab.hide()
+  wait(time)
+  tab.show()
+}
+
+test "the panel closes by either button, by Escape, or after a minute untouched" {
+  set_time_limit(10m)
+  tab = open_page()
+  for button in ["Close", "Settings"] {
+    tab.click("Settings")
+    expect is_open(tab)
+    tab.click(role(:button, button))
+    expect not is_open(tab)
+  }
+
+  tab.press("s")
+  tab.type("Rays", "20")
+  tab.press("escape")
+  expect not is_open(tab) and tab.address() == "/"
+
+  // A touch on the bay isn't one on the panel.
+  tab.press("s")
+  wait_hidden(tab, 59s)
+  tab.click(css(".setup h2"))
+  wait_hidden(tab, 59s)
+  tab.click(css("canvas"))
+  expect is_open(tab)
+  wait(2s)
+  expect not is_open(tab)
+}
+
+test "a press on the panel isn't on the bay" {
+  set_time_limit(10m)
+  counts = [false, true].map(is_pressed => {
+    tab = open_page()
+    tab.press("s")
+    if is_pressed {
+      for _ in 0..2 { tab.tap(css(".setup h2")) }
+      tab.right_click(css(".setup h2"))
+    }
+
+    paused_counts(tab)
+  })
+
+  expect counts[0] == counts[1]
+}
+
+test "the panel fits a phone either way up, and covers less than half of it" {
+  set_time_limit(10m)
+  tab = open_page()
+  tab.press("s")
+  for (width, height) in [(360, 640), (320, 568), (640, 360)] {
+    tab.resize(width, height)
+    box = tab.bounding_box(css(".setup"))
+    expect box.x + box.width < F64(width) and box.y + box.height < F64(height)
+    expect box.width * box.height < F64(width * height / 2)
+    expect not tab.overflows_horizontally(css(".setup"))
+  }
+}
