@@ -44,13 +44,17 @@ fn center_of(tab: BrowserTab, target: Str) -> Pixel {
 type Flame = out | faint | bright
 
 // A bright flame is pure white and a faint one is cream. A speck or a ray's shoulder can be either,
-// but not all the way across.
+// but not all the way across. A wake of tired specks can, but it's much redder.
 fn flame_at(tab: BrowserTab, at: Pixel) -> Flame {
   colors = [(-1.0, -1.0), (-2.0, 1.0), (1.0, -2.0)].map(
     ((x, y)) => tab.color_at(css("canvas"), at.0 + x, at.1 + y)
   )
   if colors.all(color => color.r > 250 and color.b > 250) { return :bright }
-  if colors.all(color => color.g > 150 and color.r >= color.b) { :faint } else { :out }
+  if colors.all(color => color.g > max(150, color.r - 35) and color.r >= color.b) {
+    :faint
+  } else {
+    :out
+  }
 }
 
 // Drawing is slow, so this draws just one frame.
