@@ -30,6 +30,7 @@ var gpus_found = 0
 var touches = Touches()
 var census: Census? = none
 var portrait: Portrait? = none
+var is_waiting = false
 var is_idle = false
 
 live is_playing = @has_gpu == true and not controls.is_paused
@@ -76,10 +77,12 @@ task play {
     @touches.relight(now)
     stage.feel(edit @touches)
     stage.advance(if controls.is_paused { 0 } else { seconds }, fit(canvas), address.chosen)
+    controls.notice_rays(stage.tags())
     stage.ride(controls.ridden, seconds)
     stage.draw(canvas, address.chosen)
     if now >= next_reading {
       (@census, @portrait) = (stage.census(), stage.portrait())
+      @is_waiting = stage.is_waiting(address.chosen)
       next_reading = now + ms_between_readings
     }
   }
@@ -161,7 +164,7 @@ view Page() {
         <Caption census={@census} is_paused={controls.is_paused}/><Controls/>
       </div>
       if controls.shows_settings and not address.is_locked {
-        <Setup on.close={controls.close_settings()}/>
+        <Setup is_waiting={@is_waiting} on.close={controls.close_settings()}/>
       }
       if @portrait is some(shown) {
         <Card portrait={shown} on.next={controls.ride_next_ray()}/>

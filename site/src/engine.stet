@@ -4,6 +4,7 @@ import shading { Vec2 }
 import ./life/bay { Bay, Plan }
 import ./life/census { Census }
 import ./life/lanterns { Hand, Lantern }
+import ./life/names { Tag }
 import ./life/portrait { Portrait }
 import ./life/ray { Ray }
 import ./life/shark { Shark }
@@ -23,6 +24,7 @@ pub data Snapshot {
   water: Water,
   specks: List<F32>,
   rays: List<Ray>,
+  tags: List<Tag>,
   marks: List<Ray>,
   lanterns: List<Lantern>,
   splashes: List<Splash>,
@@ -49,6 +51,7 @@ export fn advance(edit engine: Engine, steps: Size, aspect: F32, chosen: Setting
 
   // The page is given every ray, in order, and as many specks as are alive.
   claim identical(result.rays, engine.bay.school.members.map(member => member.ray))
+  claim result.tags == engine.bay.school.members.map(member => member.tag)
   claim result.specks.size
     == engine.bay.plankton.ledger.slots.count(number => number is not none) * numbers_a_spark
 
@@ -57,6 +60,7 @@ export fn advance(edit engine: Engine, steps: Size, aspect: F32, chosen: Setting
   for done in 0..steps {
     invariant bay.water.steps == old engine.bay.water.steps + done
 
+    bay.come_and_go(chosen.rays)
     bay.step(allows_shark: chosen.has_shark)
   }
 
@@ -64,6 +68,7 @@ export fn advance(edit engine: Engine, steps: Size, aspect: F32, chosen: Setting
     water: bay.water,
     specks: bay.plankton.packed(),
     rays: bay.school.members.map(member => member.ray),
+    tags: bay.school.members.map(member => member.tag),
     marks: bay.school.members.flat_map(member => member.track.marks),
     lanterns: bay.lanterns.all(),
     splashes: bay.splashes,
@@ -73,6 +78,12 @@ export fn advance(edit engine: Engine, steps: Size, aspect: F32, chosen: Setting
 
 export fn census(engine: Engine) -> Census {
   Census.of(engine.bay.school.chains, engine.bay.plankton.ledger)
+}
+
+// Whether there are too many rays, and every chain is too long to dive.
+export fn is_waiting(engine: Engine, chosen: Settings) -> Bool {
+  surplus = engine.bay.school.members.size - chosen.rays
+  surplus > 0 and engine.bay.school.chains.longest_within(surplus) is none
 }
 
 export fn portrait_of(engine: Engine, id: RayId) -> Portrait { Portrait.of(engine.bay, id) }

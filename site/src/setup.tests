@@ -1,6 +1,9 @@
 // What the Settings panel does to a page that's running.
 import test_tabs { BrowserTab, css, role, wait }
-import ./visit { counts_on, open_page, set, total_color }
+import ./engine
+import ./life/names { name_of }
+import ./settings { Settings }
+import ./visit { aspect, counts_on, open_page, set, total_color }
 
 with test_tabs
 
@@ -143,4 +146,80 @@ test "the panel fits a phone either way up, and covers less than half of it" {
     expect box.width * box.height < F64(width * height / 2)
     expect not tab.overflows_horizontally(css(".setup"))
   }
+}
+
+fn rays_on(tab: BrowserTab) -> Int {
+  counts_on(tab)[0].cut(' ').0.to_int() else panic("the first count begins with a number")
+}
+
+fn ridden_name(tab: BrowserTab) -> Text { tab.texts(css("aside h2"))[0] }
+
+test "newcomers only come while the bay plays, one a second, and each has its own name" {
+  set_time_limit(10m)
+  tab = open_page()
+  tab.click("Pause")
+  tab.press("s")
+  set(tab, "Rays", "60")
+  wait(10s)
+  expect rays_on(tab) == 44
+  tab.click("Play")
+  wait(8s)
+  expect 51 <= rays_on(tab) <= 53
+  wait(10s)
+  expect rays_on(tab) == 60
+
+  tab.click("Pause")
+  tab.click("Ride with a ray")
+  var names = List<Text>()
+  for _ in 0..=60 {
+    wait(400ms)
+    names.push(ridden_name(tab))
+    tab.click("Next ray")
+  }
+
+  expect Set.of(names).size == 60 and names[60] == names[0]
+}
+
+// This early in the usual show, just one ray swims alone, and there's no chain of two.
+test "the panel says when it's waiting for a ray to peel away" {
+  set_time_limit(10m)
+  tab = open_page()
+  tab.press("s")
+  wait(1s)
+  expect not tab.is_visible("Waiting for a ray to peel away.")
+  set(tab, "Rays", "42")
+  wait(2s)
+  expect rays_on(tab) == 43 and tab.is_visible("Waiting for a ray to peel away.")
+  tab.click("Reset")
+  wait(400ms)
+  expect not tab.is_visible("Waiting for a ray to peel away.")
+}
+
+test "a ride ends if its ray dives, and otherwise keeps its name" {
+  set_time_limit(10m)
+  var twin = engine.start(aspect, Settings {})
+  stayers = engine.advance(edit twin, 150, aspect, Settings { rays: 20 }).tags
+  is_spared = each(true, false)
+
+  // The last ray that stays has had its position changed by the divers.
+  tag = if is_spared {
+    stayers[stayers.size - 1]
+  } else {
+    (List.filled_by(44, k => k).first_where(k => not stayers.has(k)) else 0)
+  }
+
+  tab = open_page()
+  tab.press("r")
+  tab.press("p")
+  wait(400ms)
+  for _ in 0..(tag + 44 - 3) % 44 { tab.click("Next ray") }
+  wait(400ms)
+  expect ridden_name(tab) == name_of(tag)
+  tab.press("s")
+  set(tab, "Rays", "20")
+  tab.click("Play")
+  wait(5s)
+  expect rays_on(tab) == stayers.size
+  expect tab.texts(css("aside h2")) == if is_spared { [name_of(tag)] } else { [] }
+  expect tab.is_visible(if is_spared { "See the whole bay" } else { "Ride with a ray" })
 }

@@ -4,6 +4,7 @@ import shading { Camera2d, Vec2 }
 import ./engine { Engine }
 import ./life/census { Census }
 import ./life/lanterns { Hand }
+import ./life/names { Tag }
 import ./life/portrait { Portrait }
 import ./life/water { step_seconds }
 import ./picture/lens { Lens }
@@ -67,10 +68,11 @@ pub fn Stage.advance(edit self, seconds: F32, aspect: F32, chosen: Settings) {
   (@scene, @aspect) = (Scene(engine.advance(edit @engine, steps, aspect, chosen)), aspect)
 }
 
-// `choice` counts through the rays, and starts again after the last.
-pub fn Stage.ride(edit self, choice: Size?, seconds: F32) {
+pub fn Stage.tags(self) -> read List<Tag> { @scene.bay.tags }
+
+pub fn Stage.ride(edit self, choice: Tag?, seconds: F32) {
   rays = @scene.bay.rays
-  @ridden = choice.map(number => number % rays.size)
+  @ridden = if choice is some(tag) { @scene.bay.tags.find(tag) } else { none }
   @lens.glide(@ridden.map(id => rays[id].after(-@lag).at), @scene.bay.water.size, seconds)
 }
 
@@ -79,5 +81,7 @@ pub fn Stage.draw(self, canvas: HTMLCanvasElement, chosen: Settings) {
 }
 
 pub fn Stage.census(self) -> Census { engine.census(@engine) }
+
+pub fn Stage.is_waiting(self, chosen: Settings) -> Bool { engine.is_waiting(@engine, chosen) }
 
 pub fn Stage.portrait(self) -> Portrait? { engine.portrait_of(@engine, try @ridden) }

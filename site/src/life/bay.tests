@@ -1,5 +1,5 @@
 import shading { vec2 }
-import ./water { steps_a_second }
+import ./school { lined_up }
 
 pub const cove = Plan { area: 7000, speck_count: 9000, ray_count: 14 }
 
@@ -358,6 +358,13 @@ test "a lantern that's held for minutes draws ribbons, and not a heap" {
   }
 
   expect heaped <= 7 * 120 and gathered >= 20 * 120
+}
+
+// Its chains have these lengths. With no plankton, no ray has a reason to join or leave one.
+pub fn barren_bay(lengths: [Size]) -> Bay {
+  var bay = Bay(1, 1.6, plan: Plan { area: 100_000, speck_count: 0, ray_count: lengths.sum() })
+  bay.school = lined_up(lengths)
+  bay
 }
 
 fn live_for(edit bay: Bay, steps: Int, wanted: Size) {

@@ -17,8 +17,8 @@ fn row_of(appetites: [Appetite]) -> School {
 }
 
 // Chains of these lengths, one after another.
-pub fn chains_of(lengths: [Size]) -> School {
-  var school = row_of(List.filled(lengths.sum(), fed)), leader = 0
+pub fn lined_up(lengths: [Size]) -> School {
+  var school = row_of(List.filled(lengths.sum(), Appetite {})), leader = 0
   for length in lengths {
     for id in leader + 1..leader + length { _ = school.chains.join(id, id - 1) }
     leader += length

@@ -4,19 +4,21 @@ import icons { Drawing, Icon }
 import widgets/shortcuts { Command }
 import widgets/tooltips { Tooltips }
 import ../address
+import ../life/names { Tag }
+import ../ride { Ride }
 import ./about { About }
 
 pub type Action = ride | pause | full_screen | settings | about
 
 pub var is_paused = Window.matches_media("(prefers-reduced-motion: reduce)")
-var is_riding = false
-var ray_number: Size = 3
+var journey = Ride()
 var can_fill_screen = document.fullscreen_enabled
 pub var shows_settings = false
 var shows_about = false
 var listener = shortcuts.Listener()
 
-pub live ridden: Size? = if @is_riding { @ray_number } else { none }
+pub live ridden = @journey.ridden()
+live is_riding = @ridden is not none
 
 live commands = [
   Command {
@@ -40,11 +42,13 @@ pub fn hear(key: KeyEvent) {
 
 pub fn close_settings() { @shows_settings = false }
 
-pub fn ride_next_ray() { @ray_number += 1 }
+pub fn ride_next_ray() { @journey.next() }
+
+pub fn notice_rays(in_bay: [Tag]) { @journey.notice(in_bay) }
 
 fn perform(chosen: Action) {
   match chosen {
-    :ride => @is_riding = not @is_riding
+    :ride => @journey.toggle()
     :pause => @is_paused = not @is_paused
     :full_screen => toggle_full_screen()
     :settings => @shows_settings = not @shows_settings

@@ -3,7 +3,7 @@ import icons { Icon }
 import ../address
 import ../settings { Setting }
 
-pub view Setup(on.close) {
+pub view Setup(is_waiting: Bool, on.close) {
   var touches = 0
 
   task close_when_untouched {
@@ -48,6 +48,10 @@ pub view Setup(on.close) {
       <small class="muted">"Picks the seed for the next opening."</small>
       <Number setting={:bay}/>
     </div>
+    // This comes last, so that no slider moves from under a finger when it appears.
+    <small role="status">
+      if is_waiting { "Waiting for a ray to peel away." }
+    </small>
   </section>
 }
 

@@ -1,0 +1,92 @@
+import random
+import shading { vec2 }
+import ./life/bay { barren_bay, is_orderly }
+import ./life/names { name_of }
+import ./ride { Ride }
+
+const wide: F32 = 800.0 / 450.0
+
+test "the longest chain that fits dives, then the next, and then the bay waits" {
+  var engine = Engine { bay: barren_bay([6, 1, 9, 4]) }
+  twelve = Settings { rays: 12 }
+
+  // Ray 3 is one of the six, and ray 8 is one of the nine.
+  var doomed = Ride(), spared = Ride()
+  doomed.toggle()
+  spared.toggle()
+  spared.notice(advance(edit engine, 0, 1.6, twelve).tags)
+  for _ in 3..8 { spared.next() }
+  name = portrait_of(engine, 8).name
+  expect not is_waiting(engine, twelve)
+
+  for (steps, rays, chains) in [(1, 14, 2), (29, 14, 2), (1, 13, 2), (300, 13, 2)] {
+    seen = advance(edit engine, steps, 1.6, twelve)
+    expect census(engine) == Census { rays, chains, longest: 9, swallowed: 0 }
+    expect is_waiting(engine, twelve) == (rays == 13)
+    doomed.notice(seen.tags)
+    spared.notice(seen.tags)
+    expect doomed.ridden() is none and spared.ridden() == 8
+    shown = portrait_of(engine, seen.tags.find(8) else panic("ray 8 has gone"))
+    expect (shown.name, shown.place, shown.chain_length) == (name, 2, 9)
+  }
+
+  expect not is_waiting(engine, Settings { rays: each(13, 14) })
+}
+
+// `meals` is a plain record of each ray's total, kept by its tag, in which a newcomer has none. If
+// a ray were given another's meals, the rays would gain more than the caption's count does.
+fn step_and_audit(edit engine: Engine, chosen: Settings, edit meals: Map<Tag, Int>) {
+  before = census(engine)
+  seen = advance(edit engine, 1, wide, chosen)
+  after = census(engine)
+  expect min(before.rays, chosen.rays) <= after.rays <= max(before.rays, chosen.rays)
+  expect Set.of(seen.tags.map(tag => name_of(tag))).size == after.rays and is_orderly(engine.bay)
+  var gained = 0
+  for id, tag in seen.tags {
+    total = engine.bay.plankton.ledger.catches[id]
+    expect total >= (meals.get(tag) else 0)
+    gained += total - (meals.get(tag) else 0)
+    meals[tag] = total
+  }
+
+  expect after.swallowed == before.swallowed + gained
+}
+
+fn meals_in(engine: Engine) -> Map<Tag, Int> {
+  var meals = Map<Tag, Int>()
+  for id, member in engine.bay.school.members {
+    meals[member.tag] = engine.bay.plankton.ledger.catches[id]
+  }
+
+  meals
+}
+
+test "the usual bay is down to 12 rays within five minutes, and back to 44 in 34 seconds" {
+  set_time_limit(10m)
+  var engine = start(wide, Settings {})
+  var meals = meals_in(engine)
+  for _ in 0..300 * steps_a_second {
+    if census(engine).rays == 12 { break }
+    step_and_audit(edit engine, Settings { rays: 12 }, edit meals)
+  }
+
+  expect census(engine).rays == 12
+  for _ in 0..34 * steps_a_second { step_and_audit(edit engine, Settings {}, edit meals) }
+  expect census(engine).rays == 44 and meals.size == 44 + 32
+}
+
+test "the rules hold while the setting swings, amid splashes, lanterns and the shark" {
+  set_time_limit(10m)
+  seed = each(1, 2, 3)
+  var engine = Engine { bay: Bay(seed, wide, plan: Plan { speck_count: 3000 }) }
+  var rng = random.new(seed), meals = Map<Tag, Int>()
+  for id in 0..24 {
+    chosen = Settings { rays: rng.choice([8, 9, 30, 59, 60, 60]) else 8 }
+    splash_at(edit engine, engine.bay.water.somewhere(edit rng))
+    carry_lanterns(edit engine, [Hand { id, at: vec2(60, 50), strength: 1 }])
+    for _ in 0..rng.below(25 * steps_a_second) { step_and_audit(edit engine, chosen, edit meals) }
+  }
+
+  // The names have had to be used again.
+  expect meals.size > 100
+}
