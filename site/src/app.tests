@@ -8,7 +8,7 @@ import ./life/spark { Spark }
 import ./life/splash { Splash }
 import ./life/track { mark_count }
 import ./picture/manta
-import ./visit { Visit, open_page }
+import ./visit { Visit, open_page, set }
 
 with test_tabs
 
@@ -62,6 +62,28 @@ test "rays have dark backs and pale shoulders, and their wingtips trail ribbons"
   on_ribbons = marks.map(mark => manta.wingtip(mark, 1))
   beside = marks.map(mark => manta.wingtip(mark, 1) + mark.forward().perpendicular() * 2)
   expect visit.average_at(on_ribbons).g > visit.average_at(beside).g + 25
+}
+
+// How much redder the divers' shoulders are than their backs, which is about 0 for open water.
+fn contrast_of_divers(visit: Visit) -> Int {
+  marked = visit.seen.divers.filter(ray => ray.looks > 0.2).map(ray => manta.as_seen(ray))
+  shoulders = marked.map(ray => ray.at + vec2(0.13, 0.2).rotate(ray.forward()) * ray.reach)
+  backs = marked.map(ray => ray.at - ray.forward() * (ray.reach * 0.13))
+  visit.average_at(shoulders).r - visit.average_at(backs).r
+}
+
+test "divers are still drawn once they're uncounted, and they fade away" {
+  set_time_limit(10m)
+  var visit = Visit()
+  visit.tab.press("s")
+  set(visit.tab, "Rays", "34")
+  visit.tab.press("escape")
+  visit.chosen.rays = 34
+  visit.watch_for(600ms)
+  expect visit.tab.is_visible("34 rays") and visit.seen.divers.size == 10
+  expect contrast_of_divers(visit) > 40
+  visit.watch_for(3200ms)
+  expect contrast_of_divers(visit).abs() < 20
 }
 
 // A dozen places in a circle.

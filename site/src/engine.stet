@@ -20,11 +20,13 @@ const head_start = 22 * steps_a_second
 pub unique type Engine { bay: Bay }
 
 // All that the page draws, as of the latest step. `specks` is in the form that `spark.pack` gives.
+// `marks` has the track of each of the rays, and then of each of the divers.
 pub data Snapshot {
   water: Water,
   specks: List<F32>,
   rays: List<Ray>,
   tags: List<Tag>,
+  divers: List<Ray>,
   marks: List<Ray>,
   lanterns: List<Lantern>,
   splashes: List<Splash>,
@@ -64,12 +66,15 @@ export fn advance(edit engine: Engine, steps: Size, aspect: F32, chosen: Setting
     bay.step(allows_shark: chosen.has_shark)
   }
 
+  divers = bay.dives.flat_map(sinking => sinking.line)
   Snapshot {
     water: bay.water,
     specks: bay.plankton.packed(),
     rays: bay.school.members.map(member => member.ray),
     tags: bay.school.members.map(member => member.tag),
-    marks: bay.school.members.flat_map(member => member.track.marks),
+    divers: divers.map(diver => diver.ray),
+    marks: bay.school.members.flat_map(member => member.track.marks)
+      + divers.flat_map(diver => diver.track.marks),
     lanterns: bay.lanterns.all(),
     splashes: bay.splashes,
     shark: bay.visitor,

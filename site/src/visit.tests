@@ -17,6 +17,7 @@ pub type Visit {
   pub twin: Engine,
   pub seen: Snapshot,
   pub lens: Lens = Lens {},
+  pub chosen: Settings = Settings {},
 }
 
 pub fn open_page(address: Str = "/") -> BrowserTab {
@@ -71,7 +72,7 @@ pub fn Visit.new() -> Visit {
 pub fn Visit.watch_for(edit self, time: Duration) {
   wait(time - 400ms)
   @develop()
-  @seen = engine.advance(edit @twin, time.ms() * steps_a_second / 1000, aspect, Settings {})
+  @seen = engine.advance(edit @twin, time.ms() * steps_a_second / 1000, aspect, @chosen)
 }
 
 // The GPU is drawn in software, so it's only asked for the two frames before a look.

@@ -19,9 +19,12 @@ pub fn draw(edit pass: RenderPass, rays: gpu.Buffer<Ray>, haze: Haze, view: View
     rays,
     :premultiplied,
     ray => quad_of(ray),
-    (pixel, ray) => color_at(pixel.position_2d(), ray, haze, view),
+    (pixel, ray) => color_at(pixel.position_2d(), ray, haze, view) * (1 - ray.depth),
   )
 }
+
+// A ray looks smaller the deeper it is.
+pub fn as_seen(ray: Ray) -> Ray { Ray { ..ray, reach: ray.reach * (1 - ray.depth * 0.65) } }
 
 // A thin ring picks out the ray that the viewer is riding with.
 pub fn draw_halo(edit pass: RenderPass, ridden: Ray, view: View) {

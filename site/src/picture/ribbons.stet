@@ -22,7 +22,9 @@ pub fn draw(edit pass: RenderPass, rays: gpu.Buffer<Ray>, marks: gpu.Buffer<Ray>
       (first, number) = (wing / 2 * mark_count, vertex / 2)
       age = age_of(number, marks.items()[first], rays.items()[wing / 2])
       side: F32 = if wing % 2 == 0 { -1 } else { 1 }
-      corner = corner_of(marks.items()[first + number], age, side, F32(vertex % 2))
+      mark = manta.as_seen(marks.items()[first + number])
+      depth_of_ray = max(mark.depth, rays.items()[wing / 2].depth)
+      corner = corner_of(mark, age, side, F32(vertex % 2), 1 - depth_of_ray)
       (view.camera.project(corner.place), corner)
     },
     (_, corner, _) => {
@@ -37,7 +39,7 @@ fn age_of(number: Size, newest: Ray, ray: Ray) -> F32 {
   (F32(number) + (ray.at - newest.at).dot(ray.forward()) / mark_spacing) / F32(mark_count - 2)
 }
 
-fn corner_of(mark: Ray, age: F32, side: F32, depth: F32) -> Corner {
+fn corner_of(mark: Ray, age: F32, side: F32, depth: F32, presence: F32) -> Corner {
   width = (1.2 + sin(mark.stroke) * 0.45) * (0.5 + age * 2.2)
   inward = mark.forward().perpendicular() * -side
   strength = smoothstep(0, 0.03, age) * smoothstep(1, 0.2, age) * 0.55 / (0.5 + width)
@@ -45,6 +47,6 @@ fn corner_of(mark: Ray, age: F32, side: F32, depth: F32) -> Corner {
   Corner {
     place: manta.wingtip(mark, side) + inward * (width * (depth - 0.2)),
     depth,
-    light: color * strength,
+    light: color * (strength * presence),
   }
 }

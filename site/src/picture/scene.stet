@@ -42,7 +42,8 @@ pub fn Scene.draw(
     sway: @bay.water.cycle(600),
   }
 
-  rays = gpu.Buffer.of(@bay.rays.map(ray => ray.after(-lag)))
+  rays = (@bay.rays + @bay.divers).map(ray => manta.as_seen(ray.after(-lag)))
+  deepest_first = gpu.Buffer.of(rays.sorted_by(ray => -ray.depth))
   haze = Haze(edit frame, @sparks, view)
   light = frame.render_to_texture(frame.width, frame.height, transparent, (edit pass) => {
     pass.camera = camera
@@ -51,10 +52,10 @@ pub fn Scene.draw(
     )
     glow.draw_sparks(edit pass, @sparks, view)
     lamplight.draw(edit pass, @bay.lanterns, view)
-    ribbons.draw(edit pass, rays, @marks, view)
-    manta.draw(edit pass, rays, haze, view)
+    ribbons.draw(edit pass, gpu.Buffer.of(rays), @marks, view)
+    manta.draw(edit pass, deepest_first, haze, view)
     if @bay.shark is some(shark) { prowler.draw(edit pass, shark, haze, view) }
-    if ridden is some(id) { manta.draw_halo(edit pass, @bay.rays[id].after(-lag), view) }
+    if ridden is some(id) { manta.draw_halo(edit pass, rays[id], view) }
     ripples.draw(edit pass, @bay.splashes, view)
   })
 
