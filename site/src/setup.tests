@@ -3,7 +3,7 @@ import test_tabs { BrowserTab, css, role, wait }
 import ./engine
 import ./life/names { name_of }
 import ./settings { Settings }
-import ./visit { aspect, counts_on, open_page, set, total_color }
+import ./visit { aspect, counts_of, counts_on, open_page, set, total_color }
 
 with test_tabs
 
@@ -193,6 +193,38 @@ test "the panel says when it's waiting for a ray to peel away" {
   tab.click("Reset")
   wait(400ms)
   expect not tab.is_visible("Waiting for a ray to peel away.")
+}
+
+// The page ends with its twin's counts, which a shark that came or vanished would have changed.
+test "the shark stays away if it's off, and finishes its visit if it's turned off in sight" {
+  set_time_limit(10m)
+  is_off_at_first = each(true, false)
+  tab = open_page(address: if is_off_at_first { "/?shark=off" } else { "/" })
+  var chosen = Settings { has_shark: not is_off_at_first }
+  var twin = engine.start(aspect, chosen), seconds_in_sight = 0
+  for second in 1..=80 {
+    wait(1s)
+    seen = engine.advance(edit twin, 30, aspect, chosen)
+    if is_off_at_first {
+      expect seen.shark is none
+      for id in 0..44 { expect not engine.portrait_of(twin, id).is_startled }
+    }
+
+    if seen.shark is some(shark) and seen.water.distance_to_shore(shark.at) > 0 {
+      seconds_in_sight += 1
+      if chosen.has_shark {
+        tab.press("s")
+        tab.click("Shark")
+        chosen.has_shark = false
+      }
+    }
+
+    if second == 80 { expect seen.shark is none }
+  }
+
+  tab.click("Pause")
+  wait(600ms)
+  expect counts_on(tab) == counts_of(twin) and (is_off_at_first or seconds_in_sight > 5)
 }
 
 test "a ride ends if its ray dives, and otherwise keeps its name" {
