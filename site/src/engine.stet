@@ -47,6 +47,11 @@ export fn splash_at(edit engine: Engine, place: Vec2) { engine.bay.splash(place)
 export fn advance(edit engine: Engine, steps: Size, aspect: F32, chosen: Settings) -> Snapshot {
   claim engine.bay.water.steps == old engine.bay.water.steps + steps
   claim engine.bay.plankton.ledger.continues(old engine.bay.plankton.ledger)
+  claim engine.bay.plankton.ledger.swallowed() >= old engine.bay.plankton.ledger.swallowed()
+
+  // The number of rays only moves toward the setting, and never past it.
+  spec had = old engine.bay.school.members.size
+  claim min(had, chosen.rays) <= result.rays.size <= max(had, chosen.rays)
   claim if steps == 0 {
     identical(engine.bay.school.chains, old engine.bay.school.chains)
   }
@@ -61,6 +66,9 @@ export fn advance(edit engine: Engine, steps: Size, aspect: F32, chosen: Setting
   bay.reshape(aspect)
   for done in 0..steps {
     invariant bay.water.steps == old engine.bay.water.steps + done
+    invariant min(had, chosen.rays) <= bay.school.members.size <= max(had, chosen.rays)
+    invariant bay.plankton.ledger.continues(old engine.bay.plankton.ledger)
+    invariant done > 0 or identical(bay.school.chains, old engine.bay.school.chains)
 
     bay.come_and_go(chosen.rays)
     bay.step(allows_shark: chosen.has_shark)

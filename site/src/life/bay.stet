@@ -43,6 +43,11 @@ pub unique type Bay {
     identical(@plankton.ledger, old @plankton.ledger)
   }
   claim every method { @plankton.ledger.continues(old @plankton.ledger) }
+  // Nothing else adds or removes a ray, or changes which one is which.
+  claim every method except [come_and_go] {
+    @school.members.size == old @school.members.size
+      and every id, member in @school.members { member.tag == (old @school.members)[id].tag }
+  }
   // A calm ray only takes fright when a splash or the shark is upon it.
   claim every method except [come_and_go] {
     every id, member in @school.members {
@@ -118,6 +123,59 @@ pub fn Bay.splash(edit self, at: Vec2) {
 // chain that fits within the surplus dives.
 pub fn Bay.come_and_go(edit self, wanted: Size) {
   require wanted <= names.size
+  spec before = old @school
+  spec had = before.members.size
+  claim identical(@water, old @water)
+
+  // The number of rays only moves toward the one that's wanted, and never past it.
+  claim min(had, wanted) <= @school.members.size <= max(had, wanted)
+  claim if @water.steps % 30 != 0 {
+    @school.members.size == had
+  } else if had < wanted {
+    @school.members.size == had + 1
+  }
+
+  claim if @water.steps % 30 == 0 {
+    every id in 0..had {
+      before.chains.length(id) > had - wanted
+        or before.chains.length(id) <= had - @school.members.size
+    }
+  }
+
+  // A ray that stays is just as it was, in the same place in the same chain, with its own meals.
+  claim every now, member in @school.members {
+    every was, earlier in before.members {
+      if member.tag == earlier.tag {
+        identical(member, earlier)
+          and @school.chains.links[now].chain == before.chains.links[was].chain
+          and @school.chains.links[now].place == before.chains.links[was].place
+          and @plankton.ledger.catches[now] == (old @plankton.ledger.catches)[was]
+      }
+    }
+  }
+
+  // Any other is a new ray, which is calm and alone, and has swallowed nothing.
+  claim every now, member in @school.members {
+    before.has_tag(member.tag)
+      or (member.tag >= before.next_tag
+        and member.fright is none
+        and @plankton.ledger.catches[now] == 0
+        and every other in 0..@school.members.size {
+          other == now or not @school.chains.are_together(now, other)
+        })
+  }
+
+  // Two rays both dive just if they share a chain. So no chain is parted, and only one goes.
+  claim every a, first in before.members {
+    every b, second in before.members {
+      @school.has_tag(first.tag)
+        or before.chains.are_together(a, b) == not @school.has_tag(second.tag)
+    }
+  }
+
+  // No speck comes or goes with them.
+  claim @plankton.ledger.slots == old @plankton.ledger.slots
+  claim @plankton.ledger.swallowed() == old @plankton.ledger.swallowed()
 
   if @water.steps % steps_a_second != 0 { return }
   surplus = @school.members.size - wanted
@@ -132,9 +190,14 @@ pub fn Bay.come_and_go(edit self, wanted: Size) {
 }
 
 pub fn Bay.step(edit self, allows_shark: Bool = true) {
+  claim @water.steps == old @water.steps + 1
+
   // A ray only leaves its chain when it's hungry or startled.
   claim only_leavers_go(old @school, @school.chains)
   claim keeps_content_rays(old @school, @school.chains)
+
+  // No shark comes unless it's allowed.
+  claim allows_shark or @visitor is none or old @visitor is not none
 
   // Every ray that a splash or the shark is upon is startled.
   claim every member in @school.members {

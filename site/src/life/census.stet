@@ -6,6 +6,8 @@ import ../rules/ledger { Ledger }
 pub data Census { rays: Int, chains: Int, longest: Int, swallowed: Int }
 
 pub fn Census.of(chains: Chains, ledger: Ledger) -> Census {
+  claim result.rays == chains.links.size and result.swallowed == ledger.swallowed()
+
   Census {
     rays: chains.links.size,
     chains: chains.links.count(link => link.place == 1),

@@ -44,6 +44,10 @@ pub type School {
     every id, member in @members { identical(member.appetite, (old @members)[id].appetite) }
   }
 
+pub spec fn School.has_tag(self, tag: Tag) -> Bool {
+  any member in @members { member.tag == tag }
+}
+
 // A ray is content if it's calm, and is catching no less than it expects alone.
 spec fn is_content(member: Member) -> Bool {
   member.fright is none and not (member.appetite.recent_catch < member.appetite.expected_alone)
@@ -125,6 +129,14 @@ fn stray(water: Water, edit rng: Rng) -> Ray {
 // A newcomer begins to rise from the deep. It takes the next name that's free.
 pub fn School.admit(edit self, water: Water, edit rng: Rng) {
   require @members.size < names.size
+  spec last = old @members.size
+  claim @members.size == last + 1 and @members[last].tag >= old @next_tag
+  claim @members[last].fright is none and water.holds(@members[last].ray.at)
+  claim every id, was in old @members {
+    identical(@members[id], was)
+      and @chains.links[id] == (old @chains.links)[id]
+      and not @chains.are_together(id, last)
+  }
 
   var tag = @next_tag
   while @members.any(member => member.tag % names.size == tag % names.size) { tag += 1 }

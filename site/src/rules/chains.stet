@@ -95,6 +95,14 @@ pub fn Chains.longest_within(self, room: Int) -> RayId? {
 
   var best: RayId? = none, longest = 0
   for ray in 0..@links.size {
+    invariant if best is some(found) {
+      found < ray and @length(found) == longest <= room
+    } else {
+      longest == 0
+    }
+
+    invariant every other in 0..ray { @length(other) > room or @length(other) <= longest }
+
     length = @length(ray)
     if longest < length <= room { (best, longest) = (ray, length) }
   }
