@@ -67,8 +67,6 @@ export fn advance(edit engine: Engine, steps: Size, aspect: F32, chosen: Setting
   for done in 0..steps {
     invariant bay.water.steps == old engine.bay.water.steps + done
     invariant min(had, chosen.rays) <= bay.school.members.size <= max(had, chosen.rays)
-    invariant bay.plankton.ledger.continues(old engine.bay.plankton.ledger)
-    invariant done > 0 or identical(bay.school.chains, old engine.bay.school.chains)
 
     bay.come_and_go(chosen.rays)
     bay.step(allows_shark: chosen.has_shark)

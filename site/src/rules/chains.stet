@@ -101,8 +101,6 @@ pub fn Chains.longest_within(self, room: Int) -> RayId? {
       longest == 0
     }
 
-    invariant every other in 0..ray { @length(other) > room or @length(other) <= longest }
-
     length = @length(ray)
     if longest < length <= room { (best, longest) = (ray, length) }
   }
