@@ -40,7 +40,10 @@ export fn start(aspect: F32, chosen: Settings) -> Engine {
   Engine { bay }
 }
 
-export fn carry_lanterns(edit engine: Engine, hands: [Hand]) { engine.bay.carry_lanterns(hands) }
+export fn carry_lanterns(edit engine: Engine, hands: [Hand]) -> List<Lantern> {
+  engine.bay.carry_lanterns(hands)
+  engine.bay.lanterns.all()
+}
 
 export fn splash_at(edit engine: Engine, place: Vec2) { engine.bay.splash(place) }
 

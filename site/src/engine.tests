@@ -83,7 +83,7 @@ test "the rules hold while the setting swings, amid splashes, lanterns and the s
   for id in 0..24 {
     chosen = Settings { rays: rng.choice([8, 9, 30, 59, 60, 60]) else 8 }
     splash_at(edit engine, engine.bay.water.somewhere(edit rng))
-    carry_lanterns(edit engine, [Hand { id, at: vec2(60, 50), strength: 1 }])
+    _ = carry_lanterns(edit engine, [Hand { id, at: vec2(60, 50), strength: 1 }])
     for _ in 0..rng.below(25 * steps_a_second) { step_and_audit(edit engine, chosen, edit meals) }
   }
 

@@ -115,6 +115,23 @@ test "at half pace a click's lantern burns twice as long" {
   expect flames_after(17s, tab, [middle]) == [:out]
 }
 
+// At this pace and frame rate the bay only takes a step in one frame out of four.
+test "a lantern keeps up with its pointer at the slowest pace" {
+  set_time_limit(10m)
+  tab = open_page(address: "/?pace=25")
+  put_down(tab, :finger(1), left)
+  wait(5s)
+  tab.set_frame_rate(30)
+  wait(200ms)
+  for at in [(300.0, 30.0), (700.0, 30.0), (100.0, 30.0)] {
+    slide(tab, :finger(1), at)
+    tab.set_gpu_drawing(true)
+    wait(34ms)
+    tab.set_gpu_drawing(false)
+    expect flame_at(tab, at) == :bright
+  }
+}
+
 test "a mouse leaves its lantern where it let go, and moving it brings back the words" {
   set_time_limit(10m)
   tab = open_page()

@@ -47,7 +47,10 @@ pub fn Stage.feel(edit self, edit touches: Touches) {
   if touches.is_quiet() { return }
   hands = touches.collect()
     .map(touch => Hand { id: touch.id, at: @in_bay(touch.at), strength: touch.strength() })
-  engine.carry_lanterns(edit @engine, hands)
+
+  // At a slow pace steps are far apart, and a lantern that waited for one would trail its pointer.
+  lanterns = engine.carry_lanterns(edit @engine, hands)
+  @scene.move_lanterns(lanterns)
   for at in touches.collect_splashes() {
     place = @in_bay(at)
     engine.splash_at(edit @engine, place)

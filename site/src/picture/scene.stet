@@ -4,6 +4,7 @@ import gpu
 import graphics { Frame }
 import shading { Camera2d, transparent }
 import ../engine { Snapshot }
+import ../life/lanterns { Lantern }
 import ../life/ray { Ray }
 import ../rules/chains { RayId }
 import ./film
@@ -23,6 +24,8 @@ pub fn Scene.new(take bay: Snapshot) -> Scene {
   (sparks, marks) = (gpu.Buffer.of(bay.specks), gpu.Buffer.of(bay.marks))
   Scene { bay, sparks, marks }
 }
+
+pub fn Scene.move_lanterns(edit self, take lanterns: List<Lantern>) { @bay.lanterns = lanterns }
 
 pub fn Scene.draw(
   self,
