@@ -49,6 +49,16 @@ test "a change rewrites the address, adds no history, and survives a reload unti
   expect tab.address() == "/"
 }
 
+test "each slider runs over just its setting's range" {
+  set_time_limit(10m)
+  tab = open_page()
+  tab.press("s")
+  for (key, address) in [("home", "/?rays=8&pace=25&light=20"), ("end", "/?rays=60&pace=150")] {
+    for label in ["Rays", "Pace", "Brightness"] { tab.press_in("{label} slider", key) }
+    expect tab.address() == address
+  }
+}
+
 test "no setting restarts the bay" {
   set_time_limit(10m)
   tab = open_page()
