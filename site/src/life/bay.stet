@@ -142,6 +142,10 @@ pub fn Bay.come_and_go(edit self, wanted: Size) {
     }
   }
 
+  // None goes unless there are too many, and none comes unless there are too few.
+  claim had > wanted or every earlier in before.members { @school.has_tag(earlier.tag) }
+  claim had < wanted or every member in @school.members { before.has_tag(member.tag) }
+
   // A ray that stays is just as it was, in the same place in the same chain, with its own meals.
   claim every now, member in @school.members {
     every was, earlier in before.members {
