@@ -90,3 +90,23 @@ test "the rules hold while the setting swings, amid splashes, lanterns and the s
   // The names have had to be used again.
   expect meals.size > 100
 }
+
+// One step, with a lantern held in the middle of the window.
+fn step_with_lantern(edit engine: Engine, chosen: Settings) {
+  _ = carry_lanterns(edit engine, [Hand { id: 1, at: engine.bay.water.size / 2, strength: 1 }])
+  _ = advance(edit engine, 1, wide, chosen)
+}
+
+// These counts were taken before a chain's length could be limited.
+test "at the usual Longest chain, a show is as it was without that setting" {
+  set_time_limit(10m)
+  (chosen, expected) = each(
+    (Settings {}, Census { rays: 44, chains: 5, longest: 16, swallowed: 70_837 }),
+    (Settings { rays: 60, bay: 7 }, Census { rays: 60, chains: 5, longest: 29, swallowed: 82_578 }),
+    (Settings { rays: 8, bay: 2 }, Census { rays: 8, chains: 1, longest: 8, swallowed: 15_991 }),
+  )
+
+  var engine = start(wide, chosen)
+  for _ in 0..90 * steps_a_second { step_with_lantern(edit engine, chosen) }
+  expect census(engine) == expected
+}
