@@ -1,6 +1,7 @@
 // The bay and all that lives in it. Nothing in this folder draws, so plain tests can run it.
 import random { Rng }
 import shading { Vec2 }
+import ../rules/chains { no_limit }
 import ./bloom
 import ./dive { Dive }
 import ./lanterns { Hand, Lanterns }
@@ -14,8 +15,13 @@ import ./water { Water, size_of, steps_a_second }
 
 const steps_between_surveys = 20
 
-// Tests use smaller bays than the page does.
-pub data Plan { area: F32 = 19_000, speck_count: Size = 54_000, ray_count: Size = 44 }
+// What a bay opens with. Tests use smaller bays than the page does.
+pub data Plan {
+  area: F32 = 19_000,
+  speck_count: Size = 54_000,
+  ray_count: Size = 44,
+  chain_limit: Size = no_limit,
+}
 
 // It's unique so that no old copy can be put back in its place.
 pub unique type Bay {
@@ -91,7 +97,7 @@ pub fn Bay.new(seed: Int, aspect: F32, plan: Plan = Plan {}) -> Bay {
   water = Water { size: size_of(plan.area, aspect) }
   blooms = bloom.first_blooms(water, edit rng)
   plankton = Plankton(plan.speck_count, plan.ray_count, blooms, water, edit rng)
-  school = School(plan.ray_count, blooms.map(open => open.at), water, edit rng)
+  school = School(plan.ray_count, plan.chain_limit, blooms.map(open => open.at), water, edit rng)
   Bay { water, plankton, school, survey: Survey(plankton.places(), water.size), plan, rng }
 }
 
@@ -193,7 +199,7 @@ pub fn Bay.come_and_go(edit self, wanted: Size) {
   }
 }
 
-pub fn Bay.step(edit self, allows_shark: Bool = true) {
+pub fn Bay.step(edit self, allows_shark: Bool = true, chain_limit: Size = no_limit) {
   claim @water.steps == old @water.steps + 1
 
   // A ray only leaves its chain when it's hungry or startled.
@@ -209,7 +215,7 @@ pub fn Bay.step(edit self, allows_shark: Bool = true) {
   }
 
   @water.steps += 1
-  @school.regroup()
+  @school.regroup(limit: chain_limit)
   @school.swim(@survey, @water)
   for edit sinking in @dives { sinking.swim(@water) }
   @dives.retain(sinking => not sinking.is_over())

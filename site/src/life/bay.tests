@@ -1,5 +1,5 @@
 import shading { vec2 }
-import ./school { lined_up }
+import ./school { lined_up, well_fed }
 
 pub const cove = Plan { area: 7000, speck_count: 9000, ray_count: 14 }
 
@@ -365,6 +365,25 @@ pub fn barren_bay(lengths: [Size]) -> Bay {
   var bay = Bay(1, 1.6, plan: Plan { area: 100_000, speck_count: 0, ray_count: lengths.sum() })
   bay.school = lined_up(lengths)
   bay
+}
+
+test "a leader joins a tail just if the limit has room for it and its followers" {
+  (joiners, limit, does_join) = each((2, no_limit, true), (2, 5, true), (2, 4, false), (1, 4, true))
+  var bay = barren_bay([3, joiners])
+  bay.school = well_fed([3, joiners])
+  before = copy bay.school.chains
+  bay.step(chain_limit: limit)
+  if does_join {
+    expect bay.school.chains.links[3].ahead == 2 and bay.school.chains.length(0) == 3 + joiners
+  } else {
+    expect bay.school.chains == before
+  }
+}
+
+test "a bay opens with chains of eight, or as long as the limit if that's less" {
+  (limit, lengths) = each((4, (4, 2)), (5, (5, 4)), (7, (7, 7)), (8, (8, 6)), (9, (8, 6)))
+  chains = Bay(1, 1.6, plan: Plan { ..cove, chain_limit: limit }).school.chains
+  expect (chains.length(0), chains.length(13)) == lengths
 }
 
 fn live_for(edit bay: Bay, steps: Int, wanted: Size) {

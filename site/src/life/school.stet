@@ -2,7 +2,7 @@
 import math { tau }
 import random { Rng }
 import shading { Vec2 }
-import ../rules/chains { Chains, RayId }
+import ../rules/chains { Chains, RayId, no_limit }
 import ./member { Member }
 import ./mouth { Mouth }
 import ./names { Tag, names }
@@ -102,16 +102,23 @@ spec fn stays_ahead(a: RayId, b: RayId, before: Chains, after: Chains) -> Bool {
 
 // The rays begin in chains, and one is at the rim of each patch, so that there's something to watch
 // from the start.
-pub fn School.new(ray_count: Size, patches: [Vec2], water: Water, edit rng: Rng) -> School {
-  require ray_count <= names.size
+pub fn School.new(
+  ray_count: Size,
+  limit: Size,
+  patches: [Vec2],
+  water: Water,
+  edit rng: Rng,
+) -> School {
+  require ray_count <= names.size and limit > 0
   claim result.members.size == ray_count
 
+  length = min(first_chain_length, limit)
   var members = List<Member>(), chains = Chains(ray_count)
   for id in 0..ray_count {
     var ray = stray(water, edit rng)
-    if id % first_chain_length != 0 and chains.join(id, id - 1) {
+    if id % length != 0 and chains.join(id, id - 1, limit: limit) {
       ray = Ray { ..members[id - 1].ray.after(-1.3), reach: ray.reach, looks: ray.looks }
-    } else if patches.get(id / first_chain_length) is some(patch) {
+    } else if patches.get(id / length) is some(patch) {
       (ray.at, ray.bend) = (patch + ray.forward().perpendicular() * 19, -1.0 / 19.0)
     }
 
@@ -188,7 +195,8 @@ pub fn School.startle(edit self, scare: Scare) {
   for edit member in @members { member.take_fright(scare) }
 }
 
-pub fn School.regroup(edit self) {
+// A chain that's already longer than `limit` isn't cut, since its rays have no reason to leave.
+pub fn School.regroup(edit self, limit: Size = no_limit) {
   claim only_leavers_go(old self, @chains)
   claim keeps_content_rays(old self, @chains)
 
@@ -224,20 +232,21 @@ pub fn School.regroup(edit self) {
     is_bolting = @members[id].is_startled() and @chains.length(id) > 1
     if is_bolting or @members[id].wants_to_leave() {
       if @chains.leave(id, @members[id].mood()) { @members[id].start_afresh() }
-    } else if @tempting_tail(id) is some(tail) {
-      if @chains.join(id, tail) { @members[id].start_afresh() }
+    } else if @tempting_tail(id, limit) is some(tail) {
+      if @chains.join(id, tail, limit: limit) { @members[id].start_afresh() }
     }
   }
 }
 
-// The nearest tail that this ray can reach, and would do better behind.
-fn School.tempting_tail(self, id: RayId) -> RayId? {
+// The nearest tail that this ray can reach, that has room, and that it would do better behind.
+fn School.tempting_tail(self, id: RayId, limit: Size) -> RayId? {
   member = @members[id]
   if not @chains.is_leader(id) or not member.is_settled() or member.is_startled() { return none }
   followers = @chains.length(id) - 1
   tails = @chains.others(id).filter(other => {
     member.can_reach(@members[other])
       and @chains.is_tail(other)
+      and @chains.fit_within(id, other, limit)
       and member.appetite.is_tempted_by(@members[other].appetite, followers)
   })
 

@@ -52,6 +52,43 @@ test "a ray joins a rich wake, and passes up a poor one" {
   expect poor.chains.is_leader(1)
 }
 
+// The same chains as `lined_up` gives, with every ray well fed and leaving a rich wake.
+pub fn well_fed(lengths: [Size]) -> School {
+  var school = lined_up(lengths)
+  for edit member in school.members { member.appetite = fed }
+  school
+}
+
+test "a ray passes up the nearest tail if it's full, and joins another that has room" {
+  var school = well_fed([4, 1, 1])
+
+  // Ray 4 is off to one side of ray 3, and ray 5 is behind them both.
+  school.members[4].ray.at = school.members[3].ray.at + vec2(0, 6)
+  school.members[5].ray.at = school.members[3].ray.at - vec2(8, 0)
+  school.members[4].start_afresh()
+  (limit, tail) = each((5, 3), (4, 4))
+  school.regroup(limit: limit)
+  expect school.chains.links[5].ahead == tail
+}
+
+test "two rays that are tempted in the same step can't both take a chain's last place" {
+  var school = well_fed([3, 1, 1])
+  school.regroup(limit: 4)
+  expect school.chains.length(0) == 4 and school.chains.length(4) == 1
+}
+
+test "a chain that's over the limit stays whole, and takes no ray until it has shrunk below it" {
+  var school = well_fed([6, 1])
+  for (bolter, length) in [(1, 6), (2, 5), (3, 4)] {
+    school.regroup(limit: 4)
+    expect school.chains.length(0) == length and school.chains.length(6) == 1
+    school.members[bolter].take_fright(Scare { at: school.members[bolter].ray.at, radius: 1 })
+  }
+
+  school.regroup(limit: 4)
+  expect school.chains.length(0) == 4 and school.chains.links[6].ahead == 5
+}
+
 test "an overgrazed tail peels away from the back, and stops at a ray that's fed" {
   var school = chain_of([starved, fed, starved, starved])
   mull(edit school, 2)

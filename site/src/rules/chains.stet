@@ -4,6 +4,9 @@
 // A ray's position in the school's list. It changes when an earlier ray dives.
 pub type RayId = Size
 
+// A `limit` is the most rays that a chain may grow to, counting its leader.
+pub const no_limit: Size = 1 << 56
+
 // Rays that have the same `chain` swim in one line, and `place` counts back from its leader, who is
 // at 0. A ray that swims alone leads a chain of one.
 pub data Link { chain: Int, place: Size, ahead: RayId? }
@@ -65,6 +68,11 @@ pub fn Chains.is_tail(self, ray: RayId) -> Bool {
 pub fn Chains.length(self, ray: RayId) -> Size {
   chain = @links[ray].chain
   @links.count(link => link.chain == chain)
+}
+
+// Whether the chains of these two rays would make one that's within the limit.
+pub fn Chains.fit_within(self, a: RayId, b: RayId, limit: Size) -> Bool {
+  @length(a) + @length(b) <= limit
 }
 
 // The rays that aren't in this one's chain, in order.
@@ -142,10 +150,14 @@ fn Link.renumbered(self, stayers: [RayId]) -> Link {
 }
 
 // Puts a leader behind another chain's tail, and its followers come with it. Returns false, and
-// changes nothing, if the two rays aren't such a pair.
-pub fn Chains.join(edit self, leader: RayId, tail: RayId) -> Bool {
+// changes nothing, if the two rays aren't such a pair, or the chain would be longer than `limit`.
+pub fn Chains.join(edit self, leader: RayId, tail: RayId, limit: Size = no_limit) -> Bool {
   require leader < @links.size and tail < @links.size
-  claim result == old (@is_leader(leader) and @is_tail(tail) and not @are_together(leader, tail))
+  claim result
+    == old (@is_leader(leader)
+      and @is_tail(tail)
+      and not @are_together(leader, tail)
+      and @length(leader) + @length(tail) <= limit)
   claim if result { @links[leader].ahead == tail } else { identical(self, old self) }
   claim @links.size == old @links.size
 
@@ -167,6 +179,7 @@ pub fn Chains.join(edit self, leader: RayId, tail: RayId) -> Bool {
   }
 
   if not @is_leader(leader) or not @is_tail(tail) or @are_together(leader, tail) { return false }
+  if not @fit_within(leader, tail, limit) { return false }
   (joining, last) = (@links[leader].chain, @links[tail])
   @links = @links.map(link => if link.chain != joining {
     link

@@ -37,6 +37,14 @@ test "a ray can't cut in, or follow its own tail" {
   expect not chains.join(2, 2)
 }
 
+test "a chain may be as long as the limit, counting the followers that a leader brings" {
+  var chains = Chains(5)
+  expect chains.join(1, 0) and chains.join(2, 1) and chains.join(4, 3)
+  before = copy chains
+  expect not chains.join(3, 2, limit: 4) and chains == before
+  expect chains.join(3, 2, limit: 5) and chains.length(0) == 5
+}
+
 test "the other chains are renumbered, and otherwise untouched, when one is removed" {
   var chains = Chains(6)
   expect chains.join(0, 3) and chains.join(2, 5) and chains.join(4, 2)
@@ -54,18 +62,19 @@ test "the longest chain that fits is found, if there is one" {
 }
 
 type Few = Int where 0 <= it < 5
-type Move = join(Few, Few) | leave(Few, Bool)
+type Limit = Int where 2 <= it <= 6
+type Move = join(Few, Few, Limit) | leave(Few, Bool)
 
 test "the links agree with plain lists of rays" (moves: List<Move>) {
   var chains = Chains(5)
   var lines: List<List<Int>> = [[0], [1], [2], [3], [4]]
   for move in moves {
     match move {
-      :join(leader, tail) => {
-        _ = chains.join(leader, tail)
+      :join(leader, tail, limit) => {
+        _ = chains.join(leader, tail, limit: limit)
         back = lines.find_where(line => line.first() == leader) else continue
         front = lines.find_where(line => line.last() == tail) else continue
-        if front != back {
+        if front != back and lines[front].size + lines[back].size <= limit {
           lines[front] = lines[front] + lines[back]
           lines.remove(back)
         }
