@@ -49,7 +49,7 @@ aside h2, .setup h2 { font-family: var(--font-heading); font-size: 1.5rem; font-
 .rate.golden .bar { background: #ffb454; }
 
 .setup {
-  --gap: 0.4rem;
+  --gap: 0.25rem;
   position: fixed;
   top: 0.75rem;
   left: 0.75rem;
@@ -62,6 +62,7 @@ aside h2, .setup h2 { font-family: var(--font-heading); font-size: 1.5rem; font-
 }
 .setting { display: grid; grid-template-columns: 5.2rem minmax(0, 1fr) 3.8rem 0.8rem; align-items: center; gap: 0.4rem; }
 .setting input[inputmode] { width: 100%; padding-inline: 0.4rem; text-align: end; }
+.setting label { line-height: 1.1; }
 .setting small { line-height: 1.2; }
 
 /* A phone has no room for both, with the bay still in view. */

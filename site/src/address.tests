@@ -29,6 +29,12 @@ test "bad values give the usual show" {
   expect counts_after(2s, "/?rays=61&pace=abc&light=50.5&shark=no&bay=0") == counts_after(2s, "/")
 }
 
+test "the first picture keeps to the address's Longest chain, even with the settings locked" {
+  set_time_limit(10m)
+  counts = counts_after(0s, each("/?chain=5", "/?chain=5&lock=on"))
+  expect counts[0] == "44 rays" and counts[2] == "longest 5"
+}
+
 test "another pace reaches the same moment of the same show, to within a step" {
   set_time_limit(10m)
   (address, time, steps) = each(("/", 10s, 300), ("/?pace=50", 20s, 300), ("/?pace=150", 10s, 450))

@@ -35,8 +35,9 @@ pub data Snapshot {
 
 // `aspect` is the window's width over its height.
 export fn start(aspect: F32, chosen: Settings) -> Engine {
-  var bay = Bay(chosen.bay, aspect, plan: Plan { ray_count: chosen.rays })
-  for _ in 0..head_start { bay.step() }
+  plan = Plan { ray_count: chosen.rays, chain_limit: chosen.chain_limit }
+  var bay = Bay(chosen.bay, aspect, plan: plan)
+  for _ in 0..head_start { bay.step(chain_limit: chosen.chain_limit) }
   Engine { bay }
 }
 
@@ -72,7 +73,7 @@ export fn advance(edit engine: Engine, steps: Size, aspect: F32, chosen: Setting
     invariant min(had, chosen.rays) <= bay.school.members.size <= max(had, chosen.rays)
 
     bay.come_and_go(chosen.rays)
-    bay.step(allows_shark: chosen.has_shark)
+    bay.step(allows_shark: chosen.has_shark, chain_limit: chosen.chain_limit)
   }
 
   divers = bay.dives.flat_map(sinking => sinking.line)

@@ -2,6 +2,7 @@
 import url { Param }
 
 pub type RayCount = Int where 8 <= it <= 60
+pub type ChainLimit = Int where 4 <= it <= 60
 pub type Pace = Int where 25 <= it <= 150
 pub type Light = Int where 20 <= it <= 100
 pub type Seed = Int where 1 <= it <= 9999
@@ -9,6 +10,7 @@ pub type Seed = Int where 1 <= it <= 9999
 // The defaults are the usual values. `pace` and `light` are percentages.
 pub data Settings {
   rays: RayCount = 44,
+  chain_limit: ChainLimit = 60,
   pace: Pace = 100,
   light: Light = 100,
   has_shark: Bool = true,
@@ -18,6 +20,7 @@ pub data Settings {
 // A setting's name is the one in the address.
 pub table Setting | label: Str {
   rays            | "Rays"
+  chain           | "Longest chain"
   pace            | "Pace"
   light           | "Brightness"
   shark           | "Shark"
@@ -27,6 +30,7 @@ pub table Setting | label: Str {
 pub fn Settings.text_of(self, setting: Setting) -> Text {
   match setting {
     :rays => "{@rays}"
+    :chain => "{@chain_limit}"
     :pace => "{@pace}"
     :light => "{@light}"
     :shark => if @has_shark { "on" } else { "off" }
@@ -40,6 +44,7 @@ pub fn Settings.set(edit self, setting: Setting, text: Str) {
   number = text.bytes.parse_digits(10) else return
   match setting {
     :rays => @rays = RayCount.of(number) else @rays
+    :chain => @chain_limit = ChainLimit.of(number) else @chain_limit
     :pace => @pace = Pace.of(number) else @pace
     :light => @light = Light.of(number) else @light
     :bay => @bay = Seed.of(number) else @bay

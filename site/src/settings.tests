@@ -1,10 +1,10 @@
-const usual = Settings { rays: 44, pace: 100, light: 100, has_shark: true, bay: 1 }
+const usual = Settings { rays: 44, chain_limit: 60, pace: 100, light: 100, has_shark: true, bay: 1 }
 
 test "an address gives each setting, up to the ends of its range" {
   expect Settings.of("/") == usual
-  expect Settings.of("/?rays=8&pace=25&light=20&shark=off&bay=9999#top")
-    == Settings { rays: 8, pace: 25, light: 20, has_shark: false, bay: 9999 }
-  expect Settings.of("/wall/?shark=on&pace=150&rays=60")
+  expect Settings.of("/?rays=8&chain=4&pace=25&light=20&shark=off&bay=9999#top")
+    == Settings { rays: 8, chain_limit: 4, pace: 25, light: 20, has_shark: false, bay: 9999 }
+  expect Settings.of("/wall/?shark=on&pace=150&rays=60&chain=60")
     == Settings { ..usual, rays: 60, pace: 150 }
 }
 
@@ -14,6 +14,7 @@ test "a bad value in the address means the usual one, and spoils no other" {
   expect Settings.of("/?rays=-20&pace=151&light=101&shark&bay=99999999999999999999") == usual
   expect Settings.of("/?rays=&pace=1e2&light=%zz&bay=7") == Settings { ..usual, bay: 7 }
   expect Settings.of("/#?rays=20") == usual
+  for bad in ["3", "61", "7.5", "-5", ""] { expect Settings.of("/?chain={bad}") == usual }
 }
 
 test "an address is rewritten with just the unusual settings, and keeps all else" {
@@ -33,10 +34,19 @@ test "any settings are read back from the address that they're written in" (
 }
 
 test "a bad value leaves a setting as it was" {
-  before = Settings { rays: 30, pace: 50, light: 50, has_shark: false, bay: 7 }
+  before = Settings { rays: 30, chain_limit: 9, pace: 50, light: 50, has_shark: false, bay: 7 }
   var chosen = copy before
   chosen.set(each(Setting.all), each("", "0", "-30", "30.5", "abc", "10000"))
   expect chosen == before
+}
+
+test "Longest chain may be higher than Rays, and neither changes the other" {
+  var chosen = Settings.of("/?chain=20&rays=8")
+  expect chosen.written_in("/") == "/?rays=8&chain=20"
+  chosen.set(:rays, "12")
+  expect chosen == Settings { ..usual, rays: 12, chain_limit: 20 }
+  chosen.set(:chain, "4")
+  expect chosen == Settings { ..usual, rays: 12, chain_limit: 4 }
 }
 
 test "only lock=on locks" {

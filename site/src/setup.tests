@@ -10,7 +10,7 @@ with test_tabs
 fn is_open(tab: BrowserTab) -> Bool { tab.is_visible("Picks the seed for the next opening.") }
 
 fn values_on(tab: BrowserTab) -> List<Text> {
-  ["Rays", "Pace", "Brightness", "Bay"].map(label => tab.value(label))
+  ["Rays", "Longest chain", "Pace", "Brightness", "Bay"].map(label => tab.value(label))
     + [if tab.is_checked("Shark") { "on" } else { "off" }]
 }
 
@@ -35,12 +35,12 @@ test "a change rewrites the address, adds no history, and survives a reload unti
   tab.reload()
   expect paused_counts(tab) == expected
   tab.click("Settings")
-  expect values_on(tab) == ["30", "100", "50", "7", "on"]
+  expect values_on(tab) == ["30", "60", "100", "50", "7", "on"]
   tab.type("Pace slider", "25")
   tab.click("Shark")
   expect tab.address() == "/?rays=30&pace=25&light=50&shark=off&bay=7"
   tab.click("Reset")
-  expect tab.address() == "/" and values_on(tab) == ["44", "100", "100", "1", "on"]
+  expect tab.address() == "/" and values_on(tab) == ["44", "60", "100", "100", "1", "on"]
 
   // A step back skips all of those changes, and reaches the page that was opened first.
   tab.back()
@@ -53,8 +53,14 @@ test "each slider runs over just its setting's range" {
   set_time_limit(10m)
   tab = open_page()
   tab.press("s")
-  for (key, address) in [("home", "/?rays=8&pace=25&light=20"), ("end", "/?rays=60&pace=150")] {
-    for label in ["Rays", "Pace", "Brightness"] { tab.press_in("{label} slider", key) }
+  for (key, address) in [
+    ("home", "/?rays=8&chain=4&pace=25&light=20"),
+    ("end", "/?rays=60&pace=150"),
+  ] {
+    for label in ["Rays", "Longest chain", "Pace", "Brightness"] {
+      tab.press_in("{label} slider", key)
+    }
+
     expect tab.address() == address
   }
 }
@@ -65,6 +71,7 @@ test "no setting restarts the bay" {
   counts = paused_counts(tab)
   tab.press("s")
   for label in ["Rays", "Pace", "Brightness", "Bay"] { set(tab, label, "30") }
+  set(tab, "Longest chain", "4")
   tab.click("Shark")
   wait(1s)
   expect counts_on(tab) == counts
@@ -79,9 +86,10 @@ test "a bad value in the panel changes nothing, even as it's being typed" {
   tab.press("s")
   for (label, bad) in [
     ("Rays", "100"), ("Rays", ""), ("Pace", "pass"), ("Brightness", "60.5"), ("Bay", "0"),
+    ("Longest chain", "3"),
   ] {
     set(tab, label, bad)
-    expect values_on(tab) == ["30", "100", "50", "1", "on"]
+    expect values_on(tab) == ["30", "60", "100", "50", "1", "on"]
     expect tab.address() == "/?rays=30&pace=abc&light=50"
   }
 }
@@ -149,6 +157,15 @@ test "the panel fits a phone either way up, and covers less than half of it" {
   set_time_limit(10m)
   tab = open_page()
   tab.press("s")
+
+  // It's at its tallest while it says that it's waiting.
+  if each(false, true) {
+    set(tab, "Rays", "42")
+    wait(3s)
+    tab.press("p")
+    expect tab.is_visible("Waiting for a ray to peel away.")
+  }
+
   for (width, height) in [(360, 640), (320, 568), (640, 360)] {
     tab.resize(width, height)
     box = tab.bounding_box(css(".setup"))
@@ -160,6 +177,55 @@ test "the panel fits a phone either way up, and covers less than half of it" {
 
 fn rays_on(tab: BrowserTab) -> Int {
   counts_on(tab)[0].cut(' ').0.to_int() else panic("the first count begins with a number")
+}
+
+fn longest_on(tab: BrowserTab) -> Int {
+  counts_on(tab)[2].strip_prefix("longest ")?.to_int() else panic("the third count is the longest")
+}
+
+test "a bad Longest chain in the address, or the usual one, gives the usual show" {
+  set_time_limit(10m)
+  counts = ["/", "/?chain=3", "/?chain=61", "/?chain=7.5", "/?chain=60"].map(address => {
+    tab = open_page(address: address)
+    wait(8s)
+    shown = paused_counts(tab)
+    tab.press("s")
+    expect tab.value("Longest chain") == "60"
+    tab.close()
+    shown
+  })
+
+  for shown in counts { expect shown == counts[0] }
+}
+
+test "a higher Longest chain is kept in the address, and lets a running bay's chains grow to it" {
+  set_time_limit(10m)
+  tab = open_page(address: "/?bay=2")
+  tab.visit("/?chain=4")
+  tab.set_gpu_drawing(false)
+  wait(1s)
+  expect longest_on(tab) == 4
+  tab.press("s")
+  for typed in ["20", "100"] {
+    set(tab, "Longest chain", typed)
+    expect tab.value("Longest chain") == "20" and tab.address() == "/?chain=20"
+  }
+
+  tab.point_at(css("canvas"), 400.0, 225.0)
+  tab.pointer_down()
+  var longest = 0
+  for _ in 0..180 {
+    wait(1s)
+    longest = max(longest, longest_on(tab))
+  }
+
+  expect 4 < longest <= 20
+  tab.pointer_up()
+  tab.click("Settings")
+  tab.click("Reset")
+  expect tab.address() == "/"
+  tab.back()
+  expect tab.address() == "/?bay=2"
 }
 
 fn ridden_name(tab: BrowserTab) -> Text { tab.texts(css("aside h2"))[0] }

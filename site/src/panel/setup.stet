@@ -31,6 +31,7 @@ pub view Setup(is_waiting: Bool, on.close) {
       </button>
     </div>
     <Dial setting={:rays} least={8} most={60} unit=""/>
+    <Dial setting={:chain} least={4} most={60} unit=""/>
     <Dial setting={:pace} least={25} most={150} unit="%"/>
     <Dial setting={:light} least={20} most={100} unit="%"/>
     <div class="setting">
