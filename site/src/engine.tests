@@ -36,11 +36,16 @@ test "the longest chain that fits dives, then the next, and then the bay waits" 
 // `meals` is a plain record of each ray's total, kept by its tag, in which a newcomer has none. If
 // a ray were given another's meals, the rays would gain more than the caption's count does.
 fn step_and_audit(edit engine: Engine, chosen: Settings, edit meals: Map<Tag, Int>) {
-  before = census(engine)
+  (before, lengths) = (census(engine), lengths_in(engine))
   seen = advance(edit engine, 1, wide, chosen)
   after = census(engine)
   expect min(before.rays, chosen.rays) <= after.rays <= max(before.rays, chosen.rays)
   expect Set.of(seen.tags.map(tag => name_of(tag))).size == after.rays and is_orderly(engine.bay)
+  for tag, length in lengths_in(engine) {
+    expect length <= max(chosen.chain_limit, lengths.get(tag) else 1)
+  }
+
+  expect after.longest == lengths_in(engine).values().max()
   var gained = 0
   for id, tag in seen.tags {
     total = engine.bay.plankton.ledger.catches[id]
@@ -50,6 +55,16 @@ fn step_and_audit(edit engine: Engine, chosen: Settings, edit meals: Map<Tag, In
   }
 
   expect after.swallowed == before.swallowed + gained
+}
+
+// The length of each ray's chain.
+fn lengths_in(engine: Engine) -> Map<Tag, Int> {
+  var lengths = Map<Tag, Int>()
+  for id, member in engine.bay.school.members {
+    lengths[member.tag] = engine.bay.school.chains.length(id)
+  }
+
+  lengths
 }
 
 fn meals_in(engine: Engine) -> Map<Tag, Int> {
@@ -75,13 +90,17 @@ test "the usual bay is down to 12 rays within five minutes, and back to 44 in 34
   expect census(engine).rays == 44 and meals.size == 44 + 32
 }
 
-test "the rules hold while the setting swings, amid splashes, lanterns and the shark" {
+test "the rules hold while the settings swing, amid splashes, lanterns and the shark" {
   set_time_limit(10m)
-  seed = each(1, 2, 3)
+  (seed, limits) = each((1, [60, 60]), (2, [60, 60]), (3, [60, 60]), (4, [60, 4]), (5, [12, 5]))
   var engine = Engine { bay: Bay(seed, wide, plan: Plan { speck_count: 3000 }) }
   var rng = random.new(seed), meals = Map<Tag, Int>()
   for id in 0..24 {
-    chosen = Settings { rays: rng.choice([8, 9, 30, 59, 60, 60]) else 8 }
+    chosen = Settings {
+      rays: rng.choice([8, 9, 30, 59, 60, 60]) else 8,
+      chain_limit: limits[id % 2],
+    }
+
     splash_at(edit engine, engine.bay.water.somewhere(edit rng))
     _ = carry_lanterns(edit engine, [Hand { id, at: vec2(60, 50), strength: 1 }])
     for _ in 0..rng.below(25 * steps_a_second) { step_and_audit(edit engine, chosen, edit meals) }
@@ -109,4 +128,40 @@ test "at the usual Longest chain, a show is as it was without that setting" {
   var engine = start(wide, chosen)
   for _ in 0..90 * steps_a_second { step_with_lantern(edit engine, chosen) }
   expect census(engine) == expected
+}
+
+test "left alone with chains of at most five, the bay reaches that length, and still has wheels" {
+  set_time_limit(10m)
+  five = Settings { chain_limit: 5 }
+  var engine = start(wide, five)
+  var longest = census(engine).longest, steps_wheeling = 0
+  for _ in 0..180 * steps_a_second {
+    expect advance(edit engine, 1, wide, five).rays.size == 44
+    longest = max(longest, census(engine).longest)
+    for id, member in engine.bay.school.members {
+      if member.wheel is not none and engine.bay.school.chains.length(id) >= 4 {
+        steps_wheeling += 1
+      }
+    }
+  }
+
+  // On average there are several wheels of four or five.
+  expect longest == 5 and steps_wheeling >= 3 * 180 * steps_a_second
+}
+
+test "newcomers keep to Longest chain" {
+  set_time_limit(10m)
+  var engine = start(wide, Settings { rays: 8, chain_limit: 4 })
+  for _ in 0..54 * steps_a_second {
+    expect census(engine).longest <= 4
+    _ = advance(edit engine, 1, wide, Settings { rays: 60, chain_limit: 4 })
+  }
+
+  expect census(engine).rays == 60 and census(engine).longest <= 4
+}
+
+test "lowering Longest chain cuts no chain, and the caption still gives the real length" {
+  var engine = Engine { bay: barren_bay([9, 3]) }
+  _ = advance(edit engine, 10 * steps_a_second, 1.6, Settings { rays: 12, chain_limit: 4 })
+  expect census(engine) == Census { rays: 12, chains: 2, longest: 9, swallowed: 0 }
 }

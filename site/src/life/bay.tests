@@ -341,14 +341,16 @@ test "the whole school weathers 120 splashes, and sharp resizes, and strays soon
 // This is the page's own bay, in a window of 800 by 450, after its head start.
 test "a lantern that's held for minutes draws ribbons, and not a heap" {
   set_time_limit(10m)
-  var bay = Bay(1, 800.0 / 450.0)
-  run_for(edit bay, 22)
-  at = each(vec2(400, 225), vec2(200, 150), vec2(600, 300)) / vec2(800, 450) * bay.water.size
+  (x, y, limit) = each((400, 225, 60), (200, 150, 60), (600, 300, 60), (400, 225, 12))
+  var bay = Bay(1, 800.0 / 450.0, plan: Plan { chain_limit: limit })
+  for _ in 0..22 * steps_a_second { bay.step(chain_limit: limit) }
+  at = vec2(F32(x), F32(y)) / vec2(800, 450) * bay.water.size
   var heaped = 0, gathered = 0
   for second in 0..180 {
     for _ in 0..steps_a_second {
       bay.carry_lanterns([Hand { id: 1, at, strength: 1 }])
-      bay.step()
+      bay.step(chain_limit: limit)
+      for id in 0..44 { expect bay.school.chains.length(id) <= limit }
     }
 
     if second < 60 { continue }
