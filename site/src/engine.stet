@@ -7,6 +7,7 @@ import ./life/lanterns { Hand, Lantern }
 import ./life/names { Tag }
 import ./life/portrait { Portrait }
 import ./life/ray { Ray }
+import ./life/school { only_old_chains_exceed }
 import ./life/shark { Shark }
 import ./life/spark { numbers_a_spark }
 import ./life/splash { Splash }
@@ -35,6 +36,8 @@ pub data Snapshot {
 
 // `aspect` is the window's width over its height.
 export fn start(aspect: F32, chosen: Settings) -> Engine {
+  claim result.bay.school.chains.are_within(chosen.chain_limit)
+
   plan = Plan { ray_count: chosen.rays, chain_limit: chosen.chain_limit }
   var bay = Bay(chosen.bay, aspect, plan: plan)
   for _ in 0..head_start { bay.step(chain_limit: chosen.chain_limit) }
@@ -60,6 +63,9 @@ export fn advance(edit engine: Engine, steps: Size, aspect: F32, chosen: Setting
     identical(engine.bay.school.chains, old engine.bay.school.chains)
   }
 
+  // No chain grows longer than the setting.
+  claim only_old_chains_exceed(chosen.chain_limit, old engine.bay.school, engine.bay.school)
+
   // The page is given every ray, in order, and as many specks as are alive.
   claim identical(result.rays, engine.bay.school.members.map(member => member.ray))
   claim result.tags == engine.bay.school.members.map(member => member.tag)
@@ -71,6 +77,7 @@ export fn advance(edit engine: Engine, steps: Size, aspect: F32, chosen: Setting
   for done in 0..steps {
     invariant bay.water.steps == old engine.bay.water.steps + done
     invariant min(had, chosen.rays) <= bay.school.members.size <= max(had, chosen.rays)
+    invariant only_old_chains_exceed(chosen.chain_limit, old engine.bay.school, bay.school)
 
     bay.come_and_go(chosen.rays)
     bay.step(allows_shark: chosen.has_shark, chain_limit: chosen.chain_limit)

@@ -93,6 +93,8 @@ spec fn is_within(distance: F32, center: Vec2, place: Vec2) -> Bool {
 
 // `aspect` is the window's width over its height.
 pub fn Bay.new(seed: Int, aspect: F32, plan: Plan = Plan {}) -> Bay {
+  claim result.school.chains.are_within(plan.chain_limit)
+
   var rng = random.new(seed)
   water = Water { size: size_of(plan.area, aspect) }
   blooms = bloom.first_blooms(water, edit rng)
@@ -159,6 +161,7 @@ pub fn Bay.come_and_go(edit self, wanted: Size) {
         identical(member, earlier)
           and @school.chains.links[now].chain == before.chains.links[was].chain
           and @school.chains.links[now].place == before.chains.links[was].place
+          and @school.chains.length(now) == before.chains.length(was)
           and @plankton.ledger.catches[now] == (old @plankton.ledger.catches)[was]
       }
     }
@@ -206,6 +209,9 @@ pub fn Bay.step(edit self, allows_shark: Bool = true, chain_limit: Size = no_lim
   claim only_leavers_go(old @school, @school.chains)
   claim keeps_content_rays(old @school, @school.chains)
 
+  // No chain grows longer than the limit.
+  claim @school.chains.keep_to(chain_limit, old @school.chains)
+
   // No shark comes unless it's allowed.
   claim allows_shark or @visitor is none or old @visitor is not none
 
@@ -251,6 +257,7 @@ fn Bay.spread_alarm(edit self) {
 // A shark that has already come swims on, whether or not another is allowed.
 fn Bay.prowl(edit self, allows_shark: Bool) {
   claim are_alarmed(old @school, @school, [], @visitor)
+  claim allows_shark or @visitor is none or old @visitor is not none
 
   if allows_shark and shark.is_due(@water) and @rng.choice(@school.mouths()) is some(target) {
     @visitor = Shark(target.at, @water, edit @rng)

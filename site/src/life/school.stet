@@ -100,6 +100,15 @@ spec fn stays_ahead(a: RayId, b: RayId, before: Chains, after: Chains) -> Bool {
   }
 }
 
+// A ray is only in a chain that's over the limit if it was in one at least as long in `before`.
+pub spec fn only_old_chains_exceed(limit: Size, before: School, after: School) -> Bool {
+  every now, member in after.members {
+    after.chains.length(now) <= limit or any was, earlier in before.members {
+      earlier.tag == member.tag and after.chains.length(now) <= before.chains.length(was)
+    }
+  }
+}
+
 // The rays begin in chains, and one is at the rim of each patch, so that there's something to watch
 // from the start.
 pub fn School.new(
@@ -111,10 +120,13 @@ pub fn School.new(
 ) -> School {
   require ray_count <= names.size and limit > 0
   claim result.members.size == ray_count
+  claim result.chains.are_within(limit)
 
   length = min(first_chain_length, limit)
   var members = List<Member>(), chains = Chains(ray_count)
   for id in 0..ray_count {
+    invariant members.size == id and every k, member in members { member.tag == k }
+
     var ray = stray(water, edit rng)
     if id % length != 0 and chains.join(id, id - 1, limit: limit) {
       ray = Ray { ..members[id - 1].ray.after(-1.3), reach: ray.reach, looks: ray.looks }
@@ -199,6 +211,7 @@ pub fn School.startle(edit self, scare: Scare) {
 pub fn School.regroup(edit self, limit: Size = no_limit) {
   claim only_leavers_go(old self, @chains)
   claim keeps_content_rays(old self, @chains)
+  claim @chains.keep_to(limit, old @chains)
 
   // A startled ray ends up alone, even if it was leading.
   claim every a, member in old @members {
@@ -210,6 +223,7 @@ pub fn School.regroup(edit self, limit: Size = no_limit) {
   for id in 0..@members.size {
     // The rays take turns, so only the leavers before `id` have gone.
     invariant @members.size == before.members.size
+    invariant @chains.keep_to(limit, before.chains)
     invariant every a in id..@members.size { identical(@members[a], before.members[a]) }
     invariant every a in 0..id { not is_leaving(before.members[a]) or @chains.is_leader(a) }
     invariant every a, member in @members {

@@ -72,13 +72,35 @@ pub fn Chains.length(self, ray: RayId) -> Size {
 
 // Whether the chains of these two rays would make one that's within the limit.
 pub fn Chains.fit_within(self, a: RayId, b: RayId, limit: Size) -> Bool {
+  // A limit that's no less than the number of rays never keeps two chains apart.
+  claim result or limit < @links.size or @are_together(a, b)
+
   @length(a) + @length(b) <= limit
+}
+
+pub spec fn Chains.are_within(self, limit: Size) -> Bool {
+  every ray in 0..@links.size { @length(ray) <= limit }
+}
+
+// A chain that's over the limit was at least as long in `before`, and has taken in no ray since.
+pub spec fn Chains.keep_to(self, limit: Size, before: Chains) -> Bool {
+  @links.size == before.links.size and every a in 0..@links.size {
+    @length(a) <= limit
+      or (@length(a) <= before.length(a)
+        and every b in 0..@links.size { not @are_together(a, b) or before.are_together(a, b) })
+  }
 }
 
 // The rays that aren't in this one's chain, in order.
 pub fn Chains.others(self, ray: RayId) -> List<RayId> {
   require ray < @links.size
   claim result.size == @links.size - @length(ray)
+
+  // Each of the other chains is there in full.
+  claim every kept in result {
+    result.count(other => @links[other].chain == @links[kept].chain) == @length(kept)
+  }
+
   claim every other in result { other < @links.size and not @are_together(ray, other) }
   claim every other in 0..@links.size { @are_together(ray, other) or result.has(other) }
   claim every later in 0..result.size {
@@ -88,6 +110,12 @@ pub fn Chains.others(self, ray: RayId) -> List<RayId> {
   chain = @links[ray].chain
   var others = List<RayId>()
   for other, link in @links {
+    invariant every kept in @links {
+      kept.chain == chain
+        or others.count(id => @links[id].chain == kept.chain)
+          == @links[..other].count(seen => seen.chain == kept.chain)
+    }
+
     if link.chain != chain { others.push(other) }
   }
 
@@ -139,6 +167,8 @@ pub fn Chains.remove_chain(edit self, ray: RayId) -> List<RayId> {
       and @links[now].ahead.map(ahead => result[ahead]) == (old @links)[was].ahead
   }
 
+  claim every now, was in result { @length(now) == (old self).length(was) }
+
   stayers = @others(ray)
   @links = stayers.map(was => @links[was].renumbered(stayers))
   stayers
@@ -160,6 +190,9 @@ pub fn Chains.join(edit self, leader: RayId, tail: RayId, limit: Size = no_limit
       and @length(leader) + @length(tail) <= limit)
   claim if result { @links[leader].ahead == tail } else { identical(self, old self) }
   claim @links.size == old @links.size
+
+  // Only a chain that's within the limit gains a ray.
+  claim @keep_to(limit, old self)
 
   // Joining never parts two rays, or changes whom any other ray follows.
   claim every a in 0..@links.size {
@@ -200,6 +233,9 @@ pub fn Chains.leave(edit self, ray: RayId, mood: Mood) -> Bool {
   claim if result {
     every other in 0..@links.size { other == ray or not @are_together(ray, other) }
   }
+
+  // No chain gets longer.
+  claim every other in 0..@links.size { @length(other) <= (old self).length(other) }
 
   // No other ray loses its companions, or gains any, because this one left.
   claim every a in 0..@links.size {
