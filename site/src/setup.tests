@@ -3,7 +3,7 @@ import test_tabs { BrowserTab, css, role, wait }
 import ./engine
 import ./life/names { name_of }
 import ./settings { Settings }
-import ./visit { aspect, counts_of, counts_on, open_page, set, total_color }
+import ./visit { aspect, counts_of, counts_on, open_page, set, total_color, wait_hidden }
 
 with test_tabs
 
@@ -102,13 +102,6 @@ test "brightness scales a paused picture at once" {
   tab.press("s")
   set(tab, "Brightness", "50")
   for k, total in total_color(tab) { expect before[k] * 45 < total * 100 < before[k] * 55 }
-}
-
-// Time passes more cheaply in a hidden tab.
-fn wait_hidden(tab: BrowserTab, time: Duration) {
-  tab.hide()
-  wait(time)
-  tab.show()
 }
 
 test "the panel closes by either button, by Escape, or after a minute untouched" {

@@ -30,6 +30,13 @@ pub fn open_page(address: Str = "/") -> BrowserTab {
   tab
 }
 
+// Time passes more cheaply in a hidden tab.
+pub fn wait_hidden(tab: BrowserTab, time: Duration) {
+  tab.hide()
+  wait(time)
+  tab.show()
+}
+
 // Types a value in the Settings panel, which has to be open.
 pub fn set(tab: BrowserTab, label: Str, value: Str) {
   tab.type(label, value)
