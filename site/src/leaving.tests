@@ -1,6 +1,6 @@
 // What's left over the bay when its visitors have gone.
 import test_tabs { BrowserTab, css, role, wait }
-import ./visit { open_page }
+import ./visit { open_page, wait_hidden }
 
 with test_tabs
 
@@ -57,4 +57,57 @@ test "a button's label fades with the words, although the mouse rests on it" {
   expect tab.is_visible(role(:tooltip))
   wait(11500ms)
   expect clutter_on(tab) == []
+}
+
+// The ways in which a visitor can use a button.
+type Approach = hover | click | tap | focus | enter
+
+fn use_button(tab: BrowserTab, position: Int, approach: Approach) {
+  button = css("nav button:nth-child({position})")
+  match approach {
+    :hover => tab.hover(button)
+    :click => tab.click(button)
+    :tap => tab.tap(button)
+    :focus => tab.focus(button)
+    :enter => tab.press_in(button, "enter")
+  }
+
+  wait(400ms)
+}
+
+// Each visitor finds the focus and the mouse where the last one left them.
+test "however a button was used, everything fades, and any key brings the words back" {
+  set_time_limit(10m)
+  tab = open_page()
+  for position in 1..=5 {
+    for turn, approach in Approach.all {
+      use_button(tab, position, approach)
+      if tab.is_visible(css("dialog, .setup")) { tab.press("escape") }
+      if tab.is_visible("Play") { tab.press("p") }
+      wait_hidden(tab, 12500ms)
+      expect (position, approach, clutter_on(tab)) == (position, approach, [])
+      tab.press(["escape", "x", "tab", "shift", "r"][(position + turn) % 5])
+      expect shows_words(tab)
+    }
+  }
+}
+
+test "a key brings back the words, even if it's pressed in the help or the panel" {
+  set_time_limit(10m)
+  tab = open_page()
+  for key in ["?", "s"] {
+    tab.press(key)
+    wait_hidden(tab, 20s)
+    tab.press("escape")
+    expect not tab.is_visible(css("dialog, .setup")) and tab.count(css(".idle")) == 0
+  }
+}
+
+test "a button's label comes back when the mouse or the focus does" {
+  set_time_limit(10m)
+  tab = open_page()
+  wait_hidden(tab, 13s)
+  if each(true, false) { tab.hover("Ride with a ray") } else { tab.press("tab") }
+  wait(1s)
+  expect tab.texts(role(:tooltip)) == ["Ride with a ray R"]
 }
