@@ -36,7 +36,10 @@ canvas { position: fixed; inset: 0; width: 100%; height: 100%; touch-action: non
 
 /* On a wall screen, the caption and buttons fade away once nobody is touching it. */
 .idle canvas { cursor: none; }
-.idle .overlay:not(:has(:focus-visible, dialog)) { opacity: 0; transition-duration: 2.5s; }
+.idle .overlay:not(:has(dialog)) { opacity: 0; transition-duration: 2.5s; }
+
+/* A tooltip floats above the page, so it doesn't fade with its button. */
+.idle .overlay [popover] { visibility: hidden; }
 
 .notice { position: fixed; inset: 40% 1rem auto; text-align: center; pointer-events: none; }
 dialog { background: rgb(6 18 42 / 0.94); }

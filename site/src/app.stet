@@ -130,7 +130,9 @@ action wake() {
 
 // This listens on the window, because an element that handles both of these events captures the
 // pointer. If <main> did, the canvas wouldn't hear a drag or its end.
-task wake_for_pointers {
+task wake_for_visitors {
+  // This hears a key first, since one that a dialog or a tooltip takes goes no further.
+  window.on_keydown(_ => wake(), capture: true)
   loop {
     await Window.wait_for(["pointerdown", "pointermove"])
     wake()
@@ -141,10 +143,7 @@ view Page() {
   <main
     class="dark"
     class.idle={@is_idle and not controls.is_paused}
-    on.keydown={
-      wake()
-      controls.hear(event)
-    }
+    on.keydown={controls.hear(event)}
   >
     <canvas
       role="img"

@@ -82,7 +82,12 @@ test "however a button was used, everything fades, and any key brings the words 
   for position in 1..=5 {
     for turn, approach in Approach.all {
       use_button(tab, position, approach)
-      if tab.is_visible(css("dialog, .setup")) { tab.press("escape") }
+
+      // If a tooltip is showing, the first Escape only hides that.
+      for _ in 0..2 {
+        if tab.is_visible(css("dialog, .setup")) { tab.press("escape") }
+      }
+
       if tab.is_visible("Play") { tab.press("p") }
       wait_hidden(tab, 12500ms)
       expect (position, approach, clutter_on(tab)) == (position, approach, [])
