@@ -1,6 +1,6 @@
 // What's left over the bay when its visitors have gone.
 import test_tabs { BrowserTab, css, role, wait }
-import ./visit { open_page, wait_hidden }
+import ./visit { counts_on, open_page, wait_hidden }
 
 with test_tabs
 
@@ -115,4 +115,33 @@ test "a button's label comes back when the mouse or the focus does" {
   if each(true, false) { tab.hover("Ride with a ray") } else { tab.press("tab") }
   wait(1s)
   expect tab.texts(role(:tooltip)) == ["Ride with a ray R"]
+}
+
+fn shows_heading_of_help(tab: BrowserTab) -> Bool {
+  (help, heading) = (tab.bounding_box(css("dialog")), tab.bounding_box(css("dialog h2")))
+  0.0 <= help.y <= heading.y and heading.y + heading.height <= help.y + help.height
+}
+
+test "the help opens at its heading" {
+  set_time_limit(10m)
+  tab = open_page(address: "/?lock=on")
+  tab.tap("About")
+  expect tab.is_visible("Why mantas queue") and shows_heading_of_help(tab)
+}
+
+test "the help closes a minute after it was last touched, and the bay plays throughout" {
+  set_time_limit(10m)
+  tab = open_page(address: "/?lock=on")
+  tab.tap("About")
+  var counts: List<List<Text>> = [counts_on(tab)]
+  wait(50s)
+  counts.push(counts_on(tab))
+  tab.tap(css("dialog p", showing: "Each ray in a chain"))
+  for (time, is_open) in [(50s, true), (11s, false), (11500ms, false)] {
+    wait(time)
+    counts.push(counts_on(tab))
+    expect tab.is_visible("Why mantas queue") == is_open
+  }
+
+  expect clutter_on(tab) == [] and Set.of(counts).size == 5
 }
