@@ -1,4 +1,5 @@
 // What's left over the bay when its visitors have gone.
+import random { Rng }
 import test_tabs { BrowserTab, css, role, wait }
 import ./visit { counts_on, open_page, wait_hidden }
 
@@ -144,4 +145,79 @@ test "the help closes a minute after it was last touched, and the bay plays thro
   }
 
   expect clutter_on(tab) == [] and Set.of(counts).size == 5
+}
+
+test "the help opens at its heading in any window, wherever it was scrolled to before" {
+  set_time_limit(10m)
+  tab = open_page()
+  for (width, height) in [(568, 280), (320, 568), (800, 450), (1280, 800)] {
+    tab.resize(width, height)
+    for approach in [Approach.click, :tap, :enter] {
+      use_button(tab, 5, approach)
+      expect shows_heading_of_help(tab)
+      tab.scroll_by(css("dialog"), 0.0, 500.0)
+      tab.click("Back to the bay")
+    }
+  }
+}
+
+test "a press, a key or a scroll in the help restarts its minute, and a mouse that moves doesn't" {
+  set_time_limit(10m)
+  tab = open_page()
+
+  // The help only has to scroll in the shorter window.
+  for height in [450, 800] {
+    tab.resize(800, height)
+    for touch in ["press", "key", "scroll", "move"] {
+      tab.press("?")
+      wait_hidden(tab, 50s)
+      match touch {
+        "press" => tab.click(css("dialog h2"))
+        "key" => tab.press("x")
+        "scroll" => tab.scroll_by(css("dialog"), 0.0, 40.0)
+        else => tab.hover(css("dialog h2"))
+      }
+
+      wait_hidden(tab, 59s)
+      expect (touch, tab.is_visible(css("dialog"))) == (touch, touch != "move")
+      wait_hidden(tab, 2s)
+      expect not tab.is_visible(css("dialog"))
+    }
+  }
+}
+
+// Does one thing that a visitor might, and leaves the bay playing.
+fn meddle(tab: BrowserTab, edit rng: Rng) {
+  if rng.chance(0.5) {
+    keys = ["r", "f", "s", "?", "tab", "enter", "escape"]
+    tab.press(keys[rng.below(keys.size)])
+  } else if tab.is_visible(css("dialog")) {
+    tab.scroll_by(css("dialog"), 0.0, 40.0)
+  } else {
+    use_button(tab, 1 + rng.below(5), Approach.all[rng.below(Approach.all.size)])
+  }
+
+  if tab.is_visible("Play") { tab.press("p") }
+}
+
+test "whatever visitors did, 75 seconds later there's only the bay and a ray's card" {
+  set_time_limit(10m)
+  loses_gpu = each(false, true)
+  tab = open_page()
+  var rng = random.new(1), left_open = Set<Text>()
+  for _ in 0..20 {
+    for _ in 0..=rng.below(5) { meddle(tab, edit rng) }
+    for part in ["dialog", ".setup", "[role=tooltip]"] {
+      if tab.is_visible(css(part)) { left_open.add(part) }
+    }
+
+    wait_hidden(tab, 50s)
+
+    // While there's no GPU the page draws a notice in place of the words, the help and the panel.
+    if loses_gpu { tab.lose_gpu(missing_for: 3s) }
+    wait_hidden(tab, 22500ms)
+    expect clutter_on(tab) == []
+  }
+
+  expect left_open.size == 3
 }
