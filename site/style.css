@@ -44,6 +44,7 @@ canvas { position: fixed; inset: 0; width: 100%; height: 100%; touch-action: non
 .notice { position: fixed; inset: 40% 1rem auto; text-align: center; pointer-events: none; }
 dialog { background: rgb(6 18 42 / 0.94); }
 dialog p { color: inherit; }
+dialog h2 { outline: none; }
 
 aside.card { position: fixed; top: 1rem; right: 1rem; width: 17rem; background: rgb(4 14 36 / 0.85); }
 aside h2, .setup h2 { font-family: var(--font-heading); font-size: 1.5rem; font-weight: 400; }

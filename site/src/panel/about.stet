@@ -2,9 +2,17 @@
 import widgets/dialog { Dialog }
 
 // `children` lists the keys.
-pub view About(on.close, children: view()) {
-  <Dialog aria-label="About Manta Ribbons" on.close={on.close()}>
-    <h2>"Why mantas queue"</h2>
+pub view About(on.touch, on.close, children: view()) {
+  <Dialog
+    aria-label="About Manta Ribbons"
+    on.close={on.close()}
+    on.pointerdown={on.touch()}
+    on.keydown={on.touch()}
+    on.wheel={on.touch()}
+    on.scroll={on.touch()}
+  >
+    // Otherwise the button would get the focus, and the help would open scrolled down to it.
+    <h2 tabindex="-1" autofocus>"Why mantas queue"</h2>
     <p>
       "Most plankton can dodge a manta's mouth, but the effort leaves it too tired to dodge again. "
       "Those are the golden specks, and they're an easy meal for the next ray in line."

@@ -8,6 +8,9 @@ import ../life/names { Tag }
 import ../ride { Ride }
 import ./about { About }
 
+// The help closes once it has gone untouched for this long.
+const time_left_open = 1m
+
 pub type Action = ride | pause | full_screen | settings | about
 
 pub var is_paused = Window.matches_media("(prefers-reduced-motion: reduce)")
@@ -52,8 +55,18 @@ fn perform(chosen: Action) {
     :pause => @is_paused = not @is_paused
     :full_screen => toggle_full_screen()
     :settings => @shows_settings = not @shows_settings
-    :about => @shows_about = true
+    :about => {
+      @shows_about = true
+      close_about_later()
+    }
   }
+}
+
+action close_about_later() {
+  restart if running
+
+  await sleep(time_left_open)
+  @shows_about = false
 }
 
 action toggle_full_screen() {
@@ -92,6 +105,6 @@ pub view Controls() {
   </nav>
   <Tooltips/>
   if @shows_about {
-    <About on.close={@shows_about = false}><shortcuts.Sheet commands={@commands}/></About>
+    <About on.touch={close_about_later()} on.close={@shows_about = false}><shortcuts.Sheet commands={@commands}/></About>
   }
 }
