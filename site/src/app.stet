@@ -163,7 +163,11 @@ view Page() {
         <Caption census={@census} is_paused={controls.is_paused}/><Controls/>
       </div>
       if controls.shows_settings and not address.is_locked {
-        <Setup is_waiting={@is_waiting} on.close={controls.close_settings()}/>
+        <Setup
+          is_waiting={@is_waiting}
+          on.touch={controls.close_settings_later()}
+          on.close={controls.close_settings()}
+        />
       }
       if @portrait is some(shown) {
         <Card portrait={shown} on.next={controls.ride_next_ray()}/>

@@ -8,7 +8,7 @@ import ../life/names { Tag }
 import ../ride { Ride }
 import ./about { About }
 
-// The help closes once it has gone untouched for this long.
+// The Settings panel and the help each close once they've gone untouched for this long.
 const time_left_open = 1m
 
 pub type Action = ride | pause | full_screen | settings | about
@@ -54,12 +54,23 @@ fn perform(chosen: Action) {
     :ride => @journey.toggle()
     :pause => @is_paused = not @is_paused
     :full_screen => toggle_full_screen()
-    :settings => @shows_settings = not @shows_settings
+    :settings => {
+      @shows_settings = not @shows_settings
+      close_settings_later()
+    }
     :about => {
       @shows_about = true
       close_about_later()
     }
   }
+}
+
+// These two waits aren't in the views, which start afresh when a lost GPU comes back.
+pub action close_settings_later() {
+  restart if running
+
+  await sleep(time_left_open)
+  close_settings()
 }
 
 action close_about_later() {

@@ -3,25 +3,16 @@ import icons { Icon }
 import ../address
 import ../settings { Setting }
 
-pub view Setup(is_waiting: Bool, on.close) {
-  var touches = 0
-
-  task close_when_untouched {
-    restart on @touches
-
-    await sleep(1m)
-    await on.close()
-  }
-
+pub view Setup(is_waiting: Bool, on.touch, on.close) {
   <section
     class="card stack setup"
     aria-label="Settings panel"
     tabindex="-1"
     autofocus
-    on.pointerdown={@touches += 1}
-    on.keydown={@touches += 1}
-    on.input={@touches += 1}
-    on.click={@touches += 1}
+    on.pointerdown={on.touch()}
+    on.keydown={on.touch()}
+    on.input={on.touch()}
+    on.click={on.touch()}
   >
     <div class="row">
       <h2>"Settings"</h2>
