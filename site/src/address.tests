@@ -1,7 +1,7 @@
 // What the settings in the address do to a page that's opened there.
 import test_tabs { wait }
 import ./engine
-import ./visit { aspect, counts_of, counts_on, open_page, total_color }
+import ./visit { aspect, counts_of, counts_on, open_page, set, total_color }
 
 with test_tabs
 
@@ -53,4 +53,25 @@ test "the dimmest picture has a fifth of the usual one's colors" {
   set_time_limit(10m)
   totals = ["/", "/?light=20"].map(address => total_color(open_page(address: address)))
   for k, usual in totals[0] { expect usual * 18 < totals[1][k] * 100 < usual * 22 }
+}
+
+test "a setting changes although the address has a backslash" {
+  set_time_limit(10m)
+  tab = open_page(address: `/#a\b`)
+  tab.press("s")
+  set(tab, "Pace", "50")
+  expect tab.value("Pace") == "50" and tab.address() == "/?pace=50#a%5Cb"
+  counts = counts_on(tab)
+  wait(1s)
+  expect counts_on(tab) != counts
+}
+
+test "a change and a reset leave the rest of the query as it was spelled" {
+  set_time_limit(10m)
+  tab = open_page(address: "/?foo&t=caf%E9")
+  tab.press("s")
+  set(tab, "Pace", "50")
+  expect tab.address() == "/?pace=50&foo&t=caf%E9"
+  tab.click("Reset")
+  expect tab.address() == "/?foo&t=caf%E9"
 }
