@@ -75,3 +75,24 @@ test "a change and a reset leave the rest of the query as it was spelled" {
   tab.click("Reset")
   expect tab.address() == "/?foo&t=caf%E9"
 }
+
+// The browser respells some of these as it opens the page, so this goes by the address that it has
+// then. The dot lets a path begin with two slashes.
+test "a setting changes and loses nothing, whatever characters are in the address" {
+  set_time_limit(10m)
+  all = List.filled_by(127, k => "{Char(u8(k + 1))}").join("") + "é🐟%E9%00%"
+  tab = open_page(
+    address: each(
+      "/?{all.replace("#", "")}",
+      "/#{all}",
+      "/.//{all.replace("#", "").replace("?", "").replace(".", "")}?a#b",
+    )
+  )
+
+  before = tab.address().replace(`\`, "%5C")
+  tab.press("s")
+  set(tab, "Pace", "50")
+  expect tab.value("Pace") == "50" and tab.address().contains("?pace=50")
+  tab.click("Reset")
+  expect tab.value("Pace") == "100" and tab.address() == before
+}

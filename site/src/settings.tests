@@ -33,6 +33,38 @@ test "any settings are read back from the address that they're written in" (
   expect Settings.of(chosen.written_in(before.written_in("/?{junk}"))) == chosen
 }
 
+// Parts of a query that aren't settings. Decoding and encoding would respell most of them.
+const strangers: List<Text> = [
+  "", "foo", "foo=", "=", "a=b=c", "t=caf%E9", "t=caf%c3%a9", "%41=%", "q=a+b%20c",
+  "u=/x?y;pace=30", "Pace=30", "paces=30", "lock=on",
+]
+
+const old_settings: List<Text> = ["pace=30", "rays", "bay=x", "p%61ce=30", "shark=off"]
+
+type Part = stranger(u8) | named(Text) | setting(u8)
+
+test "all else in an address keeps its order and its spelling" (
+  parts: List<Part>,
+  fragment: Text?,
+) {
+  var before: List<Text> = ["first"], kept: List<Text> = ["first"]
+  for part in parts {
+    text = match part {
+      :stranger(k) => strangers[k % strangers.size]
+      :named(value) => "x={value.replace("&", "").replace("#", "")}"
+      :setting(k) => old_settings[k % old_settings.size]
+    }
+
+    before.push(text)
+    if part is not :setting(_) { kept.push(text) }
+  }
+
+  end = fragment.map(rest => "#{rest}") else ""
+  changed = Settings { pace: 50 }.written_in("/wall/?{before.join("&")}{end}")
+  expect changed == "/wall/?pace=50&{kept.join("&")}{end}"
+  expect usual.written_in(changed) == "/wall/?{kept.join("&")}{end}"
+}
+
 test "a bad value leaves a setting as it was" {
   before = Settings { rays: 30, chain_limit: 9, pace: 50, light: 50, has_shark: false, bay: 7 }
   var chosen = copy before
