@@ -14,7 +14,10 @@ pub fn change(setting: Setting, text: Str) {
 pub fn reset() { keep(Settings {}) }
 
 fn keep(changed: Settings) {
+  // A browser leaves a backslash in a query or a fragment, but an Href can't have one.
+  written = changed.written_in(router.url).replace(`\`, "%5C")
+
   // The dot changes nothing, but stops a path that begins with two slashes from naming a host.
-  address = Href.on_this_site("/.{changed.written_in(router.url)}")
-  router.replace(address else panic("a browser's own address has nothing unsafe in it"))
+  address = Href.on_this_site("/.{written}")
+  router.replace(address else panic("a browser's own address has nothing else unsafe in it"))
 }

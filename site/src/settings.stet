@@ -1,5 +1,5 @@
 // What whoever runs the wall can set, and how that's written in the page's address.
-import url { Param }
+import url
 
 pub type RayCount = Int where 8 <= it <= 60
 pub type ChainLimit = Int where 4 <= it <= 60
@@ -62,17 +62,28 @@ pub fn Settings.of(address: Str) -> Settings {
   settings
 }
 
-// The same address with these settings, leaving out the usual ones. All else in it stays.
+// The same address with these settings, leaving out the usual ones. All else in it stays as it's
+// spelled, since decoding it could lose something.
 pub fn Settings.written_in(self, address: Str) -> Text {
   own = Setting.all
     .filter(setting => @text_of(setting) != Settings {}.text_of(setting))
-    .map(setting => Param { name: setting.name, value: @text_of(setting) })
-  others = url.parse_query(query_of(address)).filter(other => Setting.from_name(other.name) is none)
+    .map(setting => "{setting.name}={@text_of(setting)}")
+  parts = own + other_parts_of(query_of(address))
   (front, fragment) = address.cut('#')
   var written: Text = front.cut('?').0
-  if own.size + others.size > 0 { written.add("?{url.build_query(own + others)}") }
+  if not parts.is_empty() { written.add("?{parts.join("&")}") }
   if fragment is some(rest) { written.add("#{rest}") }
   written
+}
+
+fn other_parts_of(query: Str) -> List<Text> {
+  var others = List<Text>()
+  if query.is_empty() { return others }
+  for part in query.split('&') {
+    if Setting.all.all(setting => url.find_param(part, setting.name) is none) { others.push(part) }
+  }
+
+  others
 }
 
 pub fn is_lock_in(address: Str) -> Bool { url.find_param(query_of(address), "lock") == "on" }
