@@ -3,6 +3,7 @@ import shading { vec2 }
 import ./life/bay { barren_bay, is_orderly }
 import ./life/names { name_of }
 import ./ride { Ride }
+import ./settings { Seed }
 
 const wide: F32 = 800.0 / 450.0
 
@@ -164,4 +165,40 @@ test "lowering Longest chain cuts no chain, and the caption still gives the real
   var engine = Engine { bay: barren_bay([9, 3]) }
   _ = advance(edit engine, 10 * steps_a_second, 1.6, Settings { rays: 12, chain_limit: 4 })
   expect census(engine) == Census { rays: 12, chains: 2, longest: 9, swallowed: 0 }
+}
+
+// Holds a lantern for six minutes, at a pixel of a page that has been open for 22 seconds. In the
+// last three there has to be a wheel of four or more on average, and 15,000 meals a minute.
+fn expect_wheels_despite_lantern(seed: Seed, window: Vec2, pixel: Vec2) {
+  (aspect, chosen) = (window.x / window.y, Settings { bay: seed })
+  var engine = start(aspect, chosen), wheels = 0, swallowed_before = 0
+  at = pixel / window * advance(edit engine, 22 * steps_a_second, aspect, chosen).water.size
+  for second in 0..360 {
+    if second == 180 { swallowed_before = census(engine).swallowed }
+    for _ in 0..5 {
+      _ = carry_lanterns(edit engine, [Hand { id: 1, at, strength: 1 }])
+      seen = advance(edit engine, steps_a_second / 5, aspect, chosen)
+      expect seen.lanterns.map(lantern => lantern.at) == [at]
+    }
+
+    for id, member in engine.bay.school.members {
+      is_wheel = member.wheel is not none and engine.bay.school.chains.length(id) >= 4
+      if is_wheel and second >= 180 { wheels += 1 }
+    }
+  }
+
+  expect wheels >= 180
+  expect census(engine).swallowed - swallowed_before >= 3 * 15_000
+}
+
+const by_the_edge = [vec2(10, 10), vec2(790, 440), vec2(780, 20), vec2(400, 5)]
+
+test "the rays feed and wheel while a lantern is held by the edge of the usual bay" {
+  set_time_limit(20m)
+  expect_wheels_despite_lantern(1, vec2(800, 450), each(by_the_edge))
+}
+
+test "the rays feed and wheel while a lantern is held by the edge of bay 2" {
+  set_time_limit(20m)
+  expect_wheels_despite_lantern(2, vec2(800, 450), each(by_the_edge))
 }
