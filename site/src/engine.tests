@@ -202,3 +202,9 @@ test "the rays feed and wheel while a lantern is held by the edge of bay 2" {
   set_time_limit(20m)
   expect_wheels_despite_lantern(2, vec2(800, 450), each(by_the_edge))
 }
+
+test "the rays feed and wheel with a lantern outside the window, or in a window of another shape" {
+  set_time_limit(20m)
+  (window, pixel) = each((vec2(800, 450), vec2(-300, 900)), (vec2(390, 844), vec2(390, 0)))
+  expect_wheels_despite_lantern(1, window, pixel)
+}

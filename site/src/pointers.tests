@@ -201,6 +201,14 @@ test "moving or pressing a pointer anywhere brings back the words" {
   }
 }
 
+test "a lantern in a corner is drawn under its pointer" {
+  set_time_limit(10m)
+  tab = open_page()
+  corners = [(10.0, 10.0), (790.0, 440.0), (780.0, 20.0), (400.0, 5.0)]
+  for k, at in corners { put_down(tab, :finger(k + 1), at) }
+  expect flames_after(3s, tab, corners) == List.filled(4, Flame.bright)
+}
+
 test "each finger has its own lantern" {
   set_time_limit(10m)
   tab = open_page()

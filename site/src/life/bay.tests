@@ -308,6 +308,26 @@ test "a lantern that's carried out of the window draws no ray or speck out after
   }
 }
 
+// Rays keep 11 units from the shore, so plankton that's gathered there is lost to them.
+fn specks_by_the_shore(bay: Bay) -> Int {
+  bay.plankton.places().count(at => bay.water.distance_to_shore(at) < 11)
+}
+
+// Places run from a little before the bay to a little beyond it, and an aspect is in 32nds.
+test "no lantern heaps plankton where the rays can't graze" (seed: u8, x: u8, y: u8, aspect: u8) {
+  set_time_limit(4m)
+  plan = Plan { speck_count: 400, ray_count: 1 }
+  var lit = Bay(seed, F32(aspect) / 32, plan: plan), unlit = Bay(seed, F32(aspect) / 32, plan: plan)
+  at = vec2(F32(x) - 8, F32(y) - 8) / 240 * lit.water.size
+  for _ in 0..20 {
+    lit.carry_lanterns([Hand { id: 1, at, strength: 1 }])
+    run_for(edit lit, 1)
+    run_for(edit unlit, 1)
+  }
+
+  expect specks_by_the_shore(lit) <= specks_by_the_shore(unlit) + plan.speck_count / 20
+}
+
 // Runs like these once took followers more than 50 units beyond the shore.
 test "the whole school weathers 120 splashes, and sharp resizes, and strays soon swim back" {
   set_time_limit(4m)
