@@ -238,7 +238,7 @@ pub fn Bay.step(edit self, allows_shark: Bool = true, chain_limit: Size = no_lim
 
 fn Bay.resurvey(edit self) {
   @survey = Survey(@plankton.places(), @water.size)
-  for lantern in @lanterns.all() { @survey.count_on(lantern) }
+  for lantern in @lanterns.all() { @survey.count_on(lantern, @water) }
 }
 
 fn Bay.spread_alarm(edit self) {

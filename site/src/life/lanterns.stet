@@ -2,12 +2,12 @@
 // it's let go.
 import shading { Vec2, fract, mix, smoothstep }
 import ./speck { Speck }
-import ./water { step_seconds }
+import ./water { Water, step_seconds }
 
 const most_lanterns = 8
 const seconds_to_burn_out: F32 = 16
 
-// The keenest specks see a lantern from `reach` away, and all settle within `patch_radius` of it.
+// The keenest specks come to a lantern's patch from `reach` away, and all settle within its radius.
 const reach: F32 = 60
 const patch_radius: F32 = 24
 const swimming_speed: F32 = 4.2
@@ -17,6 +17,10 @@ pub data Hand { id: Int, at: Vec2, strength: F32 }
 
 // `fuel` and `glow` run from 0 to 1, and the glow eases toward the fuel.
 pub data Lantern { at: Vec2, fuel: F32, glow: F32 = 0 }
+
+// The middle of the patch that it gathers. That keeps clear of the shore, where the rays can't
+// graze. Plankton that was heaped there would go uneaten, and leave no room for a new bloom.
+pub fn Lantern.patch(self, water: Water) -> Vec2 { water.inside(@at, margin: patch_radius) }
 
 // Each is kept under the id of the hand that lit it, with the oldest first.
 pub type Lanterns { lit: Map<Int, Lantern> = Map() }
@@ -60,13 +64,14 @@ pub fn Lanterns.step(edit self) {
 // How a speck swims because of the lanterns. Each speck stops at its own distance, so a patch has a
 // soft edge and never shrinks to a point. Some see less far than others, so the water isn't left
 // bare.
-pub fn Lanterns.pull(self, speck: Speck) -> Vec2 {
+pub fn Lanterns.pull(self, speck: Speck, water: Water) -> Vec2 {
   comfort = (1 - (1 - fract(speck.looks * 97)).sqrt()).sqrt() * patch_radius
   sight = reach * mix(0.35, 1, fract(speck.looks * 61))
   var velocity = Vec2.zero(), total: F32 = 0
   for _, lantern in @lit {
-    distance = (lantern.at - speck.at).length()
-    inward = (lantern.at - speck.at).normalize_or_zero()
+    offset = lantern.patch(water) - speck.at
+    distance = offset.length()
+    inward = offset.normalize_or_zero()
     eagerness = smoothstep(comfort, comfort + 7, distance)
     swirl = smoothstep(0, 30, distance) * 0.45
     attention = smoothstep(sight, sight * 0.5, distance) * lantern.glow

@@ -95,7 +95,7 @@ pub fn Plankton.breed(edit self, busy: [Vec2], water: Water, edit rng: Rng) {
 // A bright lantern also draws specks up from the deep, so it makes a patch even in grazed water.
 pub fn Plankton.rise_to(edit self, lanterns: [Lantern], water: Water, edit rng: Rng) {
   lantern = rng.choice(lanterns.filter(lit => lit.glow > 0.6)) else return
-  ring = Bloom { at: lantern.at, twist: water.cycle(9), tint: 0.68, age: steps_to_open }
+  ring = Bloom { at: lantern.patch(water), twist: water.cycle(9), tint: 0.68, age: steps_to_open }
   @hatch_every(steps_to_rise, ring, water, edit rng)
 }
 
@@ -163,7 +163,7 @@ pub fn Plankton.drift(edit self, lanterns: Lanterns, water: Water) {
   for slot in water.steps % steps_between_lookups..@specks.size by steps_between_lookups {
     edit speck = @specks[slot] else continue
     speck.at = water.inside(speck.at)
-    speck.drift = current.at(speck.at) + lanterns.pull(speck)
+    speck.drift = current.at(speck.at) + lanterns.pull(speck, water)
     if speck.age >= lifespan {
       @ledger.wither(slot)
       @specks[slot] = none

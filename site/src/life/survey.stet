@@ -3,6 +3,7 @@
 import shading { Vec2, smoothstep }
 import ./lanterns { Lantern }
 import ./tiles { Tiles, tile_width }
+import ./water { Water }
 
 // Each tile is averaged with those that are this near.
 const blur: F32 = 8
@@ -23,9 +24,10 @@ pub fn Survey.new(places: [Vec2], bay_size: Vec2) -> Survey {
 }
 
 // Rays have learned that a lantern means food, so they set out before the plankton has gathered.
-pub fn Survey.count_on(edit self, lantern: Lantern) {
-  for tile in @thickness.around(lantern.at, 20) {
-    nearness = smoothstep(20, 0, (@thickness.center_of(tile) - lantern.at).length())
+pub fn Survey.count_on(edit self, lantern: Lantern, water: Water) {
+  patch = lantern.patch(water)
+  for tile in @thickness.around(patch, 20) {
+    nearness = smoothstep(20, 0, (@thickness.center_of(tile) - patch).length())
     @thickness.values[tile] += @average * 5 * nearness * lantern.glow.powi(2)
   }
 }

@@ -1,6 +1,5 @@
 import random
 import shading { vec2 }
-import ./water { Water }
 
 const lake = Water { size: vec2(120, 60) }
 
@@ -21,7 +20,7 @@ test "a bright lantern promises food near it, and nowhere else" {
   var rng = random.new(1)
   plain = Survey(List.filled_by(7200, _ => lake.somewhere(edit rng)), lake.size)
   var lit = copy plain
-  lit.count_on(Lantern { at: vec2(30, 30), fuel: 1, glow: 1 })
+  lit.count_on(Lantern { at: vec2(30, 30), fuel: 1, glow: 1 }, lake)
   expect lit.thickness_at(vec2(30, 30)).is_near(plain.thickness_at(vec2(30, 30)) + 5, 0.001)
   expect lit.thickness_at(vec2(54, 30)) == plain.thickness_at(vec2(54, 30))
   expect lit.average == plain.average
