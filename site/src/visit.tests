@@ -20,10 +20,11 @@ pub type Visit {
   pub chosen: Settings = Settings {},
 }
 
-pub fn open_page(address: Str = "/") -> BrowserTab {
+pub fn open_page(address: Str = "/", size: (Int, Int) = (width, height), has_touch_screen: Bool = false) -> BrowserTab {
   tab = open_blank_tab()
   tab.add_gpu()
-  tab.resize(width, height)
+  if has_touch_screen { tab.add_touch_screen() }
+  tab.resize(size.0, size.1)
   tab.set_frame_rate(5)
   tab.visit(address)
   tab.set_gpu_drawing(false)
