@@ -1,6 +1,8 @@
 // What covers what, in small windows.
 import test_tabs { BoundingBox, BrowserTab, css, wait }
-import ./visit { open_page }
+import ./engine
+import ./settings { Settings }
+import ./visit { aspect, open_page }
 
 with test_tabs
 
@@ -32,4 +34,44 @@ test "a ride can be ended on a phone, either way up" {
   tab.tap("See the whole bay")
   wait(600ms)
   expect tab.is_visible("Ride with a ray") and not tab.is_visible("Next ray")
+}
+
+// Windows from 568 by 280 and from 320 by 568 up, closely spaced where the layout changes.
+fn small_windows() -> List<(Int, Int)> {
+  widths = [320, 360, 414, 480, 567, 568, 576, 625, 640, 667, 700, 740, 780, 1280]
+  heights = List.filled_by(19, k => 280 + k * 16 + k % 2) + [600, 640, 800]
+  widths
+    .flat_map(width => heights.map(height => (width, height)))
+    .filter(((width, height)) => width >= 568 or height >= 568)
+}
+
+// Pauses the bay, and rides with a ray that has the longest kind of story.
+fn ride_with_a_hungry_ray(tab: BrowserTab) {
+  var twin = engine.start(aspect, Settings {})
+  for _ in 0..120 {
+    wait(1s)
+    _ = engine.advance(edit twin, 30, aspect, Settings {})
+    stories = List.filled_by(44, id => engine.portrait_of(twin, id).story())
+    id = stories.find_where(story => story.size >= "Last in a chain of 10, and going hungry".size)
+      else continue
+    tab.press("p")
+    tab.press("r")
+    wait(400ms)
+    for _ in 0..(id + 44 - 3) % 44 { tab.click("Next ray") }
+    wait(400ms)
+    expect tab.is_visible(stories[id])
+    return
+  }
+
+  panic("no ray went hungry")
+}
+
+test "the card covers no button in any window, even with its longest story" {
+  set_time_limit(10m)
+  tab = open_page(has_touch_screen: each(true, false))
+  ride_with_a_hungry_ray(tab)
+  for size in small_windows() {
+    tab.resize(size.0, size.1)
+    expect_clear_card(tab, size)
+  }
 }
