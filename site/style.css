@@ -52,6 +52,12 @@ aside h2, .setup h2 { font-family: var(--font-heading); font-size: 1.5rem; font-
 .rate .bar { grid-column: 1 / -1; height: 4px; border-radius: 2px; background: #3aa0e8; transition: width 0.3s linear; }
 .rate.golden .bar { background: #ffb454; }
 
+/* On a phone on its side, the card has to end above the buttons. */
+@media (max-height: 24rem) {
+  aside.card { --gap: 0.25rem; top: 0.5rem; padding: 0.5rem 0.75rem; line-height: 1.3; }
+  aside h2 { font-size: 1.2rem; }
+}
+
 .setup {
   --gap: 0.25rem;
   position: fixed;
