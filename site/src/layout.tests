@@ -2,7 +2,7 @@
 import test_tabs { BoundingBox, BrowserTab, css, wait }
 import ./engine
 import ./settings { Settings }
-import ./visit { aspect, open_page }
+import ./visit { aspect, counts_on, open_page, set }
 
 with test_tabs
 
@@ -74,4 +74,29 @@ test "the card covers no button in any window, even with its longest story" {
     tab.resize(size.0, size.1)
     expect_clear_card(tab, size)
   }
+}
+
+fn is_caption_clear_of_panel(tab: BrowserTab) -> Bool {
+  panel = tab.bounding_box(css(".setup"))
+  lines = css("header :is(h1, p)")
+  not tab.is_visible(lines) or tab.bounding_boxes(lines).all(line => not line.overlaps(panel))
+}
+
+fn shows_whole_caption(tab: BrowserTab) -> Bool {
+  tab.is_visible("Manta Ribbons")
+    and tab.texts(css("header p")).size == 2
+    and counts_on(tab).size == 4
+}
+
+test "the Settings panel cuts off no word of the caption, even while it's waiting" {
+  set_time_limit(10m)
+  tab = open_page(address: "/?rays=12&chain=4&shark=off", size: (640, 360))
+  wait(21s)
+  tab.click("Settings")
+  expect is_caption_clear_of_panel(tab)
+  set(tab, "Rays", "10")
+  wait(2s)
+  expect tab.is_visible("Waiting for a ray to peel away.") and is_caption_clear_of_panel(tab)
+  tab.click("Close")
+  expect shows_whole_caption(tab)
 }
