@@ -100,3 +100,23 @@ test "the Settings panel cuts off no word of the caption, even while it's waitin
   tab.click("Close")
   expect shows_whole_caption(tab)
 }
+
+// The panel is at its tallest while it says that it's waiting.
+test "in any window the caption is clear of the panel or hidden, and no button moves" {
+  set_time_limit(10m)
+  tab = open_page(has_touch_screen: each(true, false))
+  tab.press("s")
+  set(tab, "Rays", "42")
+  wait(3s)
+  expect tab.is_visible("Waiting for a ray to peel away.")
+  for size in small_windows() + [(280, 600), (280, 650), (576, 440), (800, 450)] {
+    tab.resize(size.0, size.1)
+    expect (size, is_caption_clear_of_panel(tab)) == (size, true)
+    if size.0 >= 320 and size.1 >= 600 { expect shows_whole_caption(tab) }
+  }
+
+  tab.resize(640, 360)
+  buttons = tab.bounding_boxes(css("nav button"))
+  tab.click("Close")
+  expect tab.bounding_boxes(css("nav button")) == buttons
+}
