@@ -75,5 +75,13 @@ aside h2, .setup h2 { font-family: var(--font-heading); font-size: 1.5rem; font-
 .setting label { line-height: 1.1; }
 .setting small { line-height: 1.2; }
 
-/* A phone has no room for both, with the bay still in view. */
+/* The caption only stays with the panel where it's sure to be clear of it. Both are taller in a
+   narrow window, or on a touch screen. */
+.overlay:has(~ .setup) header { visibility: hidden; }
+@media (min-width: 20rem) and (min-height: 37.5rem),
+  (min-width: 36rem) and (min-height: 27.5rem) and (not (any-pointer: coarse)) {
+  .overlay:has(~ .setup) header { visibility: visible; }
+}
+
+/* A phone has no room for the panel and the card, with the bay still in view. */
 @media (max-width: 39rem) { .setup ~ aside.card { display: none; } }
