@@ -20,7 +20,11 @@ pub type Visit {
   pub chosen: Settings = Settings {},
 }
 
-pub fn open_page(address: Str = "/", size: (Int, Int) = (width, height), has_touch_screen: Bool = false) -> BrowserTab {
+pub fn open_page(
+  address: Str = "/",
+  size: (Int, Int) = (width, height),
+  has_touch_screen: Bool = false,
+) -> BrowserTab {
   tab = open_blank_tab()
   tab.add_gpu()
   if has_touch_screen { tab.add_touch_screen() }

@@ -116,6 +116,8 @@ pub view Controls() {
   </nav>
   <Tooltips/>
   if @shows_about {
-    <About on.touch={close_about_later()} on.close={@shows_about = false}><shortcuts.Sheet commands={@commands}/></About>
+    <About on.touch={close_about_later()} on.close={@shows_about = false}>
+      <shortcuts.Sheet commands={@commands}/>
+    </About>
   }
 }
