@@ -1,38 +1,37 @@
 // What the settings in the address do to a page that's opened there.
 import test_tabs { wait }
 import ./engine
-import ./visit { aspect, counts_of, counts_on, open_page, set, total_color }
+import ./helpers { aspect, counts_on, open_page, pause_and_count, set }
+import ./life/census { Census }
+import ./visit { total_color }
 
 with test_tabs
 
-// The page is paused first, so that the caption has caught up with the bay.
-fn counts_after(time: Duration, address: Str) -> List<Text> {
+fn census_after(time: Duration, address: Str) -> Census {
   tab = open_page(address: address)
   wait(time)
-  tab.press("p")
-  wait(600ms)
-  counts = counts_on(tab)
+  census = pause_and_count(tab)
   tab.close()
-  counts
+  census
 }
 
 test "an address gives the same show each time, and another bay gives another" {
   set_time_limit(10m)
-  expect counts_after(0s, "/?rays=20&bay=7")[0] == "20 rays"
-  counts = counts_after(10s, "/?rays=20&bay=7")
-  expect counts[0] == "20 rays" and counts_after(10s, "/?rays=20&bay=7") == counts
-  expect counts_after(10s, "/?rays=20&bay=8") != counts
+  expect census_after(0s, "/?rays=20&bay=7").rays == 20
+  census = census_after(10s, "/?rays=20&bay=7")
+  expect census.rays == 20 and census_after(10s, "/?rays=20&bay=7") == census
+  expect census_after(10s, "/?rays=20&bay=8") != census
 }
 
 test "bad values give the usual show" {
   set_time_limit(10m)
-  expect counts_after(2s, "/?rays=61&pace=abc&light=50.5&shark=no&bay=0") == counts_after(2s, "/")
+  expect census_after(2s, "/?rays=61&pace=abc&light=50.5&shark=no&bay=0") == census_after(2s, "/")
 }
 
 test "the first picture keeps to the address's Longest chain, even with the settings locked" {
   set_time_limit(10m)
-  counts = counts_after(0s, each("/?chain=5", "/?chain=5&lock=on"))
-  expect counts[0] == "44 rays" and counts[2] == "longest 5"
+  census = census_after(0s, each("/?chain=5", "/?chain=5&lock=on"))
+  expect census.rays == 44 and census.longest == 5
 }
 
 test "another pace reaches the same moment of the same show, to within a step" {
@@ -40,13 +39,13 @@ test "another pace reaches the same moment of the same show, to within a step" {
   (address, time, steps) = each(("/", 10s, 300), ("/?pace=50", 20s, 300), ("/?pace=150", 10s, 450))
   var twin = engine.start(aspect, Settings {})
   _ = engine.advance(edit twin, steps - 1, aspect, Settings {})
-  var moments = List<List<Text>>()
+  var moments = List<Census>()
   for _ in 0..3 {
-    moments.push(counts_of(twin))
+    moments.push(engine.census(twin))
     _ = engine.advance(edit twin, 1, aspect, Settings {})
   }
 
-  expect moments.has(counts_after(time, address))
+  expect moments.has(census_after(time, address))
 }
 
 test "the dimmest picture has a fifth of the usual one's colors" {

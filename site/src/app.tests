@@ -3,12 +3,13 @@ import random
 import shading { Vec2, direction, vec2 }
 import test_tabs { BrowserTab, TestColor, becomes_true, css, open_blank_tab, wait }
 import ./engine
+import ./helpers { census_on, draw_for, each_count, open_page, pause_and_count, set }
 import ./life/ray { Ray }
 import ./life/spark { Spark }
 import ./life/splash { Splash }
 import ./life/track { mark_count }
 import ./picture/manta
-import ./visit { Visit, open_page, set }
+import ./visit { Visit }
 
 with test_tabs
 
@@ -153,17 +154,11 @@ test "the caption counts the bay, which stands still while it's paused" {
   tab.click("Pause")
   wait(2s)
   counted = engine.census(visit.twin)
-  counts = [
-    "44 rays",
-    "{counted.chains} chains",
-    "longest {counted.longest}",
-    "{counted.swallowed.with_commas()} specks swallowed",
-  ]
-  expect tab.texts(css(".census span")) == counts
+  expect counted.rays == 44 and census_on(tab) == counted
 
   tab.press("p")
   wait(1s)
-  expect tab.texts(css(".census span"))[3] != counts[3]
+  expect census_on(tab).swallowed != counted.swallowed
 }
 
 // A dot is drawn by the style sheet, so it only shows here as a count that's wider than its words.
@@ -172,11 +167,11 @@ test "the counts have no dots in a window where they wrap" {
   tab = open_page()
   tab.click("Pause")
   wait(1s)
-  dotted = tab.bounding_boxes(css(".census span"))
+  dotted = tab.bounding_boxes(each_count())
   var has_wrapped = false
   for width in [280, 320, 360, 414, 575, 576, 640] {
     tab.resize(width, 640)
-    boxes = tab.bounding_boxes(css(".census span"))
+    boxes = tab.bounding_boxes(each_count())
     expect boxes.all(box => box.x + box.width < F64(width))
     if boxes.any(box => box.y != boxes[0].y) {
       has_wrapped = true
@@ -191,13 +186,11 @@ test "resizing the window keeps the chains and the count of specks" {
   set_time_limit(10m)
   tab = open_page()
   wait(2s)
-  tab.click("Pause")
-  wait(1s)
-  counts = tab.texts(css(".census span"))
-  expect counts[1] != "0 chains"
+  counted = pause_and_count(tab)
+  expect counted.chains != 0
   tab.resize(700, 600)
   wait(1s)
-  expect tab.texts(css(".census span")) == counts
+  expect census_on(tab) == counted
 }
 
 test "riding with a ray closes in on it, rings it, and tells its story" {
@@ -279,32 +272,31 @@ test "the full screen button fills the screen, and its key gives it back" {
   expect becomes_true(2s, () => tab.count(css("html:fullscreen")) == 0)
 }
 
+fn draws_the_bay(tab: BrowserTab) -> Bool {
+  draw_for(tab, 600ms)
+  [100.0, 300.0, 500.0].any(x => tab.color_at(css("canvas"), x, 225.0).b > 60)
+}
+
 test "the picture comes back after the GPU is lost" {
   set_time_limit(10m)
   tab = open_page()
   tab.lose_gpu(missing_for: 3s)
   expect becomes_true(4s, () => tab.is_visible("This page needs WebGPU."))
   expect becomes_true(6s, () => tab.is_visible("Manta Ribbons"))
-  tab.set_gpu_drawing(true)
-  wait(600ms)
-  expect [100.0, 300.0, 500.0].any(x => tab.color_at(css("canvas"), x, 225.0).b > 60)
+  expect draws_the_bay(tab)
 }
 
 test "losing the GPU breaks no chain, and brings back no swallowed speck" {
   set_time_limit(10m)
   tab = open_page()
   wait(2s)
-  tab.click("Pause")
-  wait(1s)
-  counts = tab.texts(css(".census span"))
+  counted = pause_and_count(tab)
   tab.lose_gpu(missing_for: 3s)
   wait(8s)
-  expect tab.texts(css(".census span")) == counts
+  expect census_on(tab) == counted
 
   // The bay hasn't moved, so this is the same moment, drawn by the new GPU.
-  tab.set_gpu_drawing(true)
-  wait(600ms)
-  expect [100.0, 300.0, 500.0].any(x => tab.color_at(css("canvas"), x, 225.0).b > 60)
+  expect draws_the_bay(tab)
 }
 
 // What can happen to a page, apart from being played or reloaded.
@@ -335,29 +327,21 @@ test "a paused bay keeps its chains and its meals whatever happens, and then pla
   set_time_limit(10m)
   tab = open_page()
   wait(4s)
-  tab.click("Pause")
-  wait(1s)
-  counts = tab.texts(css(".census span"))
+  counted = pause_and_count(tab)
   var rng = random.new(1), upsets = Upset.all.flat_map(upset => [upset, upset, upset])
   rng.shuffle(edit upsets)
   for upset in upsets {
     suffer(tab, upset, 500 + rng.below(400))
     wait(6s)
-    expect (upset, tab.texts(css(".census span"))) == (upset, counts)
+    expect (upset, census_on(tab)) == (upset, counted)
 
     // A frame that used a lost GPU's buffers would panic.
-    tab.set_gpu_drawing(upset is :lose_gpu | :lose_gpu_asleep)
-    wait(200ms)
-    tab.set_gpu_drawing(false)
+    if upset is :lose_gpu | :lose_gpu_asleep { draw_for(tab, 200ms) } else { wait(200ms) }
   }
 
   tab.click("Play")
   wait(1s)
-  expect meals_in(counts) < meals_in(tab.texts(css(".census span"))) < meals_in(counts) + 1000
-}
-
-fn meals_in(counts: [Text]) -> Int {
-  counts[3].cut(' ').0.replace(",", "").to_int() else panic("the last count begins with a number")
+  expect counted.swallowed < census_on(tab).swallowed < counted.swallowed + 1000
 }
 
 test "someone who asks for less motion starts with the bay paused" {

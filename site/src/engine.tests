@@ -37,16 +37,16 @@ test "the longest chain that fits dives, then the next, and then the bay waits" 
 // `meals` is a plain record of each ray's total, kept by its tag, in which a newcomer has none. If
 // a ray were given another's meals, the rays would gain more than the caption's count does.
 fn step_and_audit(edit engine: Engine, chosen: Settings, edit meals: Map<Tag, Int>) {
-  (before, lengths) = (census(engine), lengths_in(engine))
+  (before, lengths) = (census(engine), lengths_by_tag(engine))
   seen = advance(edit engine, 1, wide, chosen)
   after = census(engine)
   expect min(before.rays, chosen.rays) <= after.rays <= max(before.rays, chosen.rays)
   expect Set.of(seen.tags.map(tag => name_of(tag))).size == after.rays and is_orderly(engine.bay)
-  for tag, length in lengths_in(engine) {
+  for tag, length in lengths_by_tag(engine) {
     expect length <= max(chosen.chain_limit, lengths.get(tag) else 1)
   }
 
-  expect after.longest == lengths_in(engine).values().max()
+  expect after.longest == lengths_by_tag(engine).values().max()
   var gained = 0
   for id, tag in seen.tags {
     total = engine.bay.plankton.ledger.catches[id]
@@ -59,7 +59,7 @@ fn step_and_audit(edit engine: Engine, chosen: Settings, edit meals: Map<Tag, In
 }
 
 // The length of each ray's chain.
-fn lengths_in(engine: Engine) -> Map<Tag, Int> {
+fn lengths_by_tag(engine: Engine) -> Map<Tag, Int> {
   var lengths = Map<Tag, Int>()
   for id, member in engine.bay.school.members {
     lengths[member.tag] = engine.bay.school.chains.length(id)
@@ -68,7 +68,7 @@ fn lengths_in(engine: Engine) -> Map<Tag, Int> {
   lengths
 }
 
-fn meals_in(engine: Engine) -> Map<Tag, Int> {
+fn meals_by_tag(engine: Engine) -> Map<Tag, Int> {
   var meals = Map<Tag, Int>()
   for id, member in engine.bay.school.members {
     meals[member.tag] = engine.bay.plankton.ledger.catches[id]
@@ -80,7 +80,7 @@ fn meals_in(engine: Engine) -> Map<Tag, Int> {
 test "the usual bay is down to 12 rays within five minutes, and back to 44 in 34 seconds" {
   set_time_limit(10m)
   var engine = start(wide, Settings {})
-  var meals = meals_in(engine)
+  var meals = meals_by_tag(engine)
   for _ in 0..300 * steps_a_second {
     if census(engine).rays == 12 { break }
     step_and_audit(edit engine, Settings { rays: 12 }, edit meals)

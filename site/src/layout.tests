@@ -1,8 +1,8 @@
 // What covers what, in small windows.
 import test_tabs { BoundingBox, BrowserTab, css, wait }
 import ./engine
+import ./helpers { aspect, counts_on, open_page, ride_with, set }
 import ./settings { Settings }
-import ./visit { aspect, counts_on, open_page, set }
 
 with test_tabs
 
@@ -55,10 +55,7 @@ fn ride_with_a_hungry_ray(tab: BrowserTab) {
     id = stories.find_where(story => story.size >= "Last in a chain of 10, and going hungry".size)
       else continue
     tab.press("p")
-    tab.press("r")
-    wait(400ms)
-    for _ in 0..(id + 44 - 3) % 44 { tab.click("Next ray") }
-    wait(400ms)
+    ride_with(tab, id)
     expect tab.is_visible(stories[id])
     return
   }

@@ -1,7 +1,7 @@
 // What's left over the bay when its visitors have gone.
 import random { Rng }
 import test_tabs { BrowserTab, css, role, wait }
-import ./visit { counts_on, open_page, wait_hidden }
+import ./helpers { counts_on, open_page, wait_hidden }
 
 with test_tabs
 
@@ -187,7 +187,7 @@ test "a press, a key or a scroll in the help restarts its minute, and a mouse th
 }
 
 // Does one thing that a visitor might, and leaves the bay playing.
-fn meddle(tab: BrowserTab, edit rng: Rng) {
+fn act_as_a_visitor(tab: BrowserTab, edit rng: Rng) {
   if rng.chance(0.5) {
     keys = ["r", "f", "s", "?", "tab", "enter", "escape"]
     tab.press(keys[rng.below(keys.size)])
@@ -206,7 +206,7 @@ test "whatever visitors did, 75 seconds later there's only the bay and a ray's c
   tab = open_page()
   var rng = random.new(1), left_open = Set<Text>()
   for _ in 0..20 {
-    for _ in 0..=rng.below(5) { meddle(tab, edit rng) }
+    for _ in 0..=rng.below(5) { act_as_a_visitor(tab, edit rng) }
     for part in ["dialog", ".setup", "[role=tooltip]"] {
       if tab.is_visible(css(part)) { left_open.add(part) }
     }

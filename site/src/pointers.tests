@@ -1,6 +1,7 @@
 // What a mouse and fingers do on the page itself. Places are pixels, in a window of 800 by 450.
 import test_tabs { BrowserTab, css, role, wait }
-import ./visit { open_page }
+import ./helpers { census_on, draw_for, open_page, wait_hidden }
+import ./life/census { Census }
 
 with test_tabs
 
@@ -59,9 +60,7 @@ fn flame_at(tab: BrowserTab, at: Pixel) -> Flame {
 
 // Drawing is slow, so this draws just one frame.
 fn glance(tab: BrowserTab, places: [Pixel]) -> List<Flame> {
-  tab.set_gpu_drawing(true)
-  wait(200ms)
-  tab.set_gpu_drawing(false)
+  draw_for(tab, 200ms)
   places.map(at => flame_at(tab, at))
 }
 
@@ -125,9 +124,7 @@ test "a lantern keeps up with its pointer at the slowest pace" {
   wait(200ms)
   for at in [(300.0, 30.0), (700.0, 30.0), (100.0, 30.0)] {
     slide(tab, :finger(1), at)
-    tab.set_gpu_drawing(true)
-    wait(34ms)
-    tab.set_gpu_drawing(false)
+    draw_for(tab, 34ms)
     expect flame_at(tab, at) == :bright
   }
 }
@@ -189,10 +186,7 @@ test "moving or pressing a pointer anywhere brings back the words" {
   wait(600ms)
   for target in [css("canvas"), css("aside"), role(:button, "About")] {
     for is_press in [false, true] {
-      // Time passes more cheaply in a hidden tab.
-      tab.hide()
-      wait(13s)
-      tab.show()
+      wait_hidden(tab, 13s)
       expect tab.count(css(".idle")) == 1
       if is_press { tab.finger_down(target, 15.0, 15.0) } else { tab.hover(target) }
       expect tab.count(css(".idle")) == 0
@@ -231,7 +225,7 @@ fn tap(tab: BrowserTab, pointer: Pointer, at: Pixel) {
 }
 
 // Forty double-taps across the bay, a right-click and a drag.
-fn meddle(tab: BrowserTab) {
+fn touch_all_over(tab: BrowserTab) {
   for k in 0..40 {
     pointer: Pointer = if k % 2 == 0 { :mouse } else { :finger(1) }
     for _ in 0..2 {
@@ -248,7 +242,7 @@ fn meddle(tab: BrowserTab) {
 type Stop = pause | lost_gpu
 
 // The caption's counts, five seconds after a stop. Any lantern or splash would change them.
-fn counts_after(stop: Stop, meanwhile: fn(BrowserTab)) -> List<Text> {
+fn census_after_stop(stop: Stop, meanwhile: fn(BrowserTab)) -> Census {
   tab = open_page()
   wait(1s)
   match stop {
@@ -268,16 +262,16 @@ fn counts_after(stop: Stop, meanwhile: fn(BrowserTab)) -> List<Text> {
 
   wait(5s)
   expect tab.is_visible("Press and hold to gather plankton. Double-tap to splash.")
-  counts = tab.texts(css(".census span"))
+  census = census_on(tab)
   tab.close()
-  counts
+  census
 }
 
 test "a bay that's only touched while it's stopped goes on as if it hadn't been" {
   set_time_limit(10m)
   stop = each(Stop.pause, Stop.lost_gpu)
-  untouched = counts_after(stop, _ => {})
-  expect untouched.size == 4 and counts_after(stop, meddle) == untouched
+  untouched = census_after_stop(stop, _ => {})
+  expect census_after_stop(stop, touch_all_over) == untouched
 }
 
 test "a lantern waits out a pause, and a finger that's still down has one afterward" {

@@ -1,9 +1,10 @@
 // What the Settings panel does to a page that's running.
 import test_tabs { BrowserTab, css, role, wait }
 import ./engine
+import ./helpers { aspect, census_on, open_page, pause_and_count, ride_with, set, wait_hidden }
 import ./life/names { name_of }
 import ./settings { Settings }
-import ./visit { aspect, counts_of, counts_on, open_page, set, total_color, wait_hidden }
+import ./visit { total_color }
 
 with test_tabs
 
@@ -14,17 +15,11 @@ fn values_on(tab: BrowserTab) -> List<Text> {
     + [if tab.is_checked("Shark") { "on" } else { "off" }]
 }
 
-fn paused_counts(tab: BrowserTab) -> List<Text> {
-  wait(2s)
-  tab.click("Pause")
-  wait(600ms)
-  counts_on(tab)
-}
-
 test "a change rewrites the address, adds no history, and survives a reload until it's reset" {
   set_time_limit(10m)
   tab = open_page(address: "/?rays=30&light=50&bay=7")
-  expected = paused_counts(tab)
+  wait(2s)
+  expected = pause_and_count(tab)
   tab.visit("/")
   tab.click("Settings")
   set(tab, "Rays", "30")
@@ -33,7 +28,8 @@ test "a change rewrites the address, adds no history, and survives a reload unti
   expect tab.address() == "/?rays=30&light=50&bay=7"
 
   tab.reload()
-  expect paused_counts(tab) == expected
+  wait(2s)
+  expect pause_and_count(tab) == expected
   tab.click("Settings")
   expect values_on(tab) == ["30", "60", "100", "50", "7", "on"]
   tab.type("Pace slider", "25")
@@ -68,16 +64,17 @@ test "each slider runs over just its setting's range" {
 test "no setting restarts the bay" {
   set_time_limit(10m)
   tab = open_page()
-  counts = paused_counts(tab)
+  wait(2s)
+  census = pause_and_count(tab)
   tab.press("s")
   for label in ["Rays", "Pace", "Brightness", "Bay"] { set(tab, label, "30") }
   set(tab, "Longest chain", "4")
   tab.click("Shark")
   wait(1s)
-  expect counts_on(tab) == counts
+  expect census_on(tab) == census
   tab.click("Reset")
   wait(1s)
-  expect counts_on(tab) == counts
+  expect census_on(tab) == census
 }
 
 test "a bad value in the panel changes nothing, even as it's being typed" {
@@ -140,7 +137,8 @@ test "a press on the panel isn't on the bay" {
       tab.right_click(css(".setup h2"))
     }
 
-    paused_counts(tab)
+    wait(2s)
+    pause_and_count(tab)
   })
 
   expect counts[0] == counts[1]
@@ -168,20 +166,12 @@ test "the panel fits a phone either way up, and covers less than half of it" {
   }
 }
 
-fn rays_on(tab: BrowserTab) -> Int {
-  counts_on(tab)[0].cut(' ').0.to_int() else panic("the first count begins with a number")
-}
-
-fn longest_on(tab: BrowserTab) -> Int {
-  counts_on(tab)[2].strip_prefix("longest ")?.to_int() else panic("the third count is the longest")
-}
-
 test "a bad Longest chain in the address, or the usual one, gives the usual show" {
   set_time_limit(10m)
   counts = ["/", "/?chain=3", "/?chain=61", "/?chain=7.5", "/?chain=60"].map(address => {
     tab = open_page(address: address)
-    wait(8s)
-    shown = paused_counts(tab)
+    wait(10s)
+    shown = pause_and_count(tab)
     tab.press("s")
     expect tab.value("Longest chain") == "60"
     tab.close()
@@ -197,7 +187,7 @@ test "a higher Longest chain is kept in the address, and lets a running bay's ch
   tab.visit("/?chain=4")
   tab.set_gpu_drawing(false)
   wait(1s)
-  expect longest_on(tab) == 4
+  expect census_on(tab).longest == 4
   tab.press("s")
   for typed in ["20", "100"] {
     set(tab, "Longest chain", typed)
@@ -209,7 +199,7 @@ test "a higher Longest chain is kept in the address, and lets a running bay's ch
   var longest = 0
   for _ in 0..180 {
     wait(1s)
-    longest = max(longest, longest_on(tab))
+    longest = max(longest, census_on(tab).longest)
   }
 
   expect 4 < longest <= 20
@@ -230,12 +220,12 @@ test "newcomers only come while the bay plays, one a second, and each has its ow
   tab.press("s")
   set(tab, "Rays", "60")
   wait(10s)
-  expect rays_on(tab) == 44
+  expect census_on(tab).rays == 44
   tab.click("Play")
   wait(8s)
-  expect 51 <= rays_on(tab) <= 53
+  expect 51 <= census_on(tab).rays <= 53
   wait(10s)
-  expect rays_on(tab) == 60
+  expect census_on(tab).rays == 60
 
   tab.click("Pause")
   tab.click("Ride with a ray")
@@ -258,7 +248,7 @@ test "the panel says when it's waiting for a ray to peel away" {
   expect not tab.is_visible("Waiting for a ray to peel away.")
   set(tab, "Rays", "42")
   wait(2s)
-  expect rays_on(tab) == 43 and tab.is_visible("Waiting for a ray to peel away.")
+  expect census_on(tab).rays == 43 and tab.is_visible("Waiting for a ray to peel away.")
   tab.click("Reset")
   wait(400ms)
   expect not tab.is_visible("Waiting for a ray to peel away.")
@@ -291,9 +281,7 @@ test "the shark stays away if it's off, and finishes its visit if it's turned of
     if second == 80 { expect seen.shark is none }
   }
 
-  tab.click("Pause")
-  wait(600ms)
-  expect counts_on(tab) == counts_of(twin) and (is_off_at_first or seconds_in_sight > 5)
+  expect pause_and_count(tab) == engine.census(twin) and (is_off_at_first or seconds_in_sight > 5)
 }
 
 test "a ride ends if its ray dives, and otherwise keeps its name" {
@@ -310,17 +298,14 @@ test "a ride ends if its ray dives, and otherwise keeps its name" {
   }
 
   tab = open_page()
-  tab.press("r")
   tab.press("p")
-  wait(400ms)
-  for _ in 0..(tag + 44 - 3) % 44 { tab.click("Next ray") }
-  wait(400ms)
+  ride_with(tab, tag)
   expect ridden_name(tab) == name_of(tag)
   tab.press("s")
   set(tab, "Rays", "20")
   tab.click("Play")
   wait(5s)
-  expect rays_on(tab) == stayers.size
+  expect census_on(tab).rays == stayers.size
   expect tab.texts(css("aside h2")) == if is_spared { [name_of(tag)] } else { [] }
   expect tab.is_visible(if is_spared { "See the whole bay" } else { "Ride with a ray" })
 }

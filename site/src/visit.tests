@@ -1,15 +1,12 @@
 // Helpers for tests that look at the page's picture.
 import shading { Vec2 }
-import test_tabs { BrowserTab, TestColor, css, open_blank_tab, wait }
+import test_tabs { BrowserTab, TestColor, css, wait }
 import ./engine { Engine, Snapshot }
+import ./helpers { aspect, draw_for, open_page, window_height, window_width }
 import ./life/spark { Spark, numbers_a_spark, unpack }
 import ./life/water { steps_a_second }
 import ./picture/lens { Lens }
 import ./settings { Settings }
-
-const width = 800
-const height = 450
-pub const aspect: F32 = 800.0 / 450.0
 
 // `twin` is the same bay as the page's, run here, so that a test knows where to look.
 pub type Visit {
@@ -20,53 +17,9 @@ pub type Visit {
   pub chosen: Settings = Settings {},
 }
 
-pub fn open_page(
-  address: Str = "/",
-  size: (Int, Int) = (width, height),
-  has_touch_screen: Bool = false,
-) -> BrowserTab {
-  tab = open_blank_tab()
-  tab.add_gpu()
-  if has_touch_screen { tab.add_touch_screen() }
-  tab.resize(size.0, size.1)
-  tab.set_frame_rate(5)
-  tab.visit(address)
-  tab.set_gpu_drawing(false)
-  tab
-}
-
-// Time passes more cheaply in a hidden tab.
-pub fn wait_hidden(tab: BrowserTab, time: Duration) {
-  tab.hide()
-  wait(time)
-  tab.show()
-}
-
-// Types a value in the Settings panel, which has to be open.
-pub fn set(tab: BrowserTab, label: Str, value: Str) {
-  tab.type(label, value)
-  tab.press("enter")
-}
-
-// The caption's rays, chains, longest chain and specks swallowed.
-pub fn counts_on(tab: BrowserTab) -> List<Text> { tab.texts(css(".census span")) }
-
-// What the caption should say of this bay.
-pub fn counts_of(twin: Engine) -> List<Text> {
-  counted = engine.census(twin)
-  [
-    "{counted.rays} rays",
-    counted.chains.with_noun("chain", "chains"),
-    "longest {counted.longest}",
-    "{counted.swallowed.with_commas()} specks swallowed",
-  ]
-}
-
 // The picture's red, green and blue, each summed over a grid of 60 pixels.
 pub fn total_color(tab: BrowserTab) -> List<Int> {
-  tab.set_gpu_drawing(true)
-  wait(200ms)
-  tab.set_gpu_drawing(false)
+  draw_for(tab, 200ms)
   colors = List.filled_by(
     60,
     k => tab.color_at(css("canvas"), F64(k % 10 * 80 + 40), F64(k / 10 * 75 + 37)),
@@ -87,17 +40,13 @@ pub fn Visit.watch_for(edit self, time: Duration) {
   @seen = engine.advance(edit @twin, time.ms() * steps_a_second / 1000, aspect, @chosen)
 }
 
-// The GPU is drawn in software, so it's only asked for the two frames before a look.
-pub fn Visit.develop(self) {
-  @tab.set_gpu_drawing(true)
-  wait(400ms)
-  @tab.set_gpu_drawing(false)
-}
+// Draws the two frames before a look.
+pub fn Visit.develop(self) { draw_for(@tab, 400ms) }
 
 fn Visit.pixel_of(self, place: Vec2) -> (F64, F64) {
   camera = @lens.camera(@seen.water.size)
   uv = (place - camera.top_left) / camera.size
-  (F64(uv.x) * F64(width), F64(uv.y) * F64(height))
+  (F64(uv.x) * F64(window_width), F64(uv.y) * F64(window_height))
 }
 
 pub fn Visit.point_at(self, place: Vec2) {
