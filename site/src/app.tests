@@ -229,19 +229,6 @@ test "riding with a ray closes in on it, rings it, and tells its story" {
   expect not tab.is_visible("Brisa")
 }
 
-test "the words fade when nobody is there, and the help opens by its key" {
-  set_time_limit(10m)
-  tab = open_page()
-  wait(10s)
-  expect tab.is_visible("Manta Ribbons") and tab.count(css(".idle")) == 0
-  wait(3s)
-  expect tab.count(css(".idle")) == 1
-  tab.press("?")
-  expect tab.is_visible("Why mantas queue") and tab.count(css(".idle")) == 0
-  tab.click("Back to the bay")
-  expect not tab.is_visible("Why mantas queue")
-}
-
 test "a key that's held down acts once" {
   set_time_limit(10m)
   tab = open_page()

@@ -38,6 +38,10 @@ pub fn draw_for(tab: BrowserTab, time: Duration) {
   tab.set_gpu_drawing(false)
 }
 
+pub fn shows_panel(tab: BrowserTab) -> Bool {
+  tab.is_visible("Picks the seed for the next opening.")
+}
+
 // Types a value in the Settings panel, which has to be open.
 pub fn set(tab: BrowserTab, label: Str, value: Str) {
   tab.type(label, value)

@@ -1,6 +1,6 @@
 // What a mouse and fingers do on the page itself. Places are pixels, in a window of 800 by 450.
-import test_tabs { BrowserTab, css, role, wait }
-import ./helpers { census_on, draw_for, open_page, wait_hidden }
+import test_tabs { BrowserTab, css, wait }
+import ./helpers { census_on, draw_for, open_page }
 import ./life/census { Census }
 
 with test_tabs
@@ -129,7 +129,7 @@ test "a lantern keeps up with its pointer at the slowest pace" {
   }
 }
 
-test "a mouse leaves its lantern where it let go, and moving it brings back the words" {
+test "a mouse leaves its lantern where it let go" {
   set_time_limit(10m)
   tab = open_page()
   put_down(tab, :mouse, left)
@@ -138,9 +138,6 @@ test "a mouse leaves its lantern where it let go, and moving it brings back the 
   slide(tab, :mouse, right)
   expect flames_after(1s, tab, [left, right]) == [:bright, :faint]
   expect flames_after(25s, tab, [left, right]) == [:out, :out]
-  expect tab.count(css(".idle")) == 1
-  slide(tab, :mouse, middle)
-  expect tab.count(css(".idle")) == 0
 }
 
 test "a drag that ends on the Pause button lets go, and doesn't pause" {
@@ -177,22 +174,6 @@ test "wherever a drag goes, its lantern follows, stays where it's let go, and bu
   slide(tab, :mouse, start)
   expect flames_after(1s, tab, ends + [start]) == [:bright, :bright, :bright, :bright, :faint]
   expect flames_after(15s, tab, ends + [start]) == [:out, :out, :out, :out, :out]
-}
-
-test "moving or pressing a pointer anywhere brings back the words" {
-  set_time_limit(10m)
-  tab = open_page()
-  tab.press("r")
-  wait(600ms)
-  for target in [css("canvas"), css("aside"), role(:button, "About")] {
-    for is_press in [false, true] {
-      wait_hidden(tab, 13s)
-      expect tab.count(css(".idle")) == 1
-      if is_press { tab.finger_down(target, 15.0, 15.0) } else { tab.hover(target) }
-      expect tab.count(css(".idle")) == 0
-      if is_press { tab.cancel_touch() }
-    }
-  }
 }
 
 test "a lantern in a corner is drawn under its pointer" {

@@ -1,14 +1,12 @@
 // What the Settings panel does to a page that's running.
 import test_tabs { BrowserTab, css, role, wait }
 import ./engine
-import ./helpers { aspect, census_on, open_page, pause_and_count, ride_with, set, wait_hidden }
+import ./helpers { aspect, census_on, open_page, pause_and_count, ride_with, set, shows_panel }
 import ./life/names { name_of }
 import ./settings { Settings }
 import ./visit { total_color }
 
 with test_tabs
-
-fn is_open(tab: BrowserTab) -> Bool { tab.is_visible("Picks the seed for the next opening.") }
 
 fn values_on(tab: BrowserTab) -> List<Text> {
   ["Rays", "Longest chain", "Pace", "Brightness", "Bay"].map(label => tab.value(label))
@@ -101,30 +99,20 @@ test "brightness scales a paused picture at once" {
   for k, total in total_color(tab) { expect before[k] * 45 < total * 100 < before[k] * 55 }
 }
 
-test "the panel closes by either button, by Escape, or after a minute untouched" {
+test "the panel closes by either button, or by Escape" {
   set_time_limit(10m)
   tab = open_page()
   for button in ["Close", "Settings"] {
     tab.click("Settings")
-    expect is_open(tab)
+    expect shows_panel(tab)
     tab.click(role(:button, button))
-    expect not is_open(tab)
+    expect not shows_panel(tab)
   }
 
   tab.press("s")
   tab.type("Rays", "20")
   tab.press("escape")
-  expect not is_open(tab) and tab.address() == "/"
-
-  // A touch on the bay isn't one on the panel.
-  tab.press("s")
-  wait_hidden(tab, 59s)
-  tab.click(css(".setup h2"))
-  wait_hidden(tab, 59s)
-  tab.click(css("canvas"))
-  expect is_open(tab)
-  wait(2s)
-  expect not is_open(tab)
+  expect not shows_panel(tab) and tab.address() == "/"
 }
 
 test "a press on the panel isn't on the bay" {

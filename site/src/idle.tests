@@ -1,7 +1,7 @@
-// What's left over the bay when its visitors have gone.
+// What the page does when nobody is there: the words fade, and the panel and the help close.
 import random { Rng }
 import test_tabs { BrowserTab, css, role, wait }
-import ./helpers { counts_on, open_page, wait_hidden }
+import ./helpers { counts_on, open_page, shows_panel, wait_hidden }
 
 with test_tabs
 
@@ -24,6 +24,19 @@ fn shows_words(tab: BrowserTab) -> Bool {
 // the element that it's in.
 fn clutter_on(tab: BrowserTab) -> List<Text> {
   tab.texts(css("body > :not(main), main > :not(canvas, aside, {faded()}), dialog, :popover-open"))
+}
+
+test "the words fade when nobody is there, and the help opens by its key" {
+  set_time_limit(10m)
+  tab = open_page()
+  wait(10s)
+  expect tab.is_visible("Manta Ribbons") and tab.count(css(".idle")) == 0
+  wait(3s)
+  expect tab.count(css(".idle")) == 1
+  tab.press("?")
+  expect tab.is_visible("Why mantas queue") and tab.count(css(".idle")) == 0
+  tab.click("Back to the bay")
+  expect not tab.is_visible("Why mantas queue")
 }
 
 test "the words fade after a click and a key, and a key brings them back with the same focus" {
@@ -98,6 +111,36 @@ test "however a button was used, everything fades, and any key brings the words 
   }
 }
 
+test "the words fade after a click on the bay, and moving the mouse brings them back" {
+  set_time_limit(10m)
+  tab = open_page()
+  tab.point_at(css("canvas"), 200.0, 150.0)
+  tab.pointer_down()
+  wait(2s)
+  tab.pointer_up()
+  tab.point_at(css("canvas"), 600.0, 150.0)
+  wait(26s)
+  expect tab.count(css(".idle")) == 1
+  tab.point_at(css("canvas"), 400.0, 150.0)
+  expect tab.count(css(".idle")) == 0
+}
+
+test "moving or pressing a pointer anywhere brings back the words" {
+  set_time_limit(10m)
+  tab = open_page()
+  tab.press("r")
+  wait(600ms)
+  for target in [css("canvas"), css("aside"), role(:button, "About")] {
+    for is_press in [false, true] {
+      wait_hidden(tab, 13s)
+      expect tab.count(css(".idle")) == 1
+      if is_press { tab.finger_down(target, 15.0, 15.0) } else { tab.hover(target) }
+      expect tab.count(css(".idle")) == 0
+      if is_press { tab.cancel_touch() }
+    }
+  }
+}
+
 test "a key brings back the words, even if it's pressed in the help or the panel" {
   set_time_limit(10m)
   tab = open_page()
@@ -128,6 +171,19 @@ test "the help opens at its heading" {
   tab = open_page(address: "/?lock=on")
   tab.tap("About")
   expect tab.is_visible("Why mantas queue") and shows_heading_of_help(tab)
+}
+
+test "the panel closes after a minute untouched, and a touch on the bay isn't one on the panel" {
+  set_time_limit(10m)
+  tab = open_page()
+  tab.press("s")
+  wait_hidden(tab, 59s)
+  tab.click(css(".setup h2"))
+  wait_hidden(tab, 59s)
+  tab.click(css("canvas"))
+  expect shows_panel(tab)
+  wait(2s)
+  expect not shows_panel(tab)
 }
 
 test "the help closes a minute after it was last touched, and the bay plays throughout" {
