@@ -28,6 +28,21 @@ test "bad values give the usual show" {
   expect census_after(2s, "/?rays=61&pace=abc&light=50.5&shark=no&bay=0") == census_after(2s, "/")
 }
 
+test "a bad Longest chain in the address, or the usual one, gives the usual show" {
+  set_time_limit(10m)
+  counts = ["/", "/?chain=3", "/?chain=61", "/?chain=7.5", "/?chain=60"].map(address => {
+    tab = open_page(address: address)
+    wait(10s)
+    shown = pause_and_count(tab)
+    tab.press("s")
+    expect tab.value("Longest chain") == "60"
+    tab.close()
+    shown
+  })
+
+  for shown in counts { expect shown == counts[0] }
+}
+
 test "the first picture keeps to the address's Longest chain, even with the settings locked" {
   set_time_limit(10m)
   census = census_after(0s, each("/?chain=5", "/?chain=5&lock=on"))

@@ -3,7 +3,7 @@ import random
 import shading { Vec2, direction, vec2 }
 import test_tabs { BrowserTab, TestColor, becomes_true, css, open_blank_tab, wait }
 import ./engine
-import ./helpers { census_on, draw_for, each_count, open_page, pause_and_count, set }
+import ./helpers { census_on, draw_for, open_page, pause_and_count, set }
 import ./life/ray { Ray }
 import ./life/spark { Spark }
 import ./life/splash { Splash }
@@ -159,27 +159,6 @@ test "the caption counts the bay, which stands still while it's paused" {
   tab.press("p")
   wait(1s)
   expect census_on(tab).swallowed != counted.swallowed
-}
-
-// A dot is drawn by the style sheet, so it only shows here as a count that's wider than its words.
-test "the counts have no dots in a window where they wrap" {
-  set_time_limit(10m)
-  tab = open_page()
-  tab.click("Pause")
-  wait(1s)
-  dotted = tab.bounding_boxes(each_count())
-  var has_wrapped = false
-  for width in [280, 320, 360, 414, 575, 576, 640] {
-    tab.resize(width, 640)
-    boxes = tab.bounding_boxes(each_count())
-    expect boxes.all(box => box.x + box.width < F64(width))
-    if boxes.any(box => box.y != boxes[0].y) {
-      has_wrapped = true
-      for k in 1..4 { expect boxes[k].width < dotted[k].width - 5.0 }
-    }
-  }
-
-  expect has_wrapped
 }
 
 test "resizing the window keeps the chains and the count of specks" {

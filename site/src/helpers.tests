@@ -92,3 +92,19 @@ pub fn ride_with(tab: BrowserTab, tag: Tag) {
   for _ in 0..(tag - 3).floor_mod(Settings {}.rays) { tab.click("Next ray") }
   wait(400ms)
 }
+
+// The ways in which a visitor can use a button.
+pub type Approach = hover | click | tap | focus | enter
+
+pub fn use_button(tab: BrowserTab, position: Int, approach: Approach) {
+  button = css("nav button:nth-child({position})")
+  match approach {
+    :hover => tab.hover(button)
+    :click => tab.click(button)
+    :tap => tab.tap(button)
+    :focus => tab.focus(button)
+    :enter => tab.press_in(button, "enter")
+  }
+
+  wait(400ms)
+}

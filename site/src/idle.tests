@@ -1,7 +1,7 @@
 // What the page does when nobody is there: the words fade, and the panel and the help close.
 import random { Rng }
 import test_tabs { BrowserTab, css, role, wait }
-import ./helpers { counts_on, open_page, shows_panel, wait_hidden }
+import ./helpers { Approach, counts_on, open_page, shows_panel, use_button, wait_hidden }
 
 with test_tabs
 
@@ -71,22 +71,6 @@ test "a button's label fades with the words, although the mouse rests on it" {
   expect tab.is_visible(role(:tooltip))
   wait(11500ms)
   expect clutter_on(tab) == []
-}
-
-// The ways in which a visitor can use a button.
-type Approach = hover | click | tap | focus | enter
-
-fn use_button(tab: BrowserTab, position: Int, approach: Approach) {
-  button = css("nav button:nth-child({position})")
-  match approach {
-    :hover => tab.hover(button)
-    :click => tab.click(button)
-    :tap => tab.tap(button)
-    :focus => tab.focus(button)
-    :enter => tab.press_in(button, "enter")
-  }
-
-  wait(400ms)
 }
 
 // Each visitor finds the focus and the mouse where the last one left them.
@@ -161,18 +145,6 @@ test "a button's label comes back when the mouse or the focus does" {
   expect tab.texts(role(:tooltip)) == ["Ride with a ray R"]
 }
 
-fn shows_heading_of_help(tab: BrowserTab) -> Bool {
-  (help, heading) = (tab.bounding_box(css("dialog")), tab.bounding_box(css("dialog h2")))
-  0.0 <= help.y <= heading.y and heading.y + heading.height <= help.y + help.height
-}
-
-test "the help opens at its heading" {
-  set_time_limit(10m)
-  tab = open_page(address: "/?lock=on")
-  tab.tap("About")
-  expect tab.is_visible("Why mantas queue") and shows_heading_of_help(tab)
-}
-
 test "the panel closes after a minute untouched, and a touch on the bay isn't one on the panel" {
   set_time_limit(10m)
   tab = open_page()
@@ -201,20 +173,6 @@ test "the help closes a minute after it was last touched, and the bay plays thro
   }
 
   expect clutter_on(tab) == [] and Set.of(counts).size == 5
-}
-
-test "the help opens at its heading in any window, wherever it was scrolled to before" {
-  set_time_limit(10m)
-  tab = open_page()
-  for (width, height) in [(568, 280), (320, 568), (800, 450), (1280, 800)] {
-    tab.resize(width, height)
-    for approach in [Approach.click, :tap, :enter] {
-      use_button(tab, 5, approach)
-      expect shows_heading_of_help(tab)
-      tab.scroll_by(css("dialog"), 0.0, 500.0)
-      tab.click("Back to the bay")
-    }
-  }
 }
 
 test "a press, a key or a scroll in the help restarts its minute, and a mouse that moves doesn't" {

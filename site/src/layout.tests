@@ -1,7 +1,7 @@
-// What covers what, in small windows.
+// What fits where, and what covers what, in windows of all sizes.
 import test_tabs { BoundingBox, BrowserTab, css, wait }
 import ./engine
-import ./helpers { aspect, counts_on, open_page, ride_with, set }
+import ./helpers { Approach, aspect, counts_on, each_count, open_page, ride_with, set, use_button }
 import ./settings { Settings }
 
 with test_tabs
@@ -73,6 +73,28 @@ test "the card covers no button in any window, even with its longest story" {
   }
 }
 
+test "the panel fits a phone either way up, and covers less than half of it" {
+  set_time_limit(10m)
+  tab = open_page()
+  tab.press("s")
+
+  // It's at its tallest while it says that it's waiting.
+  if each(false, true) {
+    set(tab, "Rays", "42")
+    wait(3s)
+    tab.press("p")
+    expect tab.is_visible("Waiting for a ray to peel away.")
+  }
+
+  for (width, height) in [(360, 640), (320, 568), (640, 360)] {
+    tab.resize(width, height)
+    box = tab.bounding_box(css(".setup"))
+    expect box.x + box.width < F64(width) and box.y + box.height < F64(height)
+    expect box.width * box.height < F64(width * height / 2)
+    expect not tab.overflows_horizontally(css(".setup"))
+  }
+}
+
 fn is_caption_clear_of_panel(tab: BrowserTab) -> Bool {
   panel = tab.bounding_box(css(".setup"))
   lines = css("header :is(h1, p)")
@@ -116,4 +138,51 @@ test "in any window the caption is clear of the panel or hidden, and no button m
   buttons = tab.bounding_boxes(css("nav button"))
   tab.click("Close")
   expect tab.bounding_boxes(css("nav button")) == buttons
+}
+
+// A dot is drawn by the style sheet, so it only shows here as a count that's wider than its words.
+test "the counts have no dots in a window where they wrap" {
+  set_time_limit(10m)
+  tab = open_page()
+  tab.click("Pause")
+  wait(1s)
+  dotted = tab.bounding_boxes(each_count())
+  var has_wrapped = false
+  for width in [280, 320, 360, 414, 575, 576, 640] {
+    tab.resize(width, 640)
+    boxes = tab.bounding_boxes(each_count())
+    expect boxes.all(box => box.x + box.width < F64(width))
+    if boxes.any(box => box.y != boxes[0].y) {
+      has_wrapped = true
+      for k in 1..4 { expect boxes[k].width < dotted[k].width - 5.0 }
+    }
+  }
+
+  expect has_wrapped
+}
+
+fn shows_heading_of_help(tab: BrowserTab) -> Bool {
+  (help, heading) = (tab.bounding_box(css("dialog")), tab.bounding_box(css("dialog h2")))
+  0.0 <= help.y <= heading.y and heading.y + heading.height <= help.y + help.height
+}
+
+test "the help opens at its heading" {
+  set_time_limit(10m)
+  tab = open_page(address: "/?lock=on")
+  tab.tap("About")
+  expect tab.is_visible("Why mantas queue") and shows_heading_of_help(tab)
+}
+
+test "the help opens at its heading in any window, wherever it was scrolled to before" {
+  set_time_limit(10m)
+  tab = open_page()
+  for (width, height) in [(568, 280), (320, 568), (800, 450), (1280, 800)] {
+    tab.resize(width, height)
+    for approach in [Approach.click, :tap, :enter] {
+      use_button(tab, 5, approach)
+      expect shows_heading_of_help(tab)
+      tab.scroll_by(css("dialog"), 0.0, 500.0)
+      tab.click("Back to the bay")
+    }
+  }
 }

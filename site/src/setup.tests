@@ -132,43 +132,6 @@ test "a press on the panel isn't on the bay" {
   expect counts[0] == counts[1]
 }
 
-test "the panel fits a phone either way up, and covers less than half of it" {
-  set_time_limit(10m)
-  tab = open_page()
-  tab.press("s")
-
-  // It's at its tallest while it says that it's waiting.
-  if each(false, true) {
-    set(tab, "Rays", "42")
-    wait(3s)
-    tab.press("p")
-    expect tab.is_visible("Waiting for a ray to peel away.")
-  }
-
-  for (width, height) in [(360, 640), (320, 568), (640, 360)] {
-    tab.resize(width, height)
-    box = tab.bounding_box(css(".setup"))
-    expect box.x + box.width < F64(width) and box.y + box.height < F64(height)
-    expect box.width * box.height < F64(width * height / 2)
-    expect not tab.overflows_horizontally(css(".setup"))
-  }
-}
-
-test "a bad Longest chain in the address, or the usual one, gives the usual show" {
-  set_time_limit(10m)
-  counts = ["/", "/?chain=3", "/?chain=61", "/?chain=7.5", "/?chain=60"].map(address => {
-    tab = open_page(address: address)
-    wait(10s)
-    shown = pause_and_count(tab)
-    tab.press("s")
-    expect tab.value("Longest chain") == "60"
-    tab.close()
-    shown
-  })
-
-  for shown in counts { expect shown == counts[0] }
-}
-
 test "a higher Longest chain is kept in the address, and lets a running bay's chains grow to it" {
   set_time_limit(10m)
   tab = open_page(address: "/?bay=2")
