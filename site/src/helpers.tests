@@ -108,3 +108,5 @@ pub fn use_button(tab: BrowserTab, position: Int, approach: Approach) {
 
   wait(400ms)
 }
+
+pub fn ridden_name(tab: BrowserTab) -> Text { tab.texts(css("aside h2"))[0] }

@@ -1,3 +1,9 @@
+import test_tabs { css, wait }
+import ./engine
+import ./helpers { aspect, census_on, open_page, ridden_name, ride_with, set }
+import ./life/names { name_of }
+import ./settings { Settings }
+
 test "a ride ends when its ray dives, and the next begins with one that's in the bay" {
   var ride = Ride()
   ride.notice([0, 3, 5, 70])
@@ -11,4 +17,30 @@ test "a ride ends when its ray dives, and the next begins with one that's in the
     expect ride.ridden() == tag
     ride.next()
   }
+}
+
+test "a ride ends if its ray dives, and otherwise keeps its name" with test_tabs {
+  set_time_limit(10m)
+  var twin = engine.start(aspect, Settings {})
+  stayers = engine.advance(edit twin, 150, aspect, Settings { rays: 20 }).tags
+  is_spared = each(true, false)
+
+  // The last ray that stays has had its position changed by the divers.
+  tag = if is_spared {
+    stayers[stayers.size - 1]
+  } else {
+    (List.filled_by(44, k => k).first_where(k => not stayers.has(k)) else 0)
+  }
+
+  tab = open_page()
+  tab.press("p")
+  ride_with(tab, tag)
+  expect ridden_name(tab) == name_of(tag)
+  tab.press("s")
+  set(tab, "Rays", "20")
+  tab.click("Play")
+  wait(5s)
+  expect census_on(tab).rays == stayers.size
+  expect tab.texts(css("aside h2")) == if is_spared { [name_of(tag)] } else { [] }
+  expect tab.is_visible(if is_spared { "See the whole bay" } else { "Ride with a ray" })
 }

@@ -1,8 +1,7 @@
 // What the Settings panel does to a page that's running.
 import test_tabs { BrowserTab, css, role, wait }
 import ./engine
-import ./helpers { aspect, census_on, open_page, pause_and_count, ride_with, set, shows_panel }
-import ./life/names { name_of }
+import ./helpers { aspect, census_on, open_page, pause_and_count, ridden_name, set, shows_panel }
 import ./settings { Settings }
 import ./visit { total_color }
 
@@ -162,8 +161,6 @@ test "a higher Longest chain is kept in the address, and lets a running bay's ch
   expect tab.address() == "/?bay=2"
 }
 
-fn ridden_name(tab: BrowserTab) -> Text { tab.texts(css("aside h2"))[0] }
-
 test "newcomers only come while the bay plays, one a second, and each has its own name" {
   set_time_limit(10m)
   tab = open_page()
@@ -233,30 +230,4 @@ test "the shark stays away if it's off, and finishes its visit if it's turned of
   }
 
   expect pause_and_count(tab) == engine.census(twin) and (is_off_at_first or seconds_in_sight > 5)
-}
-
-test "a ride ends if its ray dives, and otherwise keeps its name" {
-  set_time_limit(10m)
-  var twin = engine.start(aspect, Settings {})
-  stayers = engine.advance(edit twin, 150, aspect, Settings { rays: 20 }).tags
-  is_spared = each(true, false)
-
-  // The last ray that stays has had its position changed by the divers.
-  tag = if is_spared {
-    stayers[stayers.size - 1]
-  } else {
-    (List.filled_by(44, k => k).first_where(k => not stayers.has(k)) else 0)
-  }
-
-  tab = open_page()
-  tab.press("p")
-  ride_with(tab, tag)
-  expect ridden_name(tab) == name_of(tag)
-  tab.press("s")
-  set(tab, "Rays", "20")
-  tab.click("Play")
-  wait(5s)
-  expect census_on(tab).rays == stayers.size
-  expect tab.texts(css("aside h2")) == if is_spared { [name_of(tag)] } else { [] }
-  expect tab.is_visible(if is_spared { "See the whole bay" } else { "Ride with a ray" })
 }
