@@ -5,7 +5,8 @@ import ./life/names { name_of }
 import ./ride { Ride }
 import ./settings { Seed }
 
-const wide: F32 = 800.0 / 450.0
+const usual_window = vec2(800, 450)
+const wide = usual_window.x / usual_window.y
 
 test "the longest chain that fits dives, then the next, and then the bay waits" {
   var engine = Engine { bay: barren_bay([6, 1, 9, 4]) }
@@ -111,24 +112,13 @@ test "the rules hold while the settings swing, amid splashes, lanterns and the s
   expect meals.size > 100
 }
 
-// One step, with a lantern held in the middle of the window.
-fn step_with_lantern(edit engine: Engine, chosen: Settings) {
-  _ = carry_lanterns(edit engine, [Hand { id: 1, at: engine.bay.water.size / 2, strength: 1 }])
-  _ = advance(edit engine, 1, wide, chosen)
-}
+fn wheels_of_four_or_more(engine: Engine) -> Int {
+  var wheels = 0
+  for id, member in engine.bay.school.members {
+    if member.wheel is not none and engine.bay.school.chains.length(id) >= 4 { wheels += 1 }
+  }
 
-// These counts were taken before a chain's length could be limited.
-test "at the usual Longest chain, a show is as it was without that setting" {
-  set_time_limit(10m)
-  (chosen, expected) = each(
-    (Settings {}, Census { rays: 44, chains: 5, longest: 16, swallowed: 70_837 }),
-    (Settings { rays: 60, bay: 7 }, Census { rays: 60, chains: 5, longest: 29, swallowed: 82_578 }),
-    (Settings { rays: 8, bay: 2 }, Census { rays: 8, chains: 1, longest: 8, swallowed: 15_991 }),
-  )
-
-  var engine = start(wide, chosen)
-  for _ in 0..90 * steps_a_second { step_with_lantern(edit engine, chosen) }
-  expect census(engine) == expected
+  wheels
 }
 
 test "left alone with chains of at most five, the bay reaches that length, and still has wheels" {
@@ -139,11 +129,7 @@ test "left alone with chains of at most five, the bay reaches that length, and s
   for _ in 0..180 * steps_a_second {
     expect advance(edit engine, 1, wide, five).rays.size == 44
     longest = max(longest, census(engine).longest)
-    for id, member in engine.bay.school.members {
-      if member.wheel is not none and engine.bay.school.chains.length(id) >= 4 {
-        steps_wheeling += 1
-      }
-    }
+    steps_wheeling += wheels_of_four_or_more(engine)
   }
 
   // On average there are several wheels of four or five.
@@ -167,24 +153,68 @@ test "lowering Longest chain cuts no chain, and the caption still gives the real
   expect census(engine) == Census { rays: 12, chains: 2, longest: 9, swallowed: 0 }
 }
 
+// Plays on as the page would, with a lantern held at one place. In each frame the flame has to be
+// under its pointer, and every chain within the limit.
+fn hold_lantern(
+  edit engine: Engine,
+  at: Vec2,
+  chosen: Settings,
+  seconds: Int,
+  aspect: F32 = wide,
+  frames_a_second: Size = steps_a_second,
+) {
+  for _ in 0..seconds * frames_a_second {
+    _ = carry_lanterns(edit engine, [Hand { id: 1, at, strength: 1 }])
+    seen = advance(edit engine, steps_a_second / frames_a_second, aspect, chosen)
+    expect seen.lanterns.map(lantern => lantern.at) == [at]
+    expect lengths_by_tag(engine).all((_, length) => length <= chosen.chain_limit)
+  }
+}
+
+// The counts are those of a bay in which chains may be any length. Any change to how the rays
+// choose or swim will change them too.
+test "the usual Longest chain holds no ray back, so a show ends with its known counts" {
+  set_time_limit(10m)
+  (chosen, expected) = each(
+    (Settings {}, Census { rays: 44, chains: 5, longest: 16, swallowed: 70_837 }),
+    (Settings { rays: 60, bay: 7 }, Census { rays: 60, chains: 5, longest: 29, swallowed: 82_578 }),
+    (Settings { rays: 8, bay: 2 }, Census { rays: 8, chains: 1, longest: 8, swallowed: 15_991 }),
+  )
+
+  var engine = start(wide, chosen)
+  middle = engine.bay.water.size / 2
+  hold_lantern(edit engine, middle, chosen, seconds: 90)
+  expect census(engine) == expected
+}
+
+test "a lantern that's held for minutes draws ribbons, and not a heap" {
+  set_time_limit(10m)
+  (x, y, limit) = each((400, 225, 60), (200, 150, 60), (600, 300, 60), (400, 225, 12))
+  chosen = Settings { chain_limit: limit }
+  var engine = start(wide, chosen), heaped = 0, gathered = 0
+  at = vec2(F32(x), F32(y)) / usual_window * engine.bay.water.size
+  hold_lantern(edit engine, at, chosen, seconds: 60)
+  for _ in 0..120 {
+    hold_lantern(edit engine, at, chosen, seconds: 1)
+    places = engine.bay.school.members.map(member => member.ray.at)
+    heaped += places.count(place => places.count(other => (other - place).length() <= 3) > 1)
+    gathered += places.count(place => (place - at).length() <= 35)
+  }
+
+  expect heaped <= 7 * 120 and gathered >= 20 * 120
+}
+
 // Holds a lantern for six minutes, at a pixel of a page that has been open for 22 seconds. In the
 // last three there has to be a wheel of four or more on average, and 15,000 meals a minute.
 fn expect_wheels_despite_lantern(seed: Seed, window: Vec2, pixel: Vec2) {
   (aspect, chosen) = (window.x / window.y, Settings { bay: seed })
-  var engine = start(aspect, chosen), wheels = 0, swallowed_before = 0
+  var engine = start(aspect, chosen), wheels = 0
   at = pixel / window * advance(edit engine, 22 * steps_a_second, aspect, chosen).water.size
-  for second in 0..360 {
-    if second == 180 { swallowed_before = census(engine).swallowed }
-    for _ in 0..5 {
-      _ = carry_lanterns(edit engine, [Hand { id: 1, at, strength: 1 }])
-      seen = advance(edit engine, steps_a_second / 5, aspect, chosen)
-      expect seen.lanterns.map(lantern => lantern.at) == [at]
-    }
-
-    for id, member in engine.bay.school.members {
-      is_wheel = member.wheel is not none and engine.bay.school.chains.length(id) >= 4
-      if is_wheel and second >= 180 { wheels += 1 }
-    }
+  hold_lantern(edit engine, at, chosen, seconds: 180, aspect: aspect, frames_a_second: 5)
+  swallowed_before = census(engine).swallowed
+  for _ in 0..180 {
+    hold_lantern(edit engine, at, chosen, seconds: 1, aspect: aspect, frames_a_second: 5)
+    wheels += wheels_of_four_or_more(engine)
   }
 
   expect wheels >= 180
@@ -195,16 +225,16 @@ const by_the_edge = [vec2(10, 10), vec2(790, 440), vec2(780, 20), vec2(400, 5)]
 
 test "the rays feed and wheel while a lantern is held by the edge of the usual bay" {
   set_time_limit(20m)
-  expect_wheels_despite_lantern(1, vec2(800, 450), each(by_the_edge))
+  expect_wheels_despite_lantern(1, usual_window, each(by_the_edge))
 }
 
 test "the rays feed and wheel while a lantern is held by the edge of bay 2" {
   set_time_limit(20m)
-  expect_wheels_despite_lantern(2, vec2(800, 450), each(by_the_edge))
+  expect_wheels_despite_lantern(2, usual_window, each(by_the_edge))
 }
 
 test "the rays feed and wheel with a lantern outside the window, or in a window of another shape" {
   set_time_limit(20m)
-  (window, pixel) = each((vec2(800, 450), vec2(-300, 900)), (vec2(390, 844), vec2(390, 0)))
+  (window, pixel) = each((usual_window, vec2(-300, 900)), (vec2(390, 844), vec2(390, 0)))
   expect_wheels_despite_lantern(1, window, pixel)
 }

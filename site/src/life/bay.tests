@@ -358,30 +358,6 @@ test "the whole school weathers 120 splashes, and sharp resizes, and strays soon
   }
 }
 
-// This is the page's own bay, in a window of 800 by 450, after its head start.
-test "a lantern that's held for minutes draws ribbons, and not a heap" {
-  set_time_limit(10m)
-  (x, y, limit) = each((400, 225, 60), (200, 150, 60), (600, 300, 60), (400, 225, 12))
-  var bay = Bay(1, 800.0 / 450.0, plan: Plan { chain_limit: limit })
-  for _ in 0..22 * steps_a_second { bay.step(chain_limit: limit) }
-  at = vec2(F32(x), F32(y)) / vec2(800, 450) * bay.water.size
-  var heaped = 0, gathered = 0
-  for second in 0..180 {
-    for _ in 0..steps_a_second {
-      bay.carry_lanterns([Hand { id: 1, at, strength: 1 }])
-      bay.step(chain_limit: limit)
-      for id in 0..44 { expect bay.school.chains.length(id) <= limit }
-    }
-
-    if second < 60 { continue }
-    places = bay.school.members.map(member => member.ray.at)
-    heaped += places.count(place => places.count(other => (other - place).length() <= 3) > 1)
-    gathered += places.count(place => (place - at).length() <= 35)
-  }
-
-  expect heaped <= 7 * 120 and gathered >= 20 * 120
-}
-
 // Its chains have these lengths. With no plankton, no ray has a reason to join or leave one.
 pub fn barren_bay(lengths: [Size]) -> Bay {
   var bay = Bay(1, 1.6, plan: Plan { area: 100_000, speck_count: 0, ray_count: lengths.sum() })
