@@ -1,5 +1,5 @@
 // What the settings in the address do to a page that's opened there.
-import test_tabs { wait }
+import test_tabs { css, wait }
 import ./engine
 import ./helpers { aspect, counts_on, open_page, pause_and_count, set }
 import ./life/census { Census }
@@ -21,6 +21,28 @@ test "an address gives the same show each time, and another bay gives another" {
   census = census_after(10s, "/?rays=20&bay=7")
   expect census.rays == 20 and census_after(10s, "/?rays=20&bay=7") == census
   expect census_after(10s, "/?rays=20&bay=8") != census
+}
+
+test "an address opens with its own counts, and its own figures on the first ray's card" {
+  set_time_limit(10m)
+  (address, counts, card) = each(
+    (
+      "/?rays=20&chain=6&bay=3",
+      "20 rays; 4 chains; longest 6; 5,744 specks swallowed",
+      "Bahari; Number 4 in a wheel of 6; 707 a minute; 146 a minute; 320 swallowed",
+    ),
+    (
+      "/?rays=60&bay=9999",
+      "60 rays; 7 chains; longest 14; 12,350 specks swallowed",
+      "Bahari; Number 4 in a wheel of 8; 293 a minute; 132 a minute; 228 swallowed",
+    ),
+  )
+
+  tab = open_page(address: address, wants_less_motion: true)
+  tab.press("r")
+  wait(600ms)
+  expect counts_on(tab).join("; ") == counts
+  expect tab.texts(css("aside :is(h2, p, .number, small)")).join("; ") == card
 }
 
 test "bad values give the usual show" {

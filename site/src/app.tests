@@ -2,7 +2,7 @@
 import random
 import test_tabs { BrowserTab, becomes_true, css, open_blank_tab, wait }
 import ./engine
-import ./helpers { aspect, census_on, draw_for, open_page, pause_and_count }
+import ./helpers { aspect, census_on, draw_for, open_page, pause_and_count, wait_hidden }
 import ./settings { Settings }
 
 with test_tabs
@@ -133,13 +133,19 @@ test "a paused bay keeps its chains and its meals whatever happens, and then pla
   expect counted.swallowed < census_on(tab).swallowed < counted.swallowed + 1000
 }
 
+test "the bay doesn't catch up after its tab has been hidden" {
+  set_time_limit(10m)
+  tab = open_page()
+  wait(5s)
+  before = census_on(tab).swallowed
+  wait_hidden(tab, 10m)
+  wait(1s)
+  expect before < census_on(tab).swallowed < before + 1000
+}
+
 test "someone who asks for less motion starts with the bay paused" {
   set_time_limit(10m)
-  tab = open_blank_tab()
-  tab.add_gpu()
-  tab.set_reduced_motion(true)
-  tab.resize(320, 200)
-  tab.visit("/")
+  tab = open_page(size: (320, 200), wants_less_motion: true)
   expect tab.is_visible("Play") and not tab.is_visible("Pause")
   expect tab.is_visible("Paused. Press Play to gather plankton or splash.")
 }

@@ -13,10 +13,12 @@ pub fn open_page(
   address: Str = "/",
   size: (Int, Int) = (window_width, window_height),
   has_touch_screen: Bool = false,
+  wants_less_motion: Bool = false,
 ) -> BrowserTab {
   tab = open_blank_tab()
   tab.add_gpu()
   if has_touch_screen { tab.add_touch_screen() }
+  if wants_less_motion { tab.set_reduced_motion(true) }
   tab.resize(size.0, size.1)
   tab.set_frame_rate(5)
   tab.visit(address)

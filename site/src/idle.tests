@@ -200,6 +200,36 @@ test "a press, a key or a scroll in the help restarts its minute, and a mouse th
   }
 }
 
+test "the panel and the help each have a minute of their own" {
+  set_time_limit(10m)
+  tab = open_page()
+  tab.click("Settings")
+  wait_hidden(tab, 30s)
+  tab.click("About")
+  for (time, open) in [(29s, (1, 1)), (2s, (0, 1)), (28s, (0, 1)), (2s, (0, 0))] {
+    wait_hidden(tab, time)
+    expect (tab.count(css(".setup")), tab.count(css("dialog"))) == open
+  }
+}
+
+test "a faded Pause button works, and then the words stay but the help still closes" {
+  set_time_limit(10m)
+  tab = open_page(address: "/?lock=on", has_touch_screen: true)
+  wait(20s)
+  expect clutter_on(tab) == []
+  tab.tap("Pause")
+  wait(600ms)
+  expect tab.is_visible("Play") and shows_words(tab)
+  counts = counts_on(tab)
+  wait_hidden(tab, 10m)
+  wait(600ms)
+  expect tab.is_visible("Play") and shows_words(tab) and counts_on(tab) == counts
+  tab.tap("About")
+  expect tab.texts(css("dialog kbd > kbd")) == ["R", "P", "F", "?"]
+  wait_hidden(tab, 62s)
+  expect not tab.is_visible(css("dialog")) and tab.is_visible("Play")
+}
+
 // Does one thing that a visitor might, and leaves the bay playing.
 fn act_as_a_visitor(tab: BrowserTab, edit rng: Rng) {
   if rng.chance(0.5) {

@@ -95,6 +95,22 @@ test "the panel fits a phone either way up, and covers less than half of it" {
   }
 }
 
+test "on a phone the panel takes the card's place, and the ride goes on" {
+  set_time_limit(10m)
+  tab = open_page(size: (360, 640), has_touch_screen: true)
+  tab.tap("Ride with a ray")
+  wait(600ms)
+  tab.tap("Settings")
+  expect not tab.is_visible("Bahari") and tab.is_visible("See the whole bay")
+  for (width, shows_card) in [(624, false), (625, true), (360, false)] {
+    tab.resize(width, 640)
+    expect tab.is_visible("Bahari") == shows_card
+  }
+
+  tab.tap("Close")
+  expect tab.is_visible("Bahari")
+}
+
 fn is_caption_clear_of_panel(tab: BrowserTab) -> Bool {
   panel = tab.bounding_box(css(".setup"))
   lines = css("header :is(h1, p)")

@@ -294,6 +294,24 @@ test "a double-tap leaves no lantern, unless its second press is held" {
   expect flames_after(2s, tab, [left, right]) == [:out, :bright]
 }
 
+// A second tap only goes without a lantern if it has splashed.
+test "how far apart a double-tap can be depends on the window's shape" {
+  set_time_limit(10m)
+  (size, first, second, flames) = each(
+    ((390, 844), (200.0, 300.0), (215.0, 300.0), [Flame.out, :out]),
+    ((390, 844), (200.0, 300.0), (200.0, 330.0), [Flame.out, :out]),
+    ((390, 844), (200.0, 300.0), (217.0, 300.0), [Flame.bright, :bright]),
+    ((390, 844), (200.0, 300.0), (200.0, 335.0), [Flame.bright, :bright]),
+    ((1600, 450), (200.0, 150.0), (256.0, 150.0), [Flame.bright, :out]),
+  )
+
+  tab = open_page(size: size, has_touch_screen: true)
+  tap(tab, :finger(1), first)
+  wait(200ms)
+  tap(tab, :finger(1), second)
+  expect flames_after(3s, tab, [first, second]) == flames
+}
+
 test "a pointer that's held has a lantern, whatever taps and splashes came with it" {
   set_time_limit(10m)
   tab = open_page()

@@ -44,3 +44,19 @@ test "a ride ends if its ray dives, and otherwise keeps its name" with test_tabs
   expect tab.texts(css("aside h2")) == if is_spared { [name_of(tag)] } else { [] }
   expect tab.is_visible(if is_spared { "See the whole bay" } else { "Ride with a ray" })
 }
+
+test "the next ride is with the ray that the last one ended on" with test_tabs {
+  set_time_limit(10m)
+  tab = open_page()
+  tab.press("r")
+  wait(400ms)
+  for _ in 0..2 { tab.click("Next ray") }
+  wait(400ms)
+  expect ridden_name(tab) == "Calypso"
+  tab.press("r")
+  wait(2s)
+  expect not tab.is_visible(css("aside"))
+  tab.press("r")
+  wait(400ms)
+  expect ridden_name(tab) == "Calypso"
+}

@@ -1,7 +1,9 @@
 // What the Settings panel does to a page that's running.
 import test_tabs { BrowserTab, css, role, wait }
 import ./engine
-import ./helpers { aspect, census_on, open_page, pause_and_count, ridden_name, set, shows_panel }
+import ./helpers {
+  aspect, census_on, open_page, pause_and_count, ridden_name, set, shows_panel, wait_hidden,
+}
 import ./settings { Settings }
 import ./visit { total_color }
 
@@ -112,6 +114,27 @@ test "the panel closes by either button, or by Escape" {
   tab.type("Rays", "20")
   tab.press("escape")
   expect not shows_panel(tab) and tab.address() == "/"
+}
+
+test "a typed number waits for Tab or Enter, and a panel that's opened again has a whole minute" {
+  set_time_limit(10m)
+  tab = open_page()
+  tab.press("s")
+  tab.type("Rays", " 30 ")
+  expect tab.address() == "/"
+  tab.press("tab")
+  expect tab.address() == "/?rays=30" and tab.value("Rays") == "30"
+  set(tab, "Pace", "050")
+  expect tab.address() == "/?rays=30&pace=50"
+  tab.click(css(".setup h2"))
+  tab.press("s")
+  expect not shows_panel(tab)
+  wait_hidden(tab, 50s)
+  tab.press("s")
+  wait_hidden(tab, 59s)
+  expect shows_panel(tab)
+  wait_hidden(tab, 2s)
+  expect not shows_panel(tab)
 }
 
 test "a press on the panel isn't on the bay" {
