@@ -205,9 +205,12 @@ pub fn Bay.come_and_go(edit self, wanted: Size) {
 pub fn Bay.step(edit self, allows_shark: Bool = true, chain_limit: Size = no_limit) {
   claim @water.steps == old @water.steps + 1
 
-  // A ray only leaves its chain when it's hungry or startled.
-  claim only_leavers_go(old @school, @school.chains)
+  // A ray only leaves its chain when it's hungry or startled. That's SPEC.md's rule.
   claim keeps_content_rays(old @school, @school.chains)
+
+  // This says just who leaves, and that the rest keep their order. The rule above follows from it,
+  // but is claimed by itself so that no change to who counts as leaving can weaken it.
+  claim only_leavers_go(old @school, @school.chains)
 
   // No chain grows longer than the limit.
   claim @school.chains.keep_to(chain_limit, old @school.chains)

@@ -4,7 +4,6 @@ part of school
 // A chain that's already longer than `limit` isn't cut, since its rays have no reason to leave.
 pub fn School.regroup(edit self, limit: Size = no_limit) {
   claim only_leavers_go(old self, @chains)
-  claim keeps_content_rays(old self, @chains)
   claim @chains.keep_to(limit, old @chains)
 
   // A startled ray ends up alone, even if it was leading.
