@@ -1,13 +1,23 @@
 // What whoever runs the wall can set, and how that's written in the page's address.
 import url
 
-pub type RayCount = Int where 8 <= it <= 60
-pub type ChainLimit = Int where 4 <= it <= 60
-pub type Pace = Int where 25 <= it <= 150
-pub type Light = Int where 20 <= it <= 100
-pub type Seed = Int where 1 <= it <= 9999
+// A setting's name is the one in the address. Shark is on or off, so it has no range.
+pub table Setting | label: Str      | least: Int = 0 | most: Int = 0 | unit: Str = "" {
+  rays            | "Rays"          | 8              | 60
+  chain           | "Longest chain" | 4              | 60
+  pace            | "Pace"          | 25             | 150           | "%"
+  light           | "Brightness"    | 20             | 100           | "%"
+  shark           | "Shark"
+  bay             | "Bay"           | 1              | 9999
+}
 
-// The defaults are the usual values. `pace` and `light` are percentages.
+pub type RayCount = Int where Setting.rays.least <= it <= Setting.rays.most
+pub type ChainLimit = Int where Setting.chain.least <= it <= Setting.chain.most
+pub type Pace = Int where Setting.pace.least <= it <= Setting.pace.most
+pub type Light = Int where Setting.light.least <= it <= Setting.light.most
+pub type Seed = Int where Setting.bay.least <= it <= Setting.bay.most
+
+// The defaults are the usual values.
 pub data Settings {
   rays: RayCount = 44,
   chain_limit: ChainLimit = 60,
@@ -15,16 +25,6 @@ pub data Settings {
   light: Light = 100,
   has_shark: Bool = true,
   bay: Seed = 1,
-}
-
-// A setting's name is the one in the address.
-pub table Setting | label: Str {
-  rays            | "Rays"
-  chain           | "Longest chain"
-  pace            | "Pace"
-  light           | "Brightness"
-  shark           | "Shark"
-  bay             | "Bay"
 }
 
 pub fn Settings.text_of(self, setting: Setting) -> Text {
@@ -40,16 +40,26 @@ pub fn Settings.text_of(self, setting: Setting) -> Text {
 
 // A bad value changes nothing.
 pub fn Settings.set(edit self, setting: Setting, text: Str) {
-  if setting == :shark and (text == "on" or text == "off") { @has_shark = text == "on" }
-  number = text.bytes.parse_digits(10) else return
   match setting {
-    :rays => @rays = RayCount.of(number) else @rays
-    :chain => @chain_limit = ChainLimit.of(number) else @chain_limit
-    :pace => @pace = Pace.of(number) else @pace
-    :light => @light = Light.of(number) else @light
-    :bay => @bay = Seed.of(number) else @bay
-    :shark => {}
+    :rays => @rays = setting.read_number(text) else @rays
+    :chain => @chain_limit = setting.read_number(text) else @chain_limit
+    :pace => @pace = setting.read_number(text) else @pace
+    :light => @light = setting.read_number(text) else @light
+    :shark => @has_shark = read_switch(text) else @has_shark
+    :bay => @bay = setting.read_number(text) else @bay
   }
+}
+
+// Returns none unless it's a whole number in this setting's range.
+fn Setting.read_number(self, text: Str) -> Int? {
+  number = try text.bytes.parse_digits(10)
+  if @least <= number <= @most { number } else { none }
+}
+
+table read_switch(text: Str) -> Bool? {
+  "on"  => true
+  "off" => false
+  else  => none
 }
 
 // An address is a path, with any query and fragment.

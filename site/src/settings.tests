@@ -72,6 +72,14 @@ test "a bad value leaves a setting as it was" {
   expect chosen == before
 }
 
+test "only on and off set Shark" {
+  was_on = each(true, false)
+  var chosen = Settings { has_shark: was_on }
+  text = each("on", "off", "1", "0", "On", "")
+  chosen.set(:shark, text)
+  expect chosen.has_shark == (text == "on" or (was_on and text != "off"))
+}
+
 test "Longest chain may be higher than Rays, and neither changes the other" {
   var chosen = Settings.of("/?chain=20&rays=8")
   expect chosen.written_in("/") == "/?rays=8&chain=20"

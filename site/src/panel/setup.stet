@@ -21,10 +21,10 @@ pub view Setup(is_waiting: Bool, on.touch, on.close) {
         <Icon name={icons.x}/>
       </button>
     </div>
-    <Dial setting={:rays} least={8} most={60} unit=""/>
-    <Dial setting={:chain} least={4} most={60} unit=""/>
-    <Dial setting={:pace} least={25} most={150} unit="%"/>
-    <Dial setting={:light} least={20} most={100} unit="%"/>
+    <Dial setting={:rays}/>
+    <Dial setting={:chain}/>
+    <Dial setting={:pace}/>
+    <Dial setting={:light}/>
     <div class="setting">
       <label for="shark">{Setting.shark.label}</label>
       <input
@@ -47,19 +47,19 @@ pub view Setup(is_waiting: Bool, on.touch, on.close) {
   </section>
 }
 
-view Dial(setting: Setting, least: Int, most: Int, unit: Str) {
+view Dial(setting: Setting) {
   <div class="setting">
     <label for={setting.name}>{setting.label}</label>
     <input
       type="range"
       aria-label="{setting.label} slider"
-      min={least}
-      max={most}
+      min={setting.least}
+      max={setting.most}
       value={address.chosen.text_of(setting)}
       on.input={address.change(setting, value)}
     />
     <Number setting={setting}/>
-    <span class="muted">{unit}</span>
+    <span class="muted">{setting.unit}</span>
   </div>
 }
 
