@@ -80,7 +80,7 @@ export fn advance(edit engine: Engine, steps: Size, aspect: F32, chosen: Setting
     invariant only_old_chains_exceed(chosen.chain_limit, old engine.bay.school, bay.school)
 
     bay.come_and_go(chosen.rays)
-    bay.step(allows_shark: chosen.has_shark, chain_limit: chosen.chain_limit)
+    bay.step(chain_limit: chosen.chain_limit, allows_shark: chosen.has_shark)
   }
 
   divers = bay.dives.flat_map(sinking => sinking.line)

@@ -1,6 +1,6 @@
 import random
 import shading { vec2 }
-import ./life/bay { barren_bay, is_orderly }
+import ./life/bay { barren_bay, full_size, is_orderly }
 import ./life/names { name_of }
 import ./ride { Ride }
 import ./settings { Seed }
@@ -95,7 +95,7 @@ test "the usual bay is down to 12 rays within five minutes, and back to 44 in 34
 test "the rules hold while the settings swing, amid splashes, lanterns and the shark" {
   set_time_limit(10m)
   (seed, limits) = each((1, [60, 60]), (2, [60, 60]), (3, [60, 60]), (4, [60, 4]), (5, [12, 5]))
-  var engine = Engine { bay: Bay(seed, wide, plan: Plan { speck_count: 3000 }) }
+  var engine = Engine { bay: Bay(seed, wide, plan: Plan { ..full_size, speck_count: 3000 }) }
   var rng = random.new(seed), meals = Map<Tag, Int>()
   for id in 0..24 {
     chosen = Settings {

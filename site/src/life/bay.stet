@@ -1,7 +1,6 @@
 // The bay and all that lives in it. Nothing in this folder draws, so plain tests can run it.
 import random { Rng }
 import shading { Vec2 }
-import ../rules/chains { no_limit }
 import ./bloom
 import ./dive { Dive }
 import ./lanterns { Hand, Lanterns }
@@ -16,12 +15,7 @@ import ./water { Water, size_of, steps_a_second }
 const steps_between_surveys = 20
 
 // What a bay opens with. Tests use smaller bays than the page does.
-pub data Plan {
-  area: F32 = 19_000,
-  speck_count: Size = 54_000,
-  ray_count: Size = 44,
-  chain_limit: Size = no_limit,
-}
+pub data Plan { area: F32 = 19_000, speck_count: Size = 54_000, ray_count: Size, chain_limit: Size }
 
 // It's unique so that no old copy can be put back in its place.
 pub unique type Bay {
@@ -92,7 +86,7 @@ spec fn is_within(distance: F32, center: Vec2, place: Vec2) -> Bool {
 }
 
 // `aspect` is the window's width over its height.
-pub fn Bay.new(seed: Int, aspect: F32, plan: Plan = Plan {}) -> Bay {
+pub fn Bay.new(seed: Int, aspect: F32, plan: Plan) -> Bay {
   claim result.school.chains.are_within(plan.chain_limit)
 
   var rng = random.new(seed)
@@ -202,7 +196,7 @@ pub fn Bay.come_and_go(edit self, wanted: Size) {
   }
 }
 
-pub fn Bay.step(edit self, allows_shark: Bool = true, chain_limit: Size = no_limit) {
+pub fn Bay.step(edit self, chain_limit: Size, allows_shark: Bool = true) {
   claim @water.steps == old @water.steps + 1
 
   // A ray only leaves its chain when it's hungry or startled. That's SPEC.md's rule.

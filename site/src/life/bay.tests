@@ -1,10 +1,14 @@
 import shading { vec2 }
+import ../rules/chains { no_limit }
+import ../settings { Settings }
 import ./school { lined_up, well_fed }
 
-pub const cove = Plan { area: 7000, speck_count: 9000, ray_count: 14 }
+// As large as the page's bay, with its usual rays, and a smaller one that's quicker to run.
+pub const full_size = Plan { ray_count: Settings {}.rays, chain_limit: no_limit }
+pub const cove = Plan { ..full_size, area: 7000, speck_count: 9000, ray_count: 14 }
 
 pub fn run_for(edit bay: Bay, seconds: Int) {
-  for _ in 0..seconds * steps_a_second { bay.step() }
+  for _ in 0..seconds * steps_a_second { bay.step(no_limit) }
 }
 
 test "the plankton drifts, and stays in the bay when the window changes shape" {
@@ -47,7 +51,7 @@ test "each ray's catch and expectation follow its own meals and the water around
   var have_differed = false
   for _ in 0..20 * steps_a_second {
     before = copy bay.plankton.ledger.catches
-    bay.step()
+    bay.step(no_limit)
     places = bay.plankton.places()
     for id, member in bay.school.members {
       // A ray forgets a 75th of the past in each step, and there are 1,800 steps in a minute.
@@ -73,7 +77,7 @@ test "a speck only vanishes at the lips of the ray that's credited with it" {
   var bay = Bay(1, 1.6, plan: cove)
   for _ in 0..5 * steps_a_second {
     (specks, catches) = (copy bay.plankton.specks, copy bay.plankton.ledger.catches)
-    bay.step()
+    bay.step(no_limit)
     var vanished = List<Vec2>()
     for slot, was in specks {
       if was is some(speck) and bay.plankton.specks[slot] is none { vanished.push(speck.at) }
@@ -93,7 +97,7 @@ test "a speck only vanishes at the lips of the ray that's credited with it" {
 test "a resize carries everything to the same part of the new bay" {
   set_time_limit(2m)
   var bay = Bay(1, each(0.5, 1.6), plan: Plan { ..cove, speck_count: 1000 }), rng = random.new(1)
-  while bay.plankton.bloom is none or bay.school.wheels().is_empty() { bay.step() }
+  while bay.plankton.bloom is none or bay.school.wheels().is_empty() { bay.step(no_limit) }
   for id in 0..30 {
     bay.splash(bay.water.somewhere(edit rng))
     bay.carry_lanterns([Hand { id, at: bay.water.somewhere(edit rng), strength: 1 }])
@@ -112,7 +116,7 @@ test "a resize doesn't leave the shark or a splash behind" {
   bay.visitor = Shark { at: bay.water.size * 0.8, forward: vec2(-1, 0) }
   bay.splash(bay.school.members[0].ray.at)
   bay.reshape(0.5)
-  for _ in 0..3 { bay.step() }
+  for _ in 0..3 { bay.step(no_limit) }
   expect bay.visitor is some(prowler) and bay.water.distance_to_shore(prowler.at) > 0
   expect (bay.splashes[0].at - bay.school.members[0].ray.at).length() < 1
 }
@@ -211,7 +215,7 @@ test "a shark that isn't allowed doesn't come, one that has come finishes, and t
   var arrivals = List<Int>(), steps_in_sight = 0
   for _ in 0..500 * steps_a_second {
     (second, was_away) = (bay.water.steps / steps_a_second, bay.visitor is none)
-    bay.step(allows_shark: second is 71..=272 | 400..=500)
+    bay.step(no_limit, allows_shark: second is 71..=272 | 400..=500)
     if was_away and bay.visitor is not none { arrivals.push(bay.water.steps / steps_a_second) }
     if second < 269 {
       expect bay.school.members.all(member => not member.is_startled())
@@ -229,7 +233,7 @@ test "the shark only startles the rays that are near it, and they calm down in t
   distances = bay.school.members.map(member => (member.ray.at - place).length())
   expect distances.any(distance => 12 < distance < 20)
   bay.visitor = Shark { at: place, forward: vec2(1, 0) }
-  bay.step()
+  bay.step(no_limit)
   for id, member in bay.school.members {
     if distances[id] < 10 { expect member.is_startled() }
     if distances[id] > 12 { expect not member.is_startled() }
@@ -280,7 +284,7 @@ type Meddlings = List<Meddling> where it.size <= 6
 
 test "nothing that a viewer does can lose a ray or a speck" (seed: u8, meddlings: Meddlings) {
   set_time_limit(2m)
-  var bay = Bay(seed, 1.6, plan: Plan { speck_count: 300, ray_count: 6 })
+  var bay = Bay(seed, 1.6, plan: Plan { ..full_size, speck_count: 300, ray_count: 6 })
   for id, meddling in meddlings {
     match meddling {
       :lantern(x, y) => bay.carry_lanterns([
@@ -316,7 +320,7 @@ fn specks_by_the_shore(bay: Bay) -> Int {
 // Places run from a little before the bay to a little beyond it, and an aspect is in 32nds.
 test "no lantern heaps plankton where the rays can't graze" (seed: u8, x: u8, y: u8, aspect: u8) {
   set_time_limit(4m)
-  plan = Plan { speck_count: 400, ray_count: 1 }
+  plan = Plan { ..full_size, speck_count: 400, ray_count: 1 }
   var lit = Bay(seed, F32(aspect) / 32, plan: plan), unlit = Bay(seed, F32(aspect) / 32, plan: plan)
   at = vec2(F32(x) - 8, F32(y) - 8) / 240 * lit.water.size
   for _ in 0..20 {
@@ -332,7 +336,8 @@ test "no lantern heaps plankton where the rays can't graze" (seed: u8, x: u8, y:
 test "the whole school weathers 120 splashes, and sharp resizes, and strays soon swim back" {
   set_time_limit(4m)
   (seed, is_resized) = each((1, false), (2, true), (4, true))
-  var bay = Bay(seed, 16.0 / 9.0, plan: Plan { speck_count: 3000 }), rng = random.new(seed)
+  var bay = Bay(seed, 16.0 / 9.0, plan: Plan { ..full_size, speck_count: 3000 })
+  var rng = random.new(seed)
   var steps_astray = List.filled(bay.school.members.size, 0)
   for steps in 0..240 * steps_a_second {
     if steps % 60 == 0 { bay.splash(bay.water.somewhere(edit rng)) }
@@ -340,7 +345,7 @@ test "the whole school weathers 120 splashes, and sharp resizes, and strays soon
       bay.reshape(if rng.chance(0.5) { 0.2 } else { 6 })
     }
 
-    bay.step()
+    bay.step(no_limit)
     expect is_orderly(bay)
     if steps % 10 == 0 {
       expect bay.plankton.places().all(at => is_near_bay(at, bay.water, 4))
@@ -360,7 +365,8 @@ test "the whole school weathers 120 splashes, and sharp resizes, and strays soon
 
 // Its chains have these lengths. With no plankton, no ray has a reason to join or leave one.
 pub fn barren_bay(lengths: [Size]) -> Bay {
-  var bay = Bay(1, 1.6, plan: Plan { area: 100_000, speck_count: 0, ray_count: lengths.sum() })
+  var bay =
+    Bay(1, 1.6, plan: Plan { ..full_size, area: 100_000, speck_count: 0, ray_count: lengths.sum() })
   bay.school = lined_up(lengths)
   bay
 }
@@ -387,7 +393,7 @@ test "a bay opens with chains of eight, or as long as the limit if that's less" 
 fn live_for(edit bay: Bay, steps: Int, wanted: Size) {
   for _ in 0..steps {
     bay.come_and_go(wanted)
-    bay.step()
+    bay.step(no_limit)
   }
 }
 
@@ -396,7 +402,7 @@ test "a newcomer a second rises alone, for four seconds, and feeds on its way up
   bay.come_and_go(17)
   expect bay.school.members.size == 15 and bay.school.chains.length(14) == 1
   expect bay.school.members[14].ray.depth == 1 and bay.plankton.ledger.catches[14] == 0
-  bay.step()
+  bay.step(no_limit)
   for steps in 2..=150 {
     live_for(edit bay, 1, 17)
     expect bay.school.members.size == min(14 + steps.ceil_div(30), 17)

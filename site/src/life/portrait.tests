@@ -1,4 +1,4 @@
-import ./bay { Plan }
+import ./bay { Plan, full_size }
 
 test "a story says where a ray is, and what's on its mind" {
   second = Portrait {
@@ -20,6 +20,6 @@ test "a story says where a ray is, and what's on its mind" {
 }
 
 test "the third ray of a new bay is third in a chain of eight" {
-  portrait = Portrait.of(Bay(1, 1.6, plan: Plan { speck_count: 10 }), 2)
+  portrait = Portrait.of(Bay(1, 1.6, plan: Plan { ..full_size, speck_count: 10 }), 2)
   expect portrait.story() == "Number 3 in a chain of 8"
 }

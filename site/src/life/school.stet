@@ -2,7 +2,7 @@
 import math { tau }
 import random { Rng }
 import shading { Vec2 }
-import ../rules/chains { Chains, RayId, no_limit }
+import ../rules/chains { Chains, RayId }
 import ./member { Member }
 import ./mouth { Mouth }
 import ./names { Tag, names }

@@ -1,4 +1,5 @@
 import shading { vec2 }
+import ../rules/chains { no_limit }
 import ./appetite { Appetite }
 import ./names { name_of }
 
@@ -20,7 +21,7 @@ fn row_of(appetites: [Appetite]) -> School {
 pub fn lined_up(lengths: [Size]) -> School {
   var school = row_of(List.filled(lengths.sum(), Appetite {})), leader = 0
   for length in lengths {
-    for id in leader + 1..leader + length { _ = school.chains.join(id, id - 1) }
+    for id in leader + 1..leader + length { _ = school.chains.join(id, id - 1, no_limit) }
     leader += length
   }
 
@@ -29,7 +30,7 @@ pub fn lined_up(lengths: [Size]) -> School {
 
 fn chain_of(appetites: [Appetite]) -> School {
   var school = row_of(appetites)
-  for id in 1..appetites.size { _ = school.chains.join(id, id - 1) }
+  for id in 1..appetites.size { _ = school.chains.join(id, id - 1, no_limit) }
   school
 }
 
@@ -40,14 +41,14 @@ fn mull(edit school: School, seconds: Int) {
   for _ in 0..seconds * steps_a_second {
     school.digest(hauls, survey)
     for id, appetite in appetites { school.members[id].appetite = appetite }
-    school.regroup()
+    school.regroup(limit: no_limit)
   }
 }
 
 test "a ray joins a rich wake, and passes up a poor one" {
   var rich = row_of([fed, fed]), poor = row_of([starved, fed])
-  rich.regroup()
-  poor.regroup()
+  rich.regroup(limit: no_limit)
+  poor.regroup(limit: no_limit)
   expect rich.chains.links[1].ahead == 0
   expect poor.chains.is_leader(1)
 }
@@ -117,7 +118,7 @@ test "a chain keeps its order when rays bolt from its front and its middle at on
     school.members[id].take_fright(Scare { at: school.members[id].ray.at, radius: 1 })
   }
 
-  school.regroup()
+  school.regroup(limit: no_limit)
   expect school.chains.links.map(link => link.ahead) == [none, none, none, none, some(1), some(4)]
 }
 
@@ -141,7 +142,7 @@ test "a newcomer has a new tag and a free name, however many have come and gone"
 
 test "a chain's line runs from its leader to its tail, whatever their ids" {
   var school = row_of([fed, fed, fed, fed])
-  expect school.chains.join(0, 3) and school.chains.join(2, 0)
+  expect school.chains.join(0, 3, no_limit) and school.chains.join(2, 0, no_limit)
   expect school.line_of(2).map(member => member.tag) == [3, 0, 2]
 }
 

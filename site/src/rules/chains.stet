@@ -4,9 +4,6 @@
 // A ray's position in the school's list. It changes when an earlier ray dives.
 pub type RayId = Size
 
-// A `limit` is the most rays that a chain may grow to, counting its leader.
-pub const no_limit: Size = 1 << 56
-
 // Rays that have the same `chain` swim in one line, and `place` counts back from its leader, who is
 // at 0. A ray that swims alone leads a chain of one.
 pub data Link { chain: Int, place: Size, ahead: RayId? }
@@ -70,7 +67,8 @@ pub fn Chains.length(self, ray: RayId) -> Size {
   @links.count(link => link.chain == chain)
 }
 
-// Whether the chains of these two rays would make one that's within the limit.
+// Whether the chains of these two rays would make one that's within the limit. A `limit` is the
+// most rays that a chain may grow to, counting its leader.
 pub fn Chains.fit_within(self, a: RayId, b: RayId, limit: Size) -> Bool {
   // A limit that's no less than the number of rays never keeps two chains apart.
   claim result or limit < @links.size or @are_together(a, b)
@@ -181,7 +179,7 @@ fn Link.renumbered(self, stayers: [RayId]) -> Link {
 
 // Puts a leader behind another chain's tail, and its followers come with it. Returns false, and
 // changes nothing, if the two rays aren't such a pair, or the chain would be longer than `limit`.
-pub fn Chains.join(edit self, leader: RayId, tail: RayId, limit: Size = no_limit) -> Bool {
+pub fn Chains.join(edit self, leader: RayId, tail: RayId, limit: Size) -> Bool {
   require leader < @links.size and tail < @links.size
   claim result
     == old (@is_leader(leader)

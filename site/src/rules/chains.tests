@@ -1,3 +1,6 @@
+// A limit that holds no ray back, for tests that aren't about limits.
+pub const no_limit: Size = 1 << 56
+
 const well_fed = Mood { recent_catch: 90, expected_alone: 40, is_startled: false }
 const hungry = Mood { recent_catch: 39, expected_alone: 40, is_startled: false }
 const startled = Mood { ..well_fed, is_startled: true }
@@ -5,7 +8,7 @@ const startled = Mood { ..well_fed, is_startled: true }
 // Ray 0 leads, and the others follow in order.
 fn line_of(count: Size) -> Chains {
   var chains = Chains(count)
-  for ray in 1..count { _ = chains.join(ray, ray - 1) }
+  for ray in 1..count { _ = chains.join(ray, ray - 1, no_limit) }
   chains
 }
 
@@ -31,15 +34,15 @@ test "the second ray takes over from a startled leader" {
 
 test "a ray can't cut in, or follow its own tail" {
   var chains = Chains(3)
-  expect chains.join(1, 0)
-  expect not chains.join(2, 0)
-  expect not chains.join(0, 1)
-  expect not chains.join(2, 2)
+  expect chains.join(1, 0, no_limit)
+  expect not chains.join(2, 0, no_limit)
+  expect not chains.join(0, 1, no_limit)
+  expect not chains.join(2, 2, no_limit)
 }
 
 test "a chain may be as long as the limit, counting the followers that a leader brings" {
   var chains = Chains(5)
-  expect chains.join(1, 0) and chains.join(2, 1) and chains.join(4, 3)
+  expect chains.join(1, 0, no_limit) and chains.join(2, 1, no_limit) and chains.join(4, 3, no_limit)
   before = copy chains
   expect not chains.join(3, 2, limit: 4) and chains == before
   expect chains.join(3, 2, limit: 5) and chains.length(0) == 5
@@ -47,7 +50,7 @@ test "a chain may be as long as the limit, counting the followers that a leader 
 
 test "the other chains are renumbered, and otherwise untouched, when one is removed" {
   var chains = Chains(6)
-  expect chains.join(0, 3) and chains.join(2, 5) and chains.join(4, 2)
+  expect chains.join(0, 3, no_limit) and chains.join(2, 5, no_limit) and chains.join(4, 2, no_limit)
   expect chains.remove_chain(0) == [1, 2, 4, 5]
   chains.add_ray()
   expect chains.links.map(link => link.ahead) == [none, some(3), some(1), none, none]
@@ -56,7 +59,7 @@ test "the other chains are renumbered, and otherwise untouched, when one is remo
 
 test "the longest chain that fits is found, if there is one" {
   var chains = Chains(5)
-  expect chains.join(1, 0) and chains.join(3, 2) and chains.join(4, 3)
+  expect chains.join(1, 0, no_limit) and chains.join(3, 2, no_limit) and chains.join(4, 3, no_limit)
   lengths = [0, 1, 2, 3, 9].map(room => chains.longest_within(room).map(ray => chains.length(ray)))
   expect lengths == [none, none, some(2), some(3), some(3)]
 }

@@ -2,7 +2,7 @@
 part of school
 
 // A chain that's already longer than `limit` isn't cut, since its rays have no reason to leave.
-pub fn School.regroup(edit self, limit: Size = no_limit) {
+pub fn School.regroup(edit self, limit: Size) {
   claim only_leavers_go(old self, @chains)
   claim @chains.keep_to(limit, old @chains)
 
