@@ -34,9 +34,10 @@ canvas { position: fixed; inset: 0; width: 100%; height: 100%; touch-action: non
   .census span + span::before { content: " · "; }
 }
 
-/* On a wall screen, the caption and buttons fade away once nobody is touching it. */
+/* On a wall screen, the caption and buttons fade away once nobody is touching it. src/idle.stet
+   says when, and how slowly. */
 .idle canvas { cursor: none; }
-.idle .overlay:not(:has(dialog)) { opacity: 0; transition-duration: 2.5s; }
+.idle .overlay:not(:has(dialog)) { opacity: 0; transition-duration: var(--time-to-fade); }
 
 /* A tooltip floats above the page, so it doesn't fade with its button. */
 .idle .overlay [popover] { visibility: hidden; }

@@ -6,6 +6,7 @@ import shading { Vec2, vec2 }
 import site
 import ./address
 import ./engine
+import ./idle
 import ./life/bay { Bay }
 import ./life/census { Census }
 import ./life/portrait { Portrait }
@@ -31,7 +32,6 @@ var touches = Touches()
 var census: Census? = none
 var portrait: Portrait? = none
 var is_waiting = false
-var is_idle = false
 
 live is_playing = @has_gpu == true and not controls.is_paused
 
@@ -61,7 +61,7 @@ task play {
 
   var stage = Stage(fit(canvas), address.chosen), gpu_in_use = @gpus_found
   var last_frame = await Window.next_frame(), next_reading = 0.0
-  wake()
+  idle.wake()
   loop {
     now = await Window.next_frame()
     seconds = F32((now - last_frame) / 1000.0)
@@ -119,30 +119,11 @@ action drop_when_still() {
   @touches.forget_hovering()
 }
 
-// Shows the words and buttons, until the viewer has been still for a while.
-action wake() {
-  restart if running
-
-  @is_idle = false
-  await sleep(12s)
-  @is_idle = true
-}
-
-// This listens on the window, because an element that handles both of these events captures the
-// pointer. If <main> did, the canvas wouldn't hear a drag or its end.
-task wake_for_visitors {
-  // This hears a key first, since one that a dialog or a tooltip takes goes no further.
-  window.on_keydown(_ => wake(), capture: true)
-  loop {
-    await Window.wait_for(["pointerdown", "pointermove"])
-    wake()
-  }
-}
-
 view Page() {
   <main
     class="dark"
-    class.idle={@is_idle and not controls.is_paused}
+    class.idle={idle.is_idle and not controls.is_paused}
+    style.--time-to-fade="{idle.time_to_fade.ms()}ms"
     on.keydown={controls.hear(event)}
   >
     <canvas
@@ -162,11 +143,11 @@ view Page() {
       <div class="overlay">
         <Caption census={@census} is_paused={controls.is_paused}/><Controls/>
       </div>
-      if controls.shows_settings and not address.is_locked {
+      if idle.shows_settings and not address.is_locked {
         <Setup
           is_waiting={@is_waiting}
-          on.touch={controls.close_settings_later()}
-          on.close={controls.close_settings()}
+          on.touch={idle.touch(:settings)}
+          on.close={idle.close(:settings)}
         />
       }
       if @portrait is some(shown) {

@@ -8,10 +8,10 @@ with test_tabs
 const style_sheet: Str = embed "../style.css"
 
 // A test can't see opacity, so it goes by the selector of the rule that fades things out. That
-// takes another 2.5 seconds.
+// takes another `time_to_fade`.
 fn faded() -> Text {
   rule = style_sheet.lines()
-      .first_where(line => line.contains("opacity: 0; transition-duration: 2.5s"))
+      .first_where(line => line.contains("opacity: 0; transition-duration: var(--time-to-fade)"))
     else panic("no rule fades the words")
   rule.cut('{').0
 }
@@ -33,6 +33,7 @@ test "the words fade when nobody is there, and the help opens by its key" {
   expect tab.is_visible("Manta Ribbons") and tab.count(css(".idle")) == 0
   wait(3s)
   expect tab.count(css(".idle")) == 1
+  expect tab.attribute(css("main"), "style") == "--time-to-fade: 2500ms;"
   tab.press("?")
   expect tab.is_visible("Why mantas queue") and tab.count(css(".idle")) == 0
   tab.click("Back to the bay")
@@ -210,6 +211,16 @@ test "the panel and the help each have a minute of their own" {
     wait_hidden(tab, time)
     expect (tab.count(css(".setup")), tab.count(css("dialog"))) == open
   }
+}
+
+test "the panel and the help both close if their minutes end together" {
+  set_time_limit(10m)
+  tab = open_page()
+  for key in ["s", "?"] { tab.press(key) }
+  wait_hidden(tab, 59s)
+  expect tab.count(css(".setup, dialog")) == 2
+  wait_hidden(tab, 2s)
+  expect tab.count(css(".setup, dialog")) == 0
 }
 
 test "a faded Pause button works, and then the words stay but the help still closes" {

@@ -4,20 +4,16 @@ import icons { Drawing, Icon }
 import widgets/shortcuts { Command }
 import widgets/tooltips { Tooltips }
 import ../address
+import ../idle
 import ../life/names { Tag }
 import ../ride { Ride }
 import ./about { About }
-
-// The Settings panel and the help each close once they've gone untouched for this long.
-const time_left_open = 1m
 
 pub type Action = ride | pause | full_screen | settings | about
 
 pub var is_paused = Window.matches_media("(prefers-reduced-motion: reduce)")
 var journey = Ride()
 var can_fill_screen = document.fullscreen_enabled
-pub var shows_settings = false
-var shows_about = false
 var listener = shortcuts.Listener()
 
 pub live ridden = @journey.ridden()
@@ -39,11 +35,9 @@ live commands = [
 
 // A key that's held down acts once, or its setting would flicker.
 pub fn hear(key: KeyEvent) {
-  if key.key == "Escape" { close_settings() }
+  if key.key == "Escape" { idle.close(:settings) }
   if @listener.press(key, @commands) is some(chosen) and not key.repeat { perform(chosen) }
 }
-
-pub fn close_settings() { @shows_settings = false }
 
 pub fn ride_next_ray() { @journey.next() }
 
@@ -54,30 +48,9 @@ fn perform(chosen: Action) {
     :ride => @journey.toggle()
     :pause => @is_paused = not @is_paused
     :full_screen => toggle_full_screen()
-    :settings => {
-      @shows_settings = not @shows_settings
-      close_settings_later()
-    }
-    :about => {
-      @shows_about = true
-      close_about_later()
-    }
+    :settings => if idle.shows_settings { idle.close(:settings) } else { idle.open(:settings) }
+    :about => idle.open(:about)
   }
-}
-
-// These two waits aren't in the views, which start afresh when a lost GPU comes back.
-pub action close_settings_later() {
-  restart if running
-
-  await sleep(time_left_open)
-  close_settings()
-}
-
-action close_about_later() {
-  restart if running
-
-  await sleep(time_left_open)
-  @shows_about = false
 }
 
 action toggle_full_screen() {
@@ -115,8 +88,8 @@ pub view Controls() {
     }
   </nav>
   <Tooltips/>
-  if @shows_about {
-    <About on.touch={close_about_later()} on.close={@shows_about = false}>
+  if idle.shows_about {
+    <About on.touch={idle.touch(:about)} on.close={idle.close(:about)}>
       <shortcuts.Sheet commands={@commands}/>
     </About>
   }
