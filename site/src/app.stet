@@ -78,7 +78,7 @@ task play {
     stage.feel(edit @touches)
     stage.advance(if controls.is_paused { 0 } else { seconds }, fit(canvas), address.chosen)
     controls.notice_rays(stage.tags())
-    stage.ride(controls.ridden, seconds)
+    stage.ride(controls.ridden_tag, seconds)
     stage.draw(canvas, address.chosen)
     if now >= next_reading {
       (@census, @portrait) = (stage.census(), stage.portrait())

@@ -94,7 +94,7 @@ export fn advance(edit engine: Engine, steps: Size, aspect: F32, chosen: Setting
       + divers.flat_map(diver => diver.track.marks),
     lanterns: bay.lanterns.all(),
     splashes: bay.splashes,
-    shark: bay.visitor,
+    shark: bay.shark,
   }
 }
 

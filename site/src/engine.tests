@@ -27,7 +27,7 @@ test "the longest chain that fits dives, then the next, and then the bay waits" 
     expect is_waiting(engine, twelve) == (rays == 13)
     doomed.notice(seen.tags)
     spared.notice(seen.tags)
-    expect doomed.ridden() is none and spared.ridden() == 8
+    expect doomed.ridden_tag() is none and spared.ridden_tag() == 8
     shown = portrait_of(engine, seen.tags.find(8) else panic("ray 8 has gone"))
     expect (shown.name, shown.place, shown.chain_length) == (name, 2, 9)
   }

@@ -6,7 +6,7 @@ pub type Ride { is_on: Bool = false, chosen: Tag = 3, in_bay: List<Tag> = [] }
 
 pub fn Ride.new() -> Ride { Ride {} }
 
-pub fn Ride.ridden(self) -> Tag? {
+pub fn Ride.ridden_tag(self) -> Tag? {
   if @is_on { @chosen } else { none }
 }
 
@@ -24,7 +24,8 @@ pub fn Ride.next(edit self) {
 
 // If the ridden ray has dived, the ride ends. Otherwise it stays with that ray.
 pub fn Ride.notice(edit self, in_bay: [Tag]) {
-  claim @ridden() == if old @ridden() is some(tag) and in_bay.has(tag) { some(tag) } else { none }
+  claim @ridden_tag()
+    == if old @ridden_tag() is some(tag) and in_bay.has(tag) { some(tag) } else { none }
 
   @in_bay = in_bay
   if not in_bay.has(@chosen) { @is_on = false }

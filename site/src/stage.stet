@@ -23,7 +23,7 @@ pub type Stage {
   aspect: F32,
   lag: F32 = 0,
   lens: Lens = Lens {},
-  ridden: RayId? = none,
+  ridden_id: RayId? = none,
 }
   // Nothing that the viewer does starts a new bay.
   claim every method { engine.start never called }
@@ -73,18 +73,18 @@ pub fn Stage.advance(edit self, seconds: F32, aspect: F32, chosen: Settings) {
 
 pub fn Stage.tags(self) -> read List<Tag> { @scene.bay.tags }
 
-pub fn Stage.ride(edit self, choice: Tag?, seconds: F32) {
+pub fn Stage.ride(edit self, ridden_tag: Tag?, seconds: F32) {
   rays = @scene.bay.rays
-  @ridden = if choice is some(tag) { @scene.bay.tags.find(tag) } else { none }
-  @lens.glide(@ridden.map(id => rays[id].after(-@lag).at), @scene.bay.water.size, seconds)
+  @ridden_id = if ridden_tag is some(tag) { @scene.bay.tags.find(tag) } else { none }
+  @lens.glide(@ridden_id.map(id => rays[id].after(-@lag).at), @scene.bay.water.size, seconds)
 }
 
 pub fn Stage.draw(self, canvas: HTMLCanvasElement, chosen: Settings) {
-  @scene.draw(canvas, @camera(), @lag, @ridden, F32(chosen.light) / 100)
+  @scene.draw(canvas, @camera(), @lag, @ridden_id, F32(chosen.light) / 100)
 }
 
 pub fn Stage.census(self) -> Census { engine.census(@engine) }
 
 pub fn Stage.is_waiting(self, chosen: Settings) -> Bool { engine.is_waiting(@engine, chosen) }
 
-pub fn Stage.portrait(self) -> Portrait? { engine.portrait_of(@engine, try @ridden) }
+pub fn Stage.portrait(self) -> Portrait? { engine.portrait_of(@engine, try @ridden_id) }

@@ -24,7 +24,7 @@ pub unique type Bay {
   pub readonly school: School,
   pub readonly lanterns: Lanterns = Lanterns(),
   pub readonly splashes: List<Splash> = [],
-  pub readonly visitor: Shark? = none,
+  pub readonly shark: Shark? = none,
   pub readonly dives: List<Dive> = [],
   survey: Survey,
   plan: Plan,
@@ -53,7 +53,7 @@ pub unique type Bay {
     every id, member in @school.members {
       member.fright is none
         or (old @school.members)[id].fright is not none
-        or is_alarming(member.ray.at, @splashes, @visitor)
+        or is_alarming(member.ray.at, @splashes, @shark)
     }
   }
   claim every method except [splash] { @splashes.size <= old @splashes.size }
@@ -66,18 +66,18 @@ pub unique type Bay {
 
 // A place is alarming if it's inside the ring of a fresh splash, or within 11 units of the shark's
 // snout. The numbers are written out, so that a change to a scare can't change the rule with it.
-spec fn is_alarming(place: Vec2, splashes: [Splash], visitor: Shark?) -> Bool {
-  (visitor is some(prowler) and is_within(11, prowler.at, place))
+spec fn is_alarming(place: Vec2, splashes: [Splash], shark: Shark?) -> Bool {
+  (shark is some(prowler) and is_within(11, prowler.at, place))
     or any ring in splashes { ring.age < 1.2 and is_within(ring.radius(), ring.at, place) }
 }
 
 // The rays are where they were, and those that were calm have taken fright just if they're in an
 // alarming place.
-spec fn are_alarmed(before: School, after: School, splashes: [Splash], visitor: Shark?) -> Bool {
+spec fn are_alarmed(before: School, after: School, splashes: [Splash], shark: Shark?) -> Bool {
   after.members.size == before.members.size and every id, was in before.members {
     identical(after.members[id].ray, was.ray)
       and (after.members[id].fright is not none)
-        == (was.fright is not none or is_alarming(was.ray.at, splashes, visitor))
+        == (was.fright is not none or is_alarming(was.ray.at, splashes, shark))
   }
 }
 
@@ -108,7 +108,7 @@ pub fn Bay.reshape(edit self, aspect: F32) {
   for edit sinking in @dives { sinking.stretch(scale, @water) }
   @lanterns.stretch(scale)
   for edit ring in @splashes { ring.at = ring.at * scale }
-  if edit @visitor is some(prowler) { prowler.at = prowler.at * scale }
+  if edit @shark is some(prowler) { prowler.at = prowler.at * scale }
   @resurvey()
 }
 
@@ -210,11 +210,11 @@ pub fn Bay.step(edit self, chain_limit: Size, allows_shark: Bool = true) {
   claim @school.chains.keep_to(chain_limit, old @school.chains)
 
   // No shark comes unless it's allowed.
-  claim allows_shark or @visitor is none or old @visitor is not none
+  claim allows_shark or @shark is none or old @shark is not none
 
   // Every ray that a splash or the shark is upon is startled.
   claim every member in @school.members {
-    member.fright is not none or not is_alarming(member.ray.at, @splashes, @visitor)
+    member.fright is not none or not is_alarming(member.ray.at, @splashes, @shark)
   }
 
   @water.steps += 1
@@ -253,16 +253,16 @@ fn Bay.spread_alarm(edit self) {
 
 // A shark that has already come swims on, whether or not another is allowed.
 fn Bay.prowl(edit self, allows_shark: Bool) {
-  claim are_alarmed(old @school, @school, [], @visitor)
-  claim allows_shark or @visitor is none or old @visitor is not none
+  claim are_alarmed(old @school, @school, [], @shark)
+  claim allows_shark or @shark is none or old @shark is not none
 
   if allows_shark and shark.is_due(@water) and @rng.choice(@school.mouths()) is some(target) {
-    @visitor = Shark(target.at, @water, edit @rng)
+    @shark = Shark(target.at, @water, edit @rng)
   }
 
   // It moves first, so that it scares from where it's drawn.
-  @visitor = @visitor?.cruise(@water)
-  prowler = @visitor else return
+  @shark = @shark?.cruise(@water)
+  prowler = @shark else return
   @school.startle(prowler.menace())
   @plankton.scatter(prowler.bow_wave())
 }

@@ -101,7 +101,7 @@ test "a resize carries everything to the same part of the new bay" {
   for id in 0..30 {
     bay.splash(bay.water.somewhere(edit rng))
     bay.carry_lanterns([Hand { id, at: bay.water.somewhere(edit rng), strength: 1 }])
-    bay.visitor = Shark { at: bay.water.somewhere(edit rng), forward: vec2(1, 0) }
+    bay.shark = Shark { at: bay.water.somewhere(edit rng), forward: vec2(1, 0) }
     bay.dives = [Dive(bay.school.line_of(0))]
     before = shares_of(bay)
     bay.reshape(F32(rng.float()).powi(2) * 8)
@@ -113,11 +113,11 @@ test "a resize carries everything to the same part of the new bay" {
 
 test "a resize doesn't leave the shark or a splash behind" {
   var bay = Bay(1, 1.6, plan: cove)
-  bay.visitor = Shark { at: bay.water.size * 0.8, forward: vec2(-1, 0) }
+  bay.shark = Shark { at: bay.water.size * 0.8, forward: vec2(-1, 0) }
   bay.splash(bay.school.members[0].ray.at)
   bay.reshape(0.5)
   for _ in 0..3 { bay.step(no_limit) }
-  expect bay.visitor is some(prowler) and bay.water.distance_to_shore(prowler.at) > 0
+  expect bay.shark is some(prowler) and bay.water.distance_to_shore(prowler.at) > 0
   expect (bay.splashes[0].at - bay.school.members[0].ray.at).length() < 1
 }
 
@@ -125,7 +125,7 @@ test "a resize doesn't leave the shark or a splash behind" {
 // since a resize may bring it in. The pattern names all of the fields, so that a new one can't be
 // left out.
 fn shares_of(bay: Bay) -> List<Vec2> {
-  Bay { water, plankton, school, lanterns, splashes, visitor, dives, survey: _, plan: _, rng: _ } =
+  Bay { water, plankton, school, lanterns, splashes, shark, dives, survey: _, plan: _, rng: _ } =
     bay
   places = school.members.flat_map(member => [member.ray.at, member.goal])
     + school.wheels().map(wheel => wheel.center)
@@ -133,7 +133,7 @@ fn shares_of(bay: Bay) -> List<Vec2> {
     + plankton.places()
     + lanterns.all().map(lantern => lantern.at)
     + splashes.map(ring => ring.at)
-    + [plankton.bloom?.at, visitor?.at].filter_map(place => place)
+    + [plankton.bloom?.at, shark?.at].filter_map(place => place)
   places.map(at => water.inside(at) / water.size)
 }
 
@@ -198,7 +198,7 @@ test "a shark comes from out of sight, startles rays on its way, and leaves" {
   var bay = Bay(1, 1.6, plan: cove)
   bay.water.steps = 69 * steps_a_second
   run_for(edit bay, 1)
-  arrival = bay.visitor?.at else panic("no shark came")
+  arrival = bay.shark?.at else panic("no shark came")
   expect bay.water.distance_to_shore(arrival) < 0
   var has_startled = false
   for _ in 0..30 {
@@ -206,7 +206,7 @@ test "a shark comes from out of sight, startles rays on its way, and leaves" {
     has_startled = has_startled or bay.school.members.any(member => member.is_startled())
   }
 
-  expect has_startled and bay.visitor is none
+  expect has_startled and bay.shark is none
 }
 
 test "a shark that isn't allowed doesn't come, one that has come finishes, and the next is on time" {
@@ -214,14 +214,14 @@ test "a shark that isn't allowed doesn't come, one that has come finishes, and t
   var bay = Bay(1, 1.6, plan: Plan { ..cove, speck_count: 100 })
   var arrivals = List<Int>(), steps_in_sight = 0
   for _ in 0..500 * steps_a_second {
-    (second, was_away) = (bay.water.steps / steps_a_second, bay.visitor is none)
+    (second, was_away) = (bay.water.steps / steps_a_second, bay.shark is none)
     bay.step(no_limit, allows_shark: second is 71..=272 | 400..=500)
-    if was_away and bay.visitor is not none { arrivals.push(bay.water.steps / steps_a_second) }
+    if was_away and bay.shark is not none { arrivals.push(bay.water.steps / steps_a_second) }
     if second < 269 {
       expect bay.school.members.all(member => not member.is_startled())
     }
 
-    if 272 < second < 400 and bay.visitor is not none { steps_in_sight += 1 }
+    if 272 < second < 400 and bay.shark is not none { steps_in_sight += 1 }
   }
 
   expect arrivals == [270, 470] and 5 * steps_a_second < steps_in_sight < 30 * steps_a_second
@@ -232,14 +232,14 @@ test "the shark only startles the rays that are near it, and they calm down in t
   place = bay.school.members[0].ray.at
   distances = bay.school.members.map(member => (member.ray.at - place).length())
   expect distances.any(distance => 12 < distance < 20)
-  bay.visitor = Shark { at: place, forward: vec2(1, 0) }
+  bay.shark = Shark { at: place, forward: vec2(1, 0) }
   bay.step(no_limit)
   for id, member in bay.school.members {
     if distances[id] < 10 { expect member.is_startled() }
     if distances[id] > 12 { expect not member.is_startled() }
   }
 
-  bay.visitor = none
+  bay.shark = none
   run_for(edit bay, 1)
   expect bay.school.members[0].is_startled()
   run_for(edit bay, 1)

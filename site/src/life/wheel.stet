@@ -54,11 +54,11 @@ fn Wheel.is_around(self, place: Vec2) -> Bool { (@center - place).length() < wid
 
 // The radius at which it stops winding inward, because it has closed or has met a smaller wheel.
 // A very long chain has to circle where the patch is thin, so its tail peels away before it can
-// pile up. `chain_length` is in the bay's units.
-pub fn Wheel.least_radius(self, chain_length: F32, wheels: [Wheel]) -> F32 {
+// pile up. `chain_span` is in the bay's units.
+pub fn Wheel.least_radius(self, chain_span: F32, wheels: [Wheel]) -> F32 {
   inner = wheels.filter(other => other.radius < @radius and other.is_around(@center))
   room = inner.map(other => other.radius + pitch).max() else tightest_turn * 1.3
-  min(max(chain_length / tau, room), outermost_lane)
+  min(max(chain_span / tau, room), outermost_lane)
 }
 
 pub fn Wheel.turn(edit self, speed: F32, least_radius: F32, water: Water) {

@@ -16,8 +16,8 @@ var journey = Ride()
 var can_fill_screen = document.fullscreen_enabled
 var listener = shortcuts.Listener()
 
-pub live ridden = @journey.ridden()
-live is_riding = @ridden is not none
+pub live ridden_tag = @journey.ridden_tag()
+live is_riding = @ridden_tag is not none
 
 live commands = [
   Command {

@@ -27,9 +27,9 @@ pub fn draw(edit pass: RenderPass, rays: gpu.Buffer<Ray>, haze: Haze, view: View
 pub fn as_seen(ray: Ray) -> Ray { Ray { ..ray, reach: ray.reach * (1 - ray.depth * 0.65) } }
 
 // A thin ring picks out the ray that the viewer is riding with.
-pub fn draw_halo(edit pass: RenderPass, ridden: Ray, view: View) {
+pub fn draw_halo(edit pass: RenderPass, ridden_ray: Ray, view: View) {
   pass.draw_quads(
-    gpu.Buffer.of([ridden]),
+    gpu.Buffer.of([ridden_ray]),
     :add,
     ray => Quad.square(ray.at, ray.reach * 1.4),
     (pixel, ray) => {

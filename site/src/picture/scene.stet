@@ -32,7 +32,7 @@ pub fn Scene.draw(
   canvas: HTMLCanvasElement,
   camera: Camera2d,
   lag: F32,
-  ridden: RayId?,
+  ridden_id: RayId?,
   brightness: F32,
 ) {
   var frame = Frame.new(canvas)
@@ -58,7 +58,7 @@ pub fn Scene.draw(
     ribbons.draw(edit pass, gpu.Buffer.of(rays), @marks, view)
     manta.draw(edit pass, deepest_first, haze, view)
     if @bay.shark is some(shark) { prowler.draw(edit pass, shark, haze, view) }
-    if ridden is some(id) { manta.draw_halo(edit pass, rays[id], view) }
+    if ridden_id is some(id) { manta.draw_halo(edit pass, rays[id], view) }
     ripples.draw(edit pass, @bay.splashes, view)
   })
 

@@ -38,11 +38,11 @@ fn School.follow(edit self, id: RayId, ahead: RayId, water: Water) -> Course {
 fn School.lead(edit self, id: RayId, survey: Survey, water: Water) -> Course {
   // The leaders take turns to think, so that no step is slow.
   if (water.steps + id) % (steps_a_second / 2) == 0 { @rethink(id, survey, water) }
-  (length, wheels) = (@length_of_chain(id), @lanes())
+  (span, wheels) = (@span_of_chain(id), @lanes())
   strangers = @chains.others(id).map(other => @members[other].ray)
   edit leader = @members[id]
   course = if edit leader.wheel is some(wheel) {
-    wheel.turn(leader.ray.speed, wheel.least_radius(length, wheels), water)
+    wheel.turn(leader.ray.speed, wheel.least_radius(span, wheels), water)
     wheel.course(leader.ray)
   } else {
     roaming.meander(leader.ray, leader.goal, strangers, water)

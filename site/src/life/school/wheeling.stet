@@ -36,11 +36,11 @@ fn School.lanes(self) -> List<Wheel> {
 }
 
 // In the bay's units, from the leader's nose to the last ray's tail.
-fn School.length_of_chain(self, id: RayId) -> F32 {
-  var length: F32 = 0
+fn School.span_of_chain(self, id: RayId) -> F32 {
+  var span: F32 = 0
   for other, member in @members {
-    if @chains.are_together(id, other) { length += track.spacing(member.ray, member.ray) }
+    if @chains.are_together(id, other) { span += track.spacing(member.ray, member.ray) }
   }
 
-  length
+  span
 }
