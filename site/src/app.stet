@@ -25,6 +25,9 @@ claim never uses Bay.new except [engine.start]
 // Numbers that changed on every frame would be a blur.
 const ms_between_readings = 300.0
 
+// A mouse drops its faint lantern once it has lain still for this long.
+const time_until_dropped = 3s
+
 var screen: HTMLCanvasElement? = none
 var has_gpu: Bool? = none
 var gpus_found = 0
@@ -115,7 +118,7 @@ fn move(event: PointerEvent) {
 action drop_when_still() {
   restart if running
 
-  await sleep(3s)
+  await sleep(time_until_dropped)
   @touches.forget_hovering()
 }
 

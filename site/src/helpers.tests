@@ -2,6 +2,7 @@
 import test_tabs { BrowserTab, css, open_blank_tab, wait }
 import ./life/census { Census }
 import ./life/names { Tag }
+import ./ride { first_ridden_tag }
 import ./settings { Settings }
 
 // Tests open a window of this size, unless they ask for another.
@@ -90,8 +91,8 @@ pub fn ride_with(tab: BrowserTab, tag: Tag) {
   tab.press("r")
   wait(400ms)
 
-  // The ride begins with ray 3, and "Next ray" goes through the tags in order and starts again.
-  for _ in 0..(tag - 3).floor_mod(Settings {}.rays) { tab.click("Next ray") }
+  // "Next ray" goes through the tags in order, and starts again after the last.
+  for _ in 0..(tag - first_ridden_tag).floor_mod(Settings {}.rays) { tab.click("Next ray") }
   wait(400ms)
 }
 

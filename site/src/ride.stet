@@ -1,8 +1,12 @@
 // Which ray the viewer is riding with, while rays come and go.
 import ./life/names { Tag }
 
+// The first ride is with Bahari, who opens as the fourth in a chain. A follower's card shows what a
+// chain is for, as a leader's wouldn't.
+pub const first_ridden_tag: Tag = 3
+
 // `chosen` is remembered between rides. `in_bay` has the rays' tags, from the oldest to the newest.
-pub type Ride { is_on: Bool = false, chosen: Tag = 3, in_bay: List<Tag> = [] }
+pub type Ride { is_on: Bool = false, chosen: Tag = first_ridden_tag, in_bay: List<Tag> = [] }
 
 pub fn Ride.new() -> Ride { Ride {} }
 

@@ -8,6 +8,10 @@ const hover_strength: F32 = 0.3
 // A tap is over within this long, and a double-tap's second press has come.
 const tap_ms = 350.0
 
+// A finger never lands twice on quite the same spot, so a double-tap's presses may be this far
+// apart. It's a share of the window's width sideways, and of its height up and down.
+const double_tap_slack: F32 = 0.04
+
 // `pointer` is the browser's number for a finger or a mouse. `id` is new at each press and release,
 // so that a lantern stays where it was let go. It carries none while it has a `dark_until`.
 pub data Touch { pointer: Int, id: Int, at: Vec2, is_pressed: Bool, dark_until: F64? }
@@ -69,7 +73,7 @@ pub fn Touches.press(edit self, pointer: Int, at: Vec2, time: F64) {
   @release(pointer)
   if @last_tap.take() is some(tap)
       and time - tap.time < tap_ms
-      and (tap.at - at).length() < 0.04
+      and (tap.at - at).length() < double_tap_slack
       and not @is_down(tap.pointer) {
     @splash(pointer, at, time)
   } else {

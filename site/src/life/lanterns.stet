@@ -12,6 +12,10 @@ const reach: F32 = 60
 const patch_radius: F32 = 24
 const swimming_speed: F32 = 4.2
 
+// A splash puts out the lanterns within this distance. That reaches the first tap of a double-tap,
+// unless the window is very wide or tall.
+const dousing_radius: F32 = 8
+
 // `id` stays the same for as long as it's the same touch. `strength` runs from 0 to 1.
 pub data Hand { id: Int, at: Vec2, strength: F32 }
 
@@ -48,7 +52,7 @@ pub fn Lanterns.carry(edit self, hands: [Hand]) {
 
 // A splash puts out the lanterns that it lands on, such as the one from its own first tap.
 pub fn Lanterns.douse(edit self, place: Vec2) {
-  @lit.retain((_, lantern) => (lantern.at - place).length() > 8)
+  @lit.retain((_, lantern) => (lantern.at - place).length() > dousing_radius)
 }
 
 pub fn Lanterns.step(edit self) {

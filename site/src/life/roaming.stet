@@ -7,6 +7,10 @@ import ./water { Water }
 // Rays keep this far from the shore, so that they stay in the picture.
 pub const shore_margin: F32 = 11
 
+// A ray that's following or sidestepping may aim nearer, since it has less choice of where to go.
+// This is about a wing's length, so it still stays in the picture.
+pub const least_shore_margin: F32 = 4
+
 // A patch that's this far away seems half as good.
 const sight: F32 = 70
 
@@ -75,5 +79,8 @@ pub fn sidestep(ray: Ray, course: Course, passers_by: [Ray], water: Water) -> Co
   }
 
   swerve = clamp(push, -1, 1) * min((course.toward - ray.at).length(), 12) * 0.45
-  Course { ..course, toward: water.inside(course.toward + right * swerve, margin: 4) }
+  Course {
+    ..course,
+    toward: water.inside(course.toward + right * swerve, margin: least_shore_margin),
+  }
 }

@@ -32,7 +32,7 @@ fn School.follow(edit self, id: RayId, ahead: RayId, water: Water) -> Course {
   course = @members[ahead].track.follow(@members[ahead].ray, @members[id].ray)
 
   // A ray that's out of place swims alongside the one ahead, which could take it out to sea.
-  Course { ..course, toward: water.inside(course.toward, margin: 4) }
+  Course { ..course, toward: water.inside(course.toward, margin: roaming.least_shore_margin) }
 }
 
 fn School.lead(edit self, id: RayId, survey: Survey, water: Water) -> Course {
